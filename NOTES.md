@@ -1,0 +1,19 @@
+# Notes
+
+## Open questions
+- **What is a region?** SPEC.md doesn't say how traps are grouped. Here a `Region` holds its own
+  traps and their records. A trap that lies in two regions has to be recorded in both.
+- **Occupied by what?** A trap counts as occupied by the species that's asked about, as in an
+  occupancy study, and not by just any insect.
+- **What about a last week that the season cuts short?** It includes days past the season's end, so
+  it's refused. The caller can ask about the days that are left.
+
+## Rules that must always hold
+1. The number of days that a species was seen at a trap is what I'd get by counting one day at a
+   time, wherever my range starts and ends.
+2. The first detection is the earliest day on which any trap had the species, and there's none only
+   if no trap had it.
+3. The traps listed for a week are exactly those that had the species on a day of that week.
+4. Recording or correcting one day never changes the answer for another day, trap or species.
+5. A question about days past the season's end is refused, and one about days inside it is answered.
+6. A query never allocates or frees memory.
