@@ -1,0 +1,32 @@
+// One species' records for 64 days in a row, at every trap of a region.
+//
+// A trap's 64 days are one word, with the earliest day in the lowest bit. The traps' words lie side
+// by side, so a question about the whole region reads memory in order.
+
+// A day's place in its block.
+pub type Bit = Int where 0 <= it < 64
+
+// `by_trap` stays empty until the species is first seen, so a winter or a rare species is cheap.
+pub type Block { by_trap: List<u64> }
+
+pub fn Block.new() -> Block { Block { by_trap: [] } }
+
+// Returns the days on which this trap had the species.
+pub fn Block.word(self, trap: Size) -> u64 { @by_trap.get(trap) else 0 }
+
+pub fn Block.has(self, trap: Size, bit: Bit) -> Bool { is_set(@word(trap), bit) }
+
+// `traps` is the number of traps in the region.
+pub fn Block.add(edit self, trap: Size, bit: Bit, traps: Size) {
+  require trap < traps
+
+  @by_trap.grow_to(traps, 0)
+  @by_trap[trap] |= u64(1) << bit
+}
+
+pub fn Block.remove(edit self, trap: Size, bit: Bit) {
+  if not @has(trap, bit) { return }
+  @by_trap[trap] &= ~(u64(1) << bit)
+}
+
+fn is_set(word: u64, bit: Bit) -> Bool { (word >> bit) & 1 == 1 }

@@ -1,0 +1,54 @@
+test "a record is kept until it's taken back" {
+  var region = Region.new(traps: 3, days: 200)
+  moth = region.add_species()
+  day = each(0, 63, 64, 199)
+  expect not region.was_present(moth, 2, day)
+  region.set(moth, 2, day)
+  region.set(moth, 2, day)
+  expect region.was_present(moth, 2, day)
+  region.set(moth, 2, day, is_present: false)
+  expect not region.was_present(moth, 2, day)
+}
+
+test "setting one day changes no other day, trap or species" {
+  var region = Region.new(traps: 2, days: 130)
+  all_species = [region.add_species(), region.add_species()]
+  background = each(false, true)
+  for species in all_species {
+    for trap in 0..2 {
+      for day in 0..130 { region.set(species, trap, day, background) }
+    }
+  }
+
+  changed = (all_species[1], 1, each(0, 1, 63, 64, 127, 128, 129))
+  region.set(changed.0, changed.1, changed.2, not background)
+  for species in all_species {
+    for trap in 0..2 {
+      for day in 0..130 {
+        is_changed = (species, trap, day) == changed
+        expect region.was_present(species, trap, day) == (background != is_changed)
+      }
+    }
+  }
+}
+
+test "a day outside the season is refused, even if the last word has room for it" {
+  var region = Region.new(traps: 1, days: 100)
+  moth = region.add_species()
+  late = each(100, 127, 128, Int.max_value())
+  expect region.set(moth, 0, late) fails :past_season_end
+  expect region.was_present(moth, 0, late) fails :past_season_end
+  early = each(-1, Int.min_value())
+  expect region.set(moth, 0, early) fails :before_season
+  expect region.was_present(moth, 0, early) fails :before_season
+}
+
+test "an unknown trap or species is refused" {
+  var region = Region.new(traps: 1, days: 100)
+  moth = region.add_species()
+  unknown = each(-1, 1, Int.max_value())
+  expect region.set(moth, unknown, 0) fails :unknown_trap
+  expect region.was_present(moth, unknown, 0) fails :unknown_trap
+  expect region.set(Species(unknown), 0, 0) fails :unknown_species
+  expect region.was_present(Species(unknown), 0, 0) fails :unknown_species
+}
