@@ -29,4 +29,11 @@ pub fn Block.remove(edit self, trap: Size, bit: Bit) {
   @by_trap[trap] &= ~(u64(1) << bit)
 }
 
+// Returns a mask of the bits in `from..to`.
+pub fn mask_between(from: Bit, to: Int) -> u64 {
+  require from < to <= 64
+
+  (u64.max_value() <<% from) & (u64.max_value() >> (64 - to))
+}
+
 fn is_set(word: u64, bit: Bit) -> Bool { (word >> bit) & 1 == 1 }

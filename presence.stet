@@ -2,7 +2,9 @@
 //
 // Traps and days are taken to be in range here. trapbits.stet refuses those that aren't.
 
-import ./block { Block }
+part plain
+
+import ./block { Block, mask_between }
 
 // Block n has the days from 64 * n to 64 * n + 63.
 pub type Presence { pub readonly traps: Size, pub readonly days: Size, blocks: List<Block> }
@@ -26,4 +28,28 @@ pub fn Presence.set(edit self, trap: Size, day: Size, is_present: Bool) {
   } else {
     @blocks[day / 64].remove(trap, day % 64)
   }
+}
+
+// Counts the days in `from..to` on which this trap had the species.
+pub fn Presence.count_days(self, trap: Size, from: Size, to: Size) -> Int {
+  require from <= to <= @days
+  tested claim same as Presence.plain_count_days
+
+  var count = 0, day = from
+  while day < to {
+    (mask, end) = days_in_block(day, to)
+    count += (@blocks[day / 64].word(trap) & mask).count_ones()
+    day = end
+  }
+
+  count
+}
+
+// Returns a mask of the days in `from..to` that are in `from`'s block, and the day after them.
+inline fn days_in_block(from: Size, to: Size) -> (u64, Size) {
+  require from < to
+
+  start = from / 64 * 64
+  end = min(start + 64, to)
+  (mask_between(from % 64, end - start), end)
 }

@@ -9,8 +9,11 @@ import ./presence { Presence }
 // A species' number in the region that it was added to. They count up from 0.
 pub type Species = distinct Int
 
+// `count` days in a row, of which the earliest is `first`.
+pub data Days { first: Int, count: Int }
+
 // Why a call was refused. A call that's refused changes nothing.
-pub type Refusal = unknown_species | unknown_trap | before_season | past_season_end
+pub type Refusal = unknown_species | unknown_trap | before_season | past_season_end | negative_count
 
 Refusal is Shown {
   fn text(self) -> Text {
@@ -19,6 +22,7 @@ Refusal is Shown {
       :unknown_trap => "the region has no such trap"
       :before_season => "a day is before the season's start"
       :past_season_end => "a day is past the season's end"
+      :negative_count => "the number of days is negative"
     }
   }
 }
@@ -28,6 +32,9 @@ pub type Region { pub readonly traps: Size, pub readonly days: Size, by_species:
 
 // Returns a region with this many traps, a season of this many days, and no species yet.
 pub fn Region.new(traps: Size, days: Size) -> Region { Region { traps, days, by_species: [] } }
+
+// Returns every day of the season.
+pub fn Region.season(self) -> Days { Days { first: 0, count: @days } }
 
 // Adds a species that hasn't been seen anywhere yet.
 pub fn Region.add_species(edit self) -> Species {
@@ -52,6 +59,14 @@ pub fn Region.was_present(self, species: Species, trap: Int, day: Int) -> Bool f
   @by_species[Int(species)].has(trap, day)
 }
 
+// Returns on how many of these days a species was in a trap.
+pub fn Region.days_seen(self, species: Species, trap: Int, days: Days) -> Int fails Refusal {
+  @check_species(species)
+  @check_trap(trap)
+  @check_days(days)
+  @by_species[Int(species)].count_days(trap, days.first, days.first + days.count)
+}
+
 fn Region.check_species(self, species: Species) fails Refusal {
   if not 0 <= Int(species) < @by_species.size { fail :unknown_species }
 }
@@ -63,4 +78,10 @@ fn Region.check_trap(self, trap: Int) fails Refusal {
 fn Region.check_day(self, day: Int) fails Refusal {
   if day < 0 { fail :before_season }
   if day >= @days { fail :past_season_end }
+}
+
+fn Region.check_days(self, days: Days) fails Refusal {
+  if days.first < 0 { fail :before_season }
+  if days.count < 0 { fail :negative_count }
+  if days.count > @days - days.first { fail :past_season_end }
 }

@@ -51,4 +51,46 @@ test "an unknown trap or species is refused" {
   expect region.was_present(moth, unknown, 0) fails :unknown_trap
   expect region.set(Species(unknown), 0, 0) fails :unknown_species
   expect region.was_present(Species(unknown), 0, 0) fails :unknown_species
+  expect region.days_seen(moth, unknown, region.season()) fails :unknown_trap
+  expect region.days_seen(Species(unknown), 0, region.season()) fails :unknown_species
+}
+
+test "days are counted over every range, wherever in a word it starts and ends" {
+  var region = Region.new(traps: 2, days: 140)
+  moth = region.add_species()
+  for day in 0..140 {
+    region.set(moth, 0, day)
+    region.set(moth, 1, day, is_present: day % 3 == 0)
+  }
+
+  for first in 0..=140 {
+    for end in first..=140 {
+      days = Days { first, count: end - first }
+      expect region.days_seen(moth, 0, days) == days.count
+      expect region.days_seen(moth, 1, days) == end.ceil_div(3) - first.ceil_div(3)
+    }
+  }
+}
+
+test "a range that isn't all inside the season is refused" {
+  var region = Region.new(traps: 1, days: 100)
+  moth = region.add_species()
+  (first, count, refusal) = each(
+    (0, 101, Refusal.past_season_end),
+    (94, 7, Refusal.past_season_end),
+    (100, 1, Refusal.past_season_end),
+    (101, 0, Refusal.past_season_end),
+    (Int.max_value(), Int.max_value(), Refusal.past_season_end),
+    (-1, 7, Refusal.before_season),
+    (Int.min_value(), Int.max_value(), Refusal.before_season),
+    (5, -1, Refusal.negative_count),
+  )
+
+  days = Days { first, count }
+  expect refusal_of(() => region.days_seen(moth, 0, days)) == refusal
+}
+
+fn refusal_of<T: Owned>(query: fn() -> T fails Refusal) -> Refusal? {
+  _ = query() catch refusal { return refusal }
+  none
 }

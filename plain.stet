@@ -1,0 +1,14 @@
+// The queries as loops that go one day at a time. The word-wide ones have to give the same answers.
+
+part of presence
+
+fn Presence.plain_count_days(self, trap: Size, from: Size, to: Size) -> Int {
+  require from <= to <= @days
+
+  var count = 0
+  for day in from..to {
+    if @has(trap, day) { count += 1 }
+  }
+
+  count
+}
