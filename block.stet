@@ -6,10 +6,17 @@
 // A day's place in its block.
 pub type Bit = Int where 0 <= it < 64
 
-// `by_trap` stays empty until the species is first seen, so a winter or a rare species is cheap.
-pub type Block { by_trap: List<u64> }
+pub type Block {
+  // This stays empty until the species is first seen, so a winter or a rare species is cheap.
+  pub readonly by_trap: List<u64>,
+  // The days on which any trap had the species, so that a first detection reads no trap's word.
+  pub readonly anywhere: u64,
+}
+  claim every bit in 0..64 {
+    has_bit(@anywhere, bit) == any word in @by_trap { has_bit(word, bit) }
+  }
 
-pub fn Block.new() -> Block { Block { by_trap: [] } }
+pub fn Block.new() -> Block { Block { by_trap: [], anywhere: 0 } }
 
 // Returns the days on which this trap had the species.
 pub fn Block.word(self, trap: Size) -> u64 { @by_trap.get(trap) else 0 }
@@ -22,11 +29,13 @@ pub fn Block.add(edit self, trap: Size, bit: Bit, traps: Size) {
 
   @by_trap.grow_to(traps, 0)
   @by_trap[trap] |= u64(1) << bit
+  @anywhere |= u64(1) << bit
 }
 
 pub fn Block.remove(edit self, trap: Size, bit: Bit) {
   if not @has(trap, bit) { return }
   @by_trap[trap] &= ~(u64(1) << bit)
+  if not @by_trap.any(word => is_set(word, bit)) { @anywhere &= ~(u64(1) << bit) }
 }
 
 // Returns a mask of the bits in `from..to`.

@@ -12,3 +12,23 @@ fn Presence.plain_count_days(self, trap: Size, from: Size, to: Size) -> Int {
 
   count
 }
+
+fn Presence.plain_first_day(self, from: Size, to: Size) -> Int? {
+  require from <= to <= @days
+
+  for day in from..to {
+    if @plain_is_anywhere(day) { return day }
+  }
+
+  none
+}
+
+fn Presence.plain_is_anywhere(self, day: Size) -> Bool {
+  require day < @days
+
+  for trap in 0..@traps {
+    if @has(trap, day) { return true }
+  }
+
+  false
+}

@@ -9,6 +9,7 @@ import ./block { Block, mask_between }
 // Block n has the days from 64 * n to 64 * n + 63.
 pub type Presence { pub readonly traps: Size, pub readonly days: Size, blocks: List<Block> }
   where blocks.size == (days + 63) / 64
+  claim every each_block in @blocks { each_block.by_trap.size <= @traps }
 
 pub fn Presence.new(traps: Size, days: Size) -> Presence {
   Presence { traps, days, blocks: List.filled((days + 63) / 64, Block.new()) }
@@ -43,6 +44,22 @@ pub fn Presence.count_days(self, trap: Size, from: Size, to: Size) -> Int {
   }
 
   count
+}
+
+// Returns the earliest day in `from..to` on which any trap had the species.
+pub fn Presence.first_day(self, from: Size, to: Size) -> Int? {
+  require from <= to <= @days
+  tested claim same as Presence.plain_first_day
+
+  var day = from
+  while day < to {
+    (mask, end) = days_in_block(day, to)
+    seen = @blocks[day / 64].anywhere & mask
+    if seen != 0 { return day / 64 * 64 + seen.trailing_zeros() }
+    day = end
+  }
+
+  none
 }
 
 // Returns a mask of the days in `from..to` that are in `from`'s block, and the day after them.

@@ -67,6 +67,13 @@ pub fn Region.days_seen(self, species: Species, trap: Int, days: Days) -> Int fa
   @by_species[Int(species)].count_days(trap, days.first, days.first + days.count)
 }
 
+// Returns the earliest of these days on which a species was in any trap, or none if it was in none.
+pub fn Region.first_detection(self, species: Species, days: Days) -> Int? fails Refusal {
+  @check_species(species)
+  @check_days(days)
+  @by_species[Int(species)].first_day(days.first, days.first + days.count)
+}
+
 fn Region.check_species(self, species: Species) fails Refusal {
   if not 0 <= Int(species) < @by_species.size { fail :unknown_species }
 }

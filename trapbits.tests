@@ -53,6 +53,7 @@ test "an unknown trap or species is refused" {
   expect region.was_present(Species(unknown), 0, 0) fails :unknown_species
   expect region.days_seen(moth, unknown, region.season()) fails :unknown_trap
   expect region.days_seen(Species(unknown), 0, region.season()) fails :unknown_species
+  expect region.first_detection(Species(unknown), region.season()) fails :unknown_species
 }
 
 test "days are counted over every range, wherever in a word it starts and ends" {
@@ -72,6 +73,33 @@ test "days are counted over every range, wherever in a word it starts and ends" 
   }
 }
 
+test "a lone sighting is the first detection of just the ranges that hold it" {
+  var region = Region.new(traps: 2, days: 140)
+  moth = region.add_species()
+  day = each(0, 1, 63, 64, 127, 128, 139)
+  region.set(moth, 1, day)
+  for first in 0..=140 {
+    for end in first..=140 {
+      expected = if first <= day < end { some(day) } else { none }
+      expect region.first_detection(moth, Days { first, count: end - first }) == expected
+    }
+  }
+}
+
+test "a first detection stands until every trap's record of that day is taken back" {
+  var region = Region.new(traps: 3, days: 200)
+  moth = region.add_species()
+  expect region.first_detection(moth, region.season()) is none
+  for (trap, day) in [(0, 150), (1, 70), (2, 70)] { region.set(moth, trap, day) }
+  for (trap, day, expected) in [(0, 70, 70), (1, 70, 70), (2, 70, 150)] {
+    region.set(moth, trap, day, is_present: false)
+    expect region.first_detection(moth, region.season()) == expected
+  }
+
+  region.set(moth, 0, 150, is_present: false)
+  expect region.first_detection(moth, region.season()) is none
+}
+
 test "a range that isn't all inside the season is refused" {
   var region = Region.new(traps: 1, days: 100)
   moth = region.add_species()
@@ -88,6 +116,7 @@ test "a range that isn't all inside the season is refused" {
 
   days = Days { first, count }
   expect refusal_of(() => region.days_seen(moth, 0, days)) == refusal
+  expect refusal_of(() => region.first_detection(moth, days)) == refusal
 }
 
 fn refusal_of<T: Owned>(query: fn() -> T fails Refusal) -> Refusal? {

@@ -47,6 +47,8 @@ fn Survey.expect_model_answers(self, species: Int, days: Days) {
   for trap in used_traps {
     expect @region.days_seen(Species(species), trap, days) == seen.count(it => it.trap == trap)
   }
+
+  expect @region.first_detection(Species(species), days) == seen.map(it => it.day).min()
 }
 
 test "queries agree with a set of sightings" (changes: List<Change>, a: Day, b: Day) {
