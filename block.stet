@@ -3,6 +3,8 @@
 // A trap's 64 days are one word, with the earliest day in the lowest bit. The traps' words lie side
 // by side, so a question about the whole region reads memory in order.
 
+import masks
+
 // A day's place in its block.
 pub type Bit = Int where 0 <= it < 64
 
@@ -22,6 +24,19 @@ pub fn Block.new() -> Block { Block { by_trap: [], anywhere: 0 } }
 pub fn Block.word(self, trap: Size) -> u64 { @by_trap.get(trap) else 0 }
 
 pub fn Block.has(self, trap: Size, bit: Bit) -> Bool { is_set(@word(trap), bit) }
+
+// Looks at the 64 traps from `first_trap` on, and returns a bit for each, which is set if that trap
+// had the species on any of `days`.
+pub inline fn Block.occupied(self, first_trap: Size, days: u64) -> u64 {
+  if @anywhere & days == 0 { return 0 }
+
+  // With no bounds to test, this becomes a few vector instructions.
+  if first_trap + 64 <= @by_trap.size {
+    return masks.bitmask_x64(k => @by_trap[first_trap + k] & days != 0)
+  }
+
+  masks.bitmask_x64(k => @word(first_trap + k) & days != 0)
+}
 
 // `traps` is the number of traps in the region.
 pub fn Block.add(edit self, trap: Size, bit: Bit, traps: Size) {

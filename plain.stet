@@ -23,6 +23,30 @@ fn Presence.plain_first_day(self, from: Size, to: Size) -> Int? {
   none
 }
 
+fn Presence.plain_list_occupied(self, from: Size, to: Size, edit found: [Int]) -> Size {
+  require from <= to <= @days, found.size >= @traps
+
+  var count: Size = 0
+  for trap in 0..@traps {
+    if @plain_is_occupied(trap, from, to) {
+      found[count] = trap
+      count += 1
+    }
+  }
+
+  count
+}
+
+fn Presence.plain_is_occupied(self, trap: Size, from: Size, to: Size) -> Bool {
+  require from <= to <= @days
+
+  for day in from..to {
+    if @has(trap, day) { return true }
+  }
+
+  false
+}
+
 fn Presence.plain_is_anywhere(self, day: Size) -> Bool {
   require day < @days
 

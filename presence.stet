@@ -4,6 +4,7 @@
 
 part plain
 
+import masks
 import ./block { Block, mask_between }
 
 // Block n has the days from 64 * n to 64 * n + 63.
@@ -60,6 +61,42 @@ pub fn Presence.first_day(self, from: Size, to: Size) -> Int? {
   }
 
   none
+}
+
+// Writes the traps that had the species on any day in `from..to` at the start of `found`, in order,
+// and returns how many there are.
+pub simd fn Presence.list_occupied(self, from: Size, to: Size, edit found: [Int]) -> Size {
+  require from <= to <= @days, found.size >= @traps
+  tested claim same as Presence.plain_list_occupied
+
+  var count: Size = 0, first_trap: Size = 0
+  while first_trap < @traps {
+    var left = @occupied(first_trap, from, to)
+    while left != 0 {
+      found[count] = first_trap + masks.first_set_bit(left)
+      count += 1
+      left = masks.clear_first_set_bit(left)
+    }
+
+    first_trap += 64
+  }
+
+  count
+}
+
+// Looks at the 64 traps from `first_trap` on, and returns a bit for each, which is set if that trap
+// had the species on any day in `from..to`.
+inline fn Presence.occupied(self, first_trap: Size, from: Size, to: Size) -> u64 {
+  require from <= to <= @days
+
+  var traps: u64 = 0, day = from
+  while day < to {
+    (mask, end) = days_in_block(day, to)
+    traps |= @blocks[day / 64].occupied(first_trap, mask)
+    day = end
+  }
+
+  traps
 }
 
 // Returns a mask of the days in `from..to` that are in `from`'s block, and the day after them.

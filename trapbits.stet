@@ -12,8 +12,17 @@ pub type Species = distinct Int
 // `count` days in a row, of which the earliest is `first`.
 pub data Days { first: Int, count: Int }
 
+// Returns the seven days that begin with this one.
+pub fn week_from(first: Int) -> Days { Days { first, count: 7 } }
+
 // Why a call was refused. A call that's refused changes nothing.
-pub type Refusal = unknown_species | unknown_trap | before_season | past_season_end | negative_count
+pub type Refusal =
+  | unknown_species
+  | unknown_trap
+  | before_season
+  | past_season_end
+  | negative_count
+  | small_buffer
 
 Refusal is Shown {
   fn text(self) -> Text {
@@ -23,6 +32,7 @@ Refusal is Shown {
       :before_season => "a day is before the season's start"
       :past_season_end => "a day is past the season's end"
       :negative_count => "the number of days is negative"
+      :small_buffer => "the buffer doesn't have room for all of the region's traps"
     }
   }
 }
@@ -72,6 +82,19 @@ pub fn Region.first_detection(self, species: Species, days: Days) -> Int? fails 
   @check_species(species)
   @check_days(days)
   @by_species[Int(species)].first_day(days.first, days.first + days.count)
+}
+
+// Writes the traps that had a species on any of these days at the start of `buffer`, in ascending
+// order, and returns how many there are.
+//
+// The buffer is the caller's so that this needn't allocate. It needs room for all of the region's
+// traps, so make it once with `List.filled(region.traps, 0)`.
+pub fn Region.occupied_traps(self, species: Species, days: Days, edit buffer: [Int]) -> Int
+    fails Refusal {
+  @check_species(species)
+  @check_days(days)
+  if buffer.size < @traps { fail :small_buffer }
+  @by_species[Int(species)].list_occupied(days.first, days.first + days.count, edit buffer)
 }
 
 fn Region.check_species(self, species: Species) fails Refusal {

@@ -54,6 +54,8 @@ test "an unknown trap or species is refused" {
   expect region.days_seen(moth, unknown, region.season()) fails :unknown_trap
   expect region.days_seen(Species(unknown), 0, region.season()) fails :unknown_species
   expect region.first_detection(Species(unknown), region.season()) fails :unknown_species
+  var buffer = [0]
+  expect region.occupied_traps(Species(unknown), week_from(0), edit buffer) fails :unknown_species
 }
 
 test "days are counted over every range, wherever in a word it starts and ends" {
@@ -100,6 +102,48 @@ test "a first detection stands until every trap's record of that day is taken ba
   expect region.first_detection(moth, region.season()) is none
 }
 
+test "each week lists its own traps, even if it spans two words" {
+  var region = Region.new(traps: 150, days: 150)
+  moth = region.add_species()
+  for trap in 0..150 { region.set(moth, trap, day: trap) }
+  var buffer = List.filled(region.traps, 0)
+  for first in 0..=143 {
+    expect region.occupied_traps(moth, week_from(first), edit buffer) == 7
+    expect buffer[..7] == List.filled_by(7, i => first + i)
+  }
+
+  expect region.occupied_traps(moth, week_from(144), edit buffer) fails :past_season_end
+}
+
+test "all of a region's traps can be occupied, or none" {
+  traps = each(0, 1, 63, 64, 65, 128)
+  var region = Region.new(traps, days: 14)
+  moth = region.add_species()
+  all_traps = List.filled_by(traps, trap => trap)
+  for trap in all_traps { region.set(moth, trap, day: 6) }
+  var buffer = List.filled(traps, 0)
+  expect region.occupied_traps(moth, week_from(0), edit buffer) == traps
+  expect buffer == all_traps
+  expect region.occupied_traps(moth, week_from(7), edit buffer) == 0
+}
+
+test "a small buffer is refused, even in a week whose traps would fit" {
+  var region = Region.new(traps: 3, days: 7)
+  moth = region.add_species()
+  region.set(moth, 1, 0)
+  var buffer = [9, 9]
+  expect region.occupied_traps(moth, week_from(0), edit buffer) fails :small_buffer
+  expect buffer == [9, 9]
+}
+
+test "a season of no days has nothing in it" {
+  var region = Region.new(traps: 1, days: 0), buffer = [0]
+  moth = region.add_species()
+  expect region.days_seen(moth, 0, region.season()) == 0
+  expect region.first_detection(moth, region.season()) is none
+  expect region.occupied_traps(moth, region.season(), edit buffer) == 0
+}
+
 test "a range that isn't all inside the season is refused" {
   var region = Region.new(traps: 1, days: 100)
   moth = region.add_species()
@@ -117,6 +161,8 @@ test "a range that isn't all inside the season is refused" {
   days = Days { first, count }
   expect refusal_of(() => region.days_seen(moth, 0, days)) == refusal
   expect refusal_of(() => region.first_detection(moth, days)) == refusal
+  var buffer = [0]
+  expect refusal_of(() => region.occupied_traps(moth, days, edit buffer)) == refusal
 }
 
 fn refusal_of<T: Owned>(query: fn() -> T fails Refusal) -> Refusal? {

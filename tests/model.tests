@@ -1,6 +1,6 @@
 // Compares the package with a model that has no bits in it: a set of sightings.
 
-import trapbits { Days, Region, Species }
+import trapbits { Days, Region, Species, week_from }
 
 // More than two words of traps, and more than three of days.
 const traps = 130
@@ -49,6 +49,10 @@ fn Survey.expect_model_answers(self, species: Int, days: Days) {
   }
 
   expect @region.first_detection(Species(species), days) == seen.map(it => it.day).min()
+
+  var buffer = List.filled(traps, 0)
+  count = @region.occupied_traps(Species(species), days, edit buffer)
+  expect buffer[..count] == Set.of(seen.map(it => it.trap)).keys().sorted()
 }
 
 test "queries agree with a set of sightings" (changes: List<Change>, a: Day, b: Day) {
@@ -56,5 +60,6 @@ test "queries agree with a set of sightings" (changes: List<Change>, a: Day, b: 
   for species in 0..2 {
     survey.expect_model_answers(species, survey.region.season())
     survey.expect_model_answers(species, Days { first: min(a, b), count: (a - b).abs() + 1 })
+    survey.expect_model_answers(species, week_from(min(a, season_days - 7)))
   }
 }
