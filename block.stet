@@ -53,11 +53,11 @@ pub fn Block.remove(edit self, trap: Size, bit: Bit) {
   if not @by_trap.any(word => is_set(word, bit)) { @anywhere &= ~(u64(1) << bit) }
 }
 
-// Returns a mask of the bits in `from..to`.
-pub fn mask_between(from: Bit, to: Int) -> u64 {
-  require from < to <= 64
+pub const all_bits = u64.max_value()
 
-  (u64.max_value() <<% from) & (u64.max_value() >> (64 - to))
-}
+// Returns a mask of this bit and all that are above it.
+pub fn bits_from(bit: Bit) -> u64 { all_bits <<% bit }
+
+pub fn bits_below(bit: Bit) -> u64 { ~bits_from(bit) }
 
 fn is_set(word: u64, bit: Bit) -> Bool { (word >> bit) & 1 == 1 }

@@ -5,7 +5,7 @@
 part plain
 
 import masks
-import ./block { Block, mask_between }
+import ./block { Block, all_bits, bits_below, bits_from }
 
 // Block n has the days from 64 * n to 64 * n + 63.
 pub type Presence { pub readonly traps: Size, pub readonly days: Size, blocks: List<Block> }
@@ -37,14 +37,14 @@ pub fn Presence.count_days(self, trap: Size, from: Size, to: Size) -> Int {
   require from <= to <= @days
   tested claim same as Presence.plain_count_days
 
-  var count = 0, day = from
-  while day < to {
-    (mask, end) = days_in_block(day, to)
-    count += (@blocks[day / 64].word(trap) & mask).count_ones()
-    day = end
+  var count = 0, mask = bits_from(from % 64)
+  for n in from / 64..to / 64 {
+    count += (@blocks[n].word(trap) & mask).count_ones()
+    mask = all_bits
   }
 
-  count
+  if to % 64 == 0 { return count }
+  count + (@blocks[to / 64].word(trap) & mask & bits_below(to % 64)).count_ones()
 }
 
 // Returns the earliest day in `from..to` on which any trap had the species.
@@ -52,15 +52,16 @@ pub fn Presence.first_day(self, from: Size, to: Size) -> Int? {
   require from <= to <= @days
   tested claim same as Presence.plain_first_day
 
-  var day = from
-  while day < to {
-    (mask, end) = days_in_block(day, to)
-    seen = @blocks[day / 64].anywhere & mask
-    if seen != 0 { return day / 64 * 64 + seen.trailing_zeros() }
-    day = end
+  var mask = bits_from(from % 64)
+  for n in from / 64..to / 64 {
+    seen = @blocks[n].anywhere & mask
+    if seen != 0 { return 64 * n + seen.trailing_zeros() }
+    mask = all_bits
   }
 
-  none
+  if to % 64 == 0 { return none }
+  seen = @blocks[to / 64].anywhere & mask & bits_below(to % 64)
+  if seen != 0 { to / 64 * 64 + seen.trailing_zeros() } else { none }
 }
 
 // Writes the traps that had the species on any day in `from..to` at the start of `found`, in order,
@@ -89,21 +90,12 @@ pub simd fn Presence.list_occupied(self, from: Size, to: Size, edit found: [Int]
 inline fn Presence.occupied(self, first_trap: Size, from: Size, to: Size) -> u64 {
   require from <= to <= @days
 
-  var traps: u64 = 0, day = from
-  while day < to {
-    (mask, end) = days_in_block(day, to)
-    traps |= @blocks[day / 64].occupied(first_trap, mask)
-    day = end
+  var traps: u64 = 0, mask = bits_from(from % 64)
+  for n in from / 64..to / 64 {
+    traps |= @blocks[n].occupied(first_trap, mask)
+    mask = all_bits
   }
 
-  traps
-}
-
-// Returns a mask of the days in `from..to` that are in `from`'s block, and the day after them.
-inline fn days_in_block(from: Size, to: Size) -> (u64, Size) {
-  require from < to
-
-  start = from / 64 * 64
-  end = min(start + 64, to)
-  (mask_between(from % 64, end - start), end)
+  if to % 64 == 0 { return traps }
+  traps | @blocks[to / 64].occupied(first_trap, mask & bits_below(to % 64))
 }
