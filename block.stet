@@ -18,12 +18,21 @@ pub type Block {
     has_bit(@anywhere, bit) == any word in @by_trap { has_bit(word, bit) }
   }
 
+// Whether this trap had the species on this day of the block.
+pub spec fn Block.holds(self, trap: Int, bit: Int) -> Bool {
+  0 <= trap < @by_trap.size and has_bit(@by_trap[trap], bit)
+}
+
 pub fn Block.new() -> Block { Block { by_trap: [], anywhere: 0 } }
 
 // Returns the days on which this trap had the species.
 pub fn Block.word(self, trap: Size) -> u64 { @by_trap.get(trap) else 0 }
 
-pub fn Block.has(self, trap: Size, bit: Bit) -> Bool { is_set(@word(trap), bit) }
+pub fn Block.has(self, trap: Size, bit: Bit) -> Bool {
+  claim result == @holds(trap, bit)
+
+  is_set(@word(trap), bit)
+}
 
 // Looks at the 64 traps from `first_trap` on, and returns a bit for each, which is set if that trap
 // had the species on any of `days`.
@@ -41,6 +50,12 @@ pub inline fn Block.occupied(self, first_trap: Size, days: u64) -> u64 {
 // `traps` is the number of traps in the region.
 pub fn Block.add(edit self, trap: Size, bit: Bit, traps: Size) {
   require trap < traps
+  claim @by_trap.size == max(old @by_trap.size, traps)
+  claim every t: Int {
+    every b in 0..64 {
+      @holds(t, b) == ((old self).holds(t, b) or t == trap and b == bit)
+    }
+  }
 
   @by_trap.grow_to(traps, 0)
   @by_trap[trap] |= u64(1) << bit
@@ -48,6 +63,13 @@ pub fn Block.add(edit self, trap: Size, bit: Bit, traps: Size) {
 }
 
 pub fn Block.remove(edit self, trap: Size, bit: Bit) {
+  claim @by_trap.size == old @by_trap.size
+  claim every t: Int {
+    every b in 0..64 {
+      @holds(t, b) == ((old self).holds(t, b) and not (t == trap and b == bit))
+    }
+  }
+
   if not @has(trap, bit) { return }
   @by_trap[trap] &= ~(u64(1) << bit)
   if not @by_trap.any(word => is_set(word, bit)) { @anywhere &= ~(u64(1) << bit) }

@@ -12,18 +12,31 @@ pub type Presence { pub readonly traps: Size, pub readonly days: Size, blocks: L
   where blocks.size == (days + 63) / 64
   claim every each_block in @blocks { each_block.by_trap.size <= @traps }
 
+// Whether this trap had the species on this day.
+pub spec fn Presence.holds(self, trap: Int, day: Int) -> Bool {
+  0 <= day < @days and @blocks[day / 64].holds(trap, day % 64)
+}
+
 pub fn Presence.new(traps: Size, days: Size) -> Presence {
+  claim result.traps == traps and result.days == days
+  claim every trap: Int, day: Int { not result.holds(trap, day) }
+
   Presence { traps, days, blocks: List.filled((days + 63) / 64, Block.new()) }
 }
 
 pub fn Presence.has(self, trap: Size, day: Size) -> Bool {
   require day < @days
+  claim result == @holds(trap, day)
 
   @blocks[day / 64].has(trap, day % 64)
 }
 
 pub fn Presence.set(edit self, trap: Size, day: Size, is_present: Bool) {
   require trap < @traps, day < @days
+  claim @traps == old @traps and @days == old @days
+  claim every t: Int, d: Int {
+    @holds(t, d) == if t == trap and d == day { is_present } else { (old self).holds(t, d) }
+  }
 
   if is_present {
     @blocks[day / 64].add(trap, day % 64, @traps)

@@ -39,15 +39,28 @@ Refusal is Shown {
 
 // One season's records for all the traps of a region. A season may run for years.
 pub type Region { pub readonly traps: Size, pub readonly days: Size, by_species: List<Presence> }
+  claim every each_species in @by_species {
+    each_species.traps == @traps and each_species.days == @days
+  }
 
 // Returns a region with this many traps, a season of this many days, and no species yet.
-pub fn Region.new(traps: Size, days: Size) -> Region { Region { traps, days, by_species: [] } }
+pub fn Region.new(traps: Size, days: Size) -> Region {
+  claim result.traps == traps and result.days == days
+  claim every species: Species { not result.knows(species) }
+
+  Region { traps, days, by_species: [] }
+}
 
 // Returns every day of the season.
 pub fn Region.season(self) -> Days { Days { first: 0, count: @days } }
 
 // Adds a species that hasn't been seen anywhere yet.
 pub fn Region.add_species(edit self) -> Species {
+  claim @traps == old @traps and @days == old @days
+  claim not (old self).knows(result)
+  claim every s: Species { @knows(s) == (s == result or (old self).knows(s)) }
+  claim every s: Species, t: Int, d: Int { @holds(s, t, d) == (old self).holds(s, t, d) }
+
   @by_species.push(Presence.new(@traps, @days))
   Species(@by_species.size - 1)
 }
@@ -55,6 +68,16 @@ pub fn Region.add_species(edit self) -> Species {
 // Records that a species was in a trap on a day. Pass `is_present: false` to take that back.
 pub fn Region.set(edit self, species: Species, trap: Int, day: Int, is_present: Bool = true)
     fails Refusal {
+  claim succeeds == (@knows(species) and 0 <= trap < @traps and 0 <= day < @days)
+  claim if succeeds { @holds(species, trap, day) == is_present } else { identical(self, old self) }
+
+  // Nothing else changes.
+  claim @traps == old @traps and @days == old @days
+  claim every s: Species { @knows(s) == (old self).knows(s) }
+  claim every s: Species, t: Int, d: Int {
+    if s != species or t != trap or d != day { @holds(s, t, d) == (old self).holds(s, t, d) }
+  }
+
   @check_species(species)
   @check_trap(trap)
   @check_day(day)
@@ -63,6 +86,9 @@ pub fn Region.set(edit self, species: Species, trap: Int, day: Int, is_present: 
 
 // Returns whether a species was in a trap on a day.
 pub fn Region.was_present(self, species: Species, trap: Int, day: Int) -> Bool fails Refusal {
+  claim succeeds == (@knows(species) and 0 <= trap < @traps and 0 <= day < @days)
+  claim if succeeds { result == @holds(species, trap, day) }
+
   @check_species(species)
   @check_trap(trap)
   @check_day(day)
@@ -114,4 +140,14 @@ fn Region.check_days(self, days: Days) fails Refusal {
   if days.first < 0 { fail :before_season }
   if days.count < 0 { fail :negative_count }
   if days.count > @days - days.first { fail :past_season_end }
+}
+
+// The claims above are written in these terms, which are never compiled.
+
+// Whether this species has been added.
+pub spec fn Region.knows(self, species: Species) -> Bool { 0 <= Int(species) < @by_species.size }
+
+// Whether the region has a record of this species in this trap on this day.
+pub spec fn Region.holds(self, species: Species, trap: Int, day: Int) -> Bool {
+  @knows(species) and @by_species[Int(species)].holds(trap, day)
 }
