@@ -2,7 +2,7 @@
 //
 // Traps and days are taken to be in range here. trapbits.stet refuses those that aren't.
 
-part plain
+part plain, lemmas
 
 import masks
 import ./block { Block, all_bits, bits_below, bits_from }
@@ -15,6 +15,11 @@ pub type Presence { pub readonly traps: Size, pub readonly days: Size, blocks: L
 // Whether this trap had the species on this day.
 pub spec fn Presence.holds(self, trap: Int, day: Int) -> Bool {
   0 <= day < @days and @blocks[day / 64].holds(trap, day % 64)
+}
+
+// The number of days in `from..to` on which this trap had the species.
+pub spec fn Presence.days_held(self, trap: Int, from: Int, to: Int) -> Int {
+  range_list(from, to).count(day => @holds(trap, day))
 }
 
 pub fn Presence.new(traps: Size, days: Size) -> Presence {
@@ -48,16 +53,28 @@ pub fn Presence.set(edit self, trap: Size, day: Size, is_present: Bool) {
 // Counts the days in `from..to` on which this trap had the species.
 pub fn Presence.count_days(self, trap: Size, from: Size, to: Size) -> Int {
   require from <= to <= @days
-  tested claim same as Presence.plain_count_days
+  claim same as Presence.plain_count_days
+  claim result == @days_held(trap, from, to)
+
+  // At each day, this is what the day-by-day loop has counted so far.
+  prove every day in from..to + 1 {
+    Presence.plain_count_days.after(day - from).count == @days_held(trap, from, day)
+  }
 
   var count = 0, mask = bits_from(from % 64)
   for n in from / 64..to / 64 {
+    invariant mask == bits_from(max(from - 64 * n, 0))
+    invariant count == @days_held(trap, from, 64 * n)
+
+    proof @popcount_adds_days(trap, from, to, n, mask)
     count += (@blocks[n].word(trap) & mask).count_ones()
     mask = all_bits
   }
 
   if to % 64 == 0 { return count }
-  count + (@blocks[to / 64].word(trap) & mask & bits_below(to % 64)).count_ones()
+  mask &= bits_below(to % 64)
+  proof @popcount_adds_days(trap, from, to, to / 64, mask)
+  count + (@blocks[to / 64].word(trap) & mask).count_ones()
 }
 
 // Returns the earliest day in `from..to` on which any trap had the species.

@@ -97,6 +97,11 @@ pub fn Region.was_present(self, species: Species, trap: Int, day: Int) -> Bool f
 
 // Returns on how many of these days a species was in a trap.
 pub fn Region.days_seen(self, species: Species, trap: Int, days: Days) -> Int fails Refusal {
+  claim succeeds == (@knows(species) and 0 <= trap < @traps and @covers(days))
+  claim if succeeds {
+    result == range_list(days.first, days.end()).count(day => @holds(species, trap, day))
+  }
+
   @check_species(species)
   @check_trap(trap)
   @check_days(days)
@@ -146,6 +151,12 @@ fn Region.check_days(self, days: Days) fails Refusal {
 
 // Whether this species has been added.
 pub spec fn Region.knows(self, species: Species) -> Bool { 0 <= Int(species) < @by_species.size }
+
+// The day after the last of these days.
+pub spec fn Days.end(self) -> Int { @first + @count }
+
+// Whether these days lie inside the season.
+pub spec fn Region.covers(self, days: Days) -> Bool { 0 <= days.first <= days.end() <= @days }
 
 // Whether the region has a record of this species in this trap on this day.
 pub spec fn Region.holds(self, species: Species, trap: Int, day: Int) -> Bool {
