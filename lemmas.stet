@@ -59,3 +59,25 @@ proof fn one_more_bit(word: u64, bit: Int) {
 }
 
 proof fn popcount_counts_bits(word: u64) { claim word.count_ones() == ones_below(word, 64) }
+
+// A scan of block n stops on its first day in `from..to` with a sighting, or at its end.
+proof fn Presence.scan_finds_first_day(self, from: Size, to: Size, n: Int, mask: u64) {
+  require from <= to <= @days, 0 <= n < @blocks.size, selects(mask, n, from, to)
+
+  spec seen = @blocks[n].anywhere & mask
+  spec stop = 64 * n + seen.trailing_zeros()
+  claim if seen != 0 { from <= stop < to and @is_anywhere(stop) }
+  claim every day in max(from, 64 * n)..min(stop, to) { not @is_anywhere(day) }
+
+  prove every bit in 0..64 {
+    has_bit(@blocks[n].anywhere, bit) == any trap in 0..@traps { @blocks[n].holds(trap, bit) }
+  }
+
+  prove every bit in 0..64 {
+    has_bit(seen, bit) == (from <= 64 * n + bit < to and @is_anywhere(64 * n + bit))
+  }
+
+  prove seen == 0 or has_bit(seen, seen.trailing_zeros())
+  prove every bit in 0..seen.trailing_zeros() { not has_bit(seen, bit) }
+  prove every day in max(from, 64 * n)..min(stop, to) { not has_bit(seen, day - 64 * n) }
+}

@@ -49,6 +49,7 @@ fn Presence.plain_is_occupied(self, trap: Size, from: Size, to: Size) -> Bool {
 
 fn Presence.plain_is_anywhere(self, day: Size) -> Bool {
   require day < @days
+  claim result == @is_anywhere(day)
 
   for trap in 0..@traps {
     if @has(trap, day) { return true }

@@ -22,6 +22,11 @@ pub spec fn Presence.days_held(self, trap: Int, from: Int, to: Int) -> Int {
   range_list(from, to).count(day => @holds(trap, day))
 }
 
+// Whether any trap had the species on this day.
+pub spec fn Presence.is_anywhere(self, day: Int) -> Bool {
+  any trap in 0..@traps { @holds(trap, day) }
+}
+
 pub fn Presence.new(traps: Size, days: Size) -> Presence {
   claim result.traps == traps and result.days == days
   claim every trap: Int, day: Int { not result.holds(trap, day) }
@@ -80,17 +85,37 @@ pub fn Presence.count_days(self, trap: Size, from: Size, to: Size) -> Int {
 // Returns the earliest day in `from..to` on which any trap had the species.
 pub fn Presence.first_day(self, from: Size, to: Size) -> Int? {
   require from <= to <= @days
-  tested claim same as Presence.plain_first_day
+  claim same as Presence.plain_first_day
+  claim if result is some(day) { from <= day < to and @is_anywhere(day) }
+  claim every day in from..(result else to) { not @is_anywhere(day) }
 
   var mask = bits_from(from % 64)
   for n in from / 64..to / 64 {
+    invariant mask == bits_from(max(from - 64 * n, 0))
+    invariant every day in from..64 * n { not @is_anywhere(day) }
+
+    proof @scan_finds_first_day(from, to, n, mask)
     seen = @blocks[n].anywhere & mask
+
+    // The day-by-day loop gets as far as this scan does.
+    prove every day in from..64 * n + seen.trailing_zeros() + 1 {
+      Presence.plain_first_day.reaches(day - from)
+    }
+
     if seen != 0 { return 64 * n + seen.trailing_zeros() }
     mask = all_bits
   }
 
   if to % 64 == 0 { return none }
-  seen = @blocks[to / 64].anywhere & mask & bits_below(to % 64)
+  mask &= bits_below(to % 64)
+  proof @scan_finds_first_day(from, to, to / 64, mask)
+  seen = @blocks[to / 64].anywhere & mask
+
+  // It does so in the last block too.
+  prove every day in from..min(to / 64 * 64 + seen.trailing_zeros(), to) + 1 {
+    Presence.plain_first_day.reaches(day - from)
+  }
+
   if seen != 0 { to / 64 * 64 + seen.trailing_zeros() } else { none }
 }
 

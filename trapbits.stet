@@ -110,6 +110,18 @@ pub fn Region.days_seen(self, species: Species, trap: Int, days: Days) -> Int fa
 
 // Returns the earliest of these days on which a species was in any trap, or none if it was in none.
 pub fn Region.first_detection(self, species: Species, days: Days) -> Int? fails Refusal {
+  claim succeeds == (@knows(species) and @covers(days))
+  claim if succeeds and result is some(day) {
+    days.first <= day < days.end() and any trap in 0..@traps { @holds(species, trap, day) }
+  }
+
+  // No trap had it any earlier, or on any of the days if the result is none.
+  claim if succeeds {
+    every day in days.first..(result else days.end()) {
+      every trap in 0..@traps { not @holds(species, trap, day) }
+    }
+  }
+
   @check_species(species)
   @check_days(days)
   @by_species[Int(species)].first_day(days.first, days.first + days.count)
