@@ -23,10 +23,15 @@ pub spec fn Block.holds(self, trap: Int, bit: Int) -> Bool {
   0 <= trap < @by_trap.size and has_bit(@by_trap[trap], bit)
 }
 
+// Whether this trap had the species on any of the days in this mask.
+pub spec fn Block.holds_any(self, trap: Int, days: u64) -> Bool {
+  any bit in 0..64 { has_bit(days, bit) and @holds(trap, bit) }
+}
+
 pub fn Block.new() -> Block { Block { by_trap: [], anywhere: 0 } }
 
 // Returns the days on which this trap had the species.
-pub fn Block.word(self, trap: Size) -> u64 { @by_trap.get(trap) else 0 }
+pub fn Block.word(self, trap: Int) -> u64 { @by_trap.get(trap) else 0 }
 
 pub fn Block.has(self, trap: Size, bit: Bit) -> Bool {
   claim result == @holds(trap, bit)
@@ -37,6 +42,8 @@ pub fn Block.has(self, trap: Size, bit: Bit) -> Bool {
 // Looks at the 64 traps from `first_trap` on, and returns a bit for each, which is set if that trap
 // had the species on any of `days`.
 pub inline fn Block.occupied(self, first_trap: Size, days: u64) -> u64 {
+  claim every k in 0..64 { has_bit(result, k) == @holds_any(first_trap + k, days) }
+
   if @anywhere & days == 0 { return 0 }
 
   // With no bounds to test, this becomes a few vector instructions.

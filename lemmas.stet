@@ -81,3 +81,86 @@ proof fn Presence.scan_finds_first_day(self, from: Size, to: Size, n: Int, mask:
   prove every bit in 0..seen.trailing_zeros() { not has_bit(seen, bit) }
   prove every day in max(from, 64 * n)..min(stop, to) { not has_bit(seen, day - 64 * n) }
 }
+
+// A trap is occupied by the end of block n if it was before that block, or is in it.
+proof fn Presence.one_more_block(self, trap: Int, from: Size, to: Size, n: Int, mask: u64) {
+  require from <= to <= @days, 0 <= 64 * n < to, selects(mask, n, from, to)
+  claim @is_occupied(trap, from, min(64 * n + 64, to))
+    == (@is_occupied(trap, from, 64 * n) or @blocks[n].holds_any(trap, mask))
+
+  prove every bit in 0..64 {
+    (has_bit(mask, bit) and @blocks[n].holds(trap, bit))
+      == (from <= 64 * n + bit < to and @holds(trap, 64 * n + bit))
+  }
+
+  prove every day in max(from, 64 * n)..min(64 * n + 64, to) {
+    has_bit(mask, day - 64 * n) and @holds(trap, day) == @blocks[n].holds(trap, day - 64 * n)
+  }
+}
+
+proof fn Presence.one_more_trap(self, trap: Int, from: Int, to: Int) {
+  require 0 <= trap
+  claim @occupied_below(trap + 1, from, to)
+    == if @is_occupied(trap, from, to) {
+      @occupied_below(trap, from, to) + [trap]
+    } else {
+      @occupied_below(trap, from, to)
+    }
+}
+
+// Whether `left` has a bit for just the occupied traps from `next` on, of the 64 from `first_trap`.
+spec fn Presence.are_traps_left(
+  self,
+  left: u64,
+  first_trap: Int,
+  next: Int,
+  from: Int,
+  to: Int,
+) -> Bool {
+  every k in 0..64 {
+    has_bit(left, k) == (first_trap + k >= next and @is_occupied(first_trap + k, from, to))
+  }
+}
+
+// The first trap in `left` is the next one on the list.
+proof fn Presence.take_first_trap(
+  self,
+  left: u64,
+  first_trap: Size,
+  next: Int,
+  from: Int,
+  to: Int,
+) {
+  require left != 0, first_trap <= next, @are_traps_left(left, first_trap, next, from, to)
+
+  spec trap = first_trap + masks.first_set_bit(left)
+  claim next <= trap < min(first_trap + 64, @traps)
+  claim @occupied_below(trap + 1, from, to) == @occupied_below(next, from, to) + [trap]
+  claim @are_traps_left(masks.clear_first_set_bit(left), first_trap, trap + 1, from, to)
+
+  prove @is_occupied(trap, from, to) and next <= trap
+  @skip_empty_traps(left, first_trap, next, trap, from, to)
+  @one_more_trap(trap, from, to)
+}
+
+// The traps in `next..end` add nothing to the list, since their bits in `left` are clear.
+proof fn Presence.skip_empty_traps(
+  self,
+  left: u64,
+  first_trap: Size,
+  next: Int,
+  end: Int,
+  from: Int,
+  to: Int,
+) {
+  require first_trap <= next <= end <= first_trap + masks.first_set_bit(left)
+  require @are_traps_left(left, first_trap, next, from, to)
+  decreases end - next
+  claim @occupied_below(end, from, to) == @occupied_below(next, from, to)
+
+  if next < end {
+    @skip_empty_traps(left, first_trap, next, end - 1, from, to)
+    prove not has_bit(left, end - 1 - first_trap)
+    @one_more_trap(end - 1, from, to)
+  }
+}

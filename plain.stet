@@ -25,9 +25,15 @@ fn Presence.plain_first_day(self, from: Size, to: Size) -> Int? {
 
 fn Presence.plain_list_occupied(self, from: Size, to: Size, edit found: [Int]) -> Size {
   require from <= to <= @days, found.size >= @traps
+  claim result <= @traps and found[..result] == @occupied_below(@traps, from, to)
+  claim every i in result..found.size { found[i] == (old found)[i] }
 
   var count: Size = 0
   for trap in 0..@traps {
+    invariant count <= trap and found[..count] == @occupied_below(trap, from, to)
+    invariant every i in count..found.size { found[i] == (old found)[i] }
+
+    proof @one_more_trap(trap, from, to)
     if @plain_is_occupied(trap, from, to) {
       found[count] = trap
       count += 1
@@ -39,6 +45,7 @@ fn Presence.plain_list_occupied(self, from: Size, to: Size, edit found: [Int]) -
 
 fn Presence.plain_is_occupied(self, trap: Size, from: Size, to: Size) -> Bool {
   require from <= to <= @days
+  claim result == @is_occupied(trap, from, to)
 
   for day in from..to {
     if @has(trap, day) { return true }

@@ -27,6 +27,16 @@ pub spec fn Presence.is_anywhere(self, day: Int) -> Bool {
   any trap in 0..@traps { @holds(trap, day) }
 }
 
+// Whether this trap had the species on any day in `from..to`.
+pub spec fn Presence.is_occupied(self, trap: Int, from: Int, to: Int) -> Bool {
+  any day in from..to { @holds(trap, day) }
+}
+
+// The traps below `end` that had the species on any day in `from..to`.
+pub spec fn Presence.occupied_below(self, end: Int, from: Int, to: Int) -> [Int] {
+  range_list(0, end).filter(trap => @is_occupied(trap, from, to))
+}
+
 pub fn Presence.new(traps: Size, days: Size) -> Presence {
   claim result.traps == traps and result.days == days
   claim every trap: Int, day: Int { not result.holds(trap, day) }
@@ -123,20 +133,59 @@ pub fn Presence.first_day(self, from: Size, to: Size) -> Int? {
 // and returns how many there are.
 pub simd fn Presence.list_occupied(self, from: Size, to: Size, edit found: [Int]) -> Size {
   require from <= to <= @days, found.size >= @traps
-  tested claim same as Presence.plain_list_occupied
+  claim same as Presence.plain_list_occupied
+  claim result <= @traps and found[..result] == @occupied_below(@traps, from, to)
+  claim every i in result..found.size { found[i] == (old found)[i] }
 
   var count: Size = 0, first_trap: Size = 0
   while first_trap < @traps {
-    var left = @occupied(first_trap, from, to)
-    while left != 0 {
-      found[count] = first_trap + masks.first_set_bit(left)
-      count += 1
-      left = masks.clear_first_set_bit(left)
-    }
+    invariant count <= first_trap and count <= @traps
+    invariant found[..count] == @occupied_below(min(first_trap, @traps), from, to)
+    invariant every i in count..found.size { found[i] == (old found)[i] }
 
+    count = @append_occupied(first_trap, from, to, edit found, count)
     first_trap += 64
   }
 
+  count
+}
+
+// Adds the occupied ones of the 64 traps from `first_trap` on to the `listed` traps that `found`
+// has already, and returns the new total.
+inline fn Presence.append_occupied(
+  self,
+  first_trap: Size,
+  from: Size,
+  to: Size,
+  edit found: [Int],
+  listed: Size,
+) -> Size {
+  require from <= to <= @days, listed <= first_trap < @traps <= found.size
+  proved require found[..listed] == @occupied_below(first_trap, from, to)
+
+  spec end = min(first_trap + 64, @traps)
+  claim listed <= result <= first_trap + 64 and result <= @traps
+  claim found[..result] == @occupied_below(end, from, to)
+  claim every i in result..found.size { found[i] == (old found)[i] }
+
+  var count = listed, left = @occupied(first_trap, from, to)
+  spec var next = first_trap
+  while left != 0 {
+    invariant first_trap <= next <= end and listed <= count <= next
+    invariant found[..count] == @occupied_below(next, from, to)
+    invariant every i in count..found.size { found[i] == (old found)[i] }
+    invariant @are_traps_left(left, first_trap, next, from, to)
+
+    trap = first_trap + masks.first_set_bit(left)
+    proof @take_first_trap(left, first_trap, next, from, to)
+    spec next = trap + 1
+    prove count < found.size
+    found[count] = trap
+    count += 1
+    left = masks.clear_first_set_bit(left)
+  }
+
+  proof @skip_empty_traps(left, first_trap, next, end, from, to)
   count
 }
 
@@ -144,13 +193,34 @@ pub simd fn Presence.list_occupied(self, from: Size, to: Size, edit found: [Int]
 // had the species on any day in `from..to`.
 inline fn Presence.occupied(self, first_trap: Size, from: Size, to: Size) -> u64 {
   require from <= to <= @days
+  claim every k in 0..64 { has_bit(result, k) == @is_occupied(first_trap + k, from, to) }
 
   var traps: u64 = 0, mask = bits_from(from % 64)
   for n in from / 64..to / 64 {
+    invariant mask == bits_from(max(from - 64 * n, 0))
+    invariant every k in 0..64 {
+      has_bit(traps, k) == @is_occupied(first_trap + k, from, 64 * n)
+    }
+
+    prove every k in 0..64 {
+      @is_occupied(first_trap + k, from, 64 * n + 64)
+        == (has_bit(traps, k) or @blocks[n].holds_any(first_trap + k, mask))
+    } by {
+      @one_more_block(first_trap + k, from, to, n, mask)
+    }
+
     traps |= @blocks[n].occupied(first_trap, mask)
     mask = all_bits
   }
 
   if to % 64 == 0 { return traps }
-  traps | @blocks[to / 64].occupied(first_trap, mask & bits_below(to % 64))
+  mask &= bits_below(to % 64)
+  prove every k in 0..64 {
+    @is_occupied(first_trap + k, from, to)
+      == (has_bit(traps, k) or @blocks[to / 64].holds_any(first_trap + k, mask))
+  } by {
+    @one_more_block(first_trap + k, from, to, to / 64, mask)
+  }
+
+  traps | @blocks[to / 64].occupied(first_trap, mask)
 }

@@ -134,6 +134,16 @@ pub fn Region.first_detection(self, species: Species, days: Days) -> Int? fails 
 // traps, so make it once with `List.filled(region.traps, 0)`.
 pub fn Region.occupied_traps(self, species: Species, days: Days, edit buffer: [Int]) -> Int
     fails Refusal {
+  claim succeeds == (@knows(species) and @covers(days) and buffer.size >= @traps)
+  claim if succeeds {
+    0 <= result <= @traps
+      and buffer[..result]
+        == range_list(0, @traps)
+          .filter(trap => any day in days.first..days.end() { @holds(species, trap, day) })
+  }
+
+  claim if succeeds { buffer[result..] == (old buffer)[result..] } else { buffer == old buffer }
+
   @check_species(species)
   @check_days(days)
   if buffer.size < @traps { fail :small_buffer }
