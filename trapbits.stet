@@ -4,6 +4,8 @@
 
 pub module
 
+must not panic
+
 import ./presence { Presence }
 
 // A species' number in the region that it was added to. They count up from 0.
@@ -86,6 +88,8 @@ pub fn Region.set(edit self, species: Species, trap: Int, day: Int, is_present: 
 
 // Returns whether a species was in a trap on a day.
 pub fn Region.was_present(self, species: Species, trap: Int, day: Int) -> Bool fails Refusal {
+  claim never allocates
+  claim never frees
   claim succeeds == (@knows(species) and 0 <= trap < @traps and 0 <= day < @days)
   claim if succeeds { result == @holds(species, trap, day) }
 
@@ -97,6 +101,8 @@ pub fn Region.was_present(self, species: Species, trap: Int, day: Int) -> Bool f
 
 // Returns on how many of these days a species was in a trap.
 pub fn Region.days_seen(self, species: Species, trap: Int, days: Days) -> Int fails Refusal {
+  claim never allocates
+  claim never frees
   claim succeeds == (@knows(species) and 0 <= trap < @traps and @covers(days))
   claim if succeeds {
     result == range_list(days.first, days.end()).count(day => @holds(species, trap, day))
@@ -110,6 +116,8 @@ pub fn Region.days_seen(self, species: Species, trap: Int, days: Days) -> Int fa
 
 // Returns the earliest of these days on which a species was in any trap, or none if it was in none.
 pub fn Region.first_detection(self, species: Species, days: Days) -> Int? fails Refusal {
+  claim never allocates
+  claim never frees
   claim succeeds == (@knows(species) and @covers(days))
   claim if succeeds and result is some(day) {
     days.first <= day < days.end() and any trap in 0..@traps { @holds(species, trap, day) }
@@ -134,6 +142,8 @@ pub fn Region.first_detection(self, species: Species, days: Days) -> Int? fails 
 // traps, so make it once with `List.filled(region.traps, 0)`.
 pub fn Region.occupied_traps(self, species: Species, days: Days, edit buffer: [Int]) -> Int
     fails Refusal {
+  claim never allocates
+  claim never frees
   claim succeeds == (@knows(species) and @covers(days) and buffer.size >= @traps)
   claim if succeeds {
     0 <= result <= @traps
