@@ -37,25 +37,11 @@ proof fn Presence.bits_add_days(
   claim @days_held(trap, from, min(start + bits, to))
     == @days_held(trap, from, min(start, to)) + ones_below(seen, bits)
 
-  if bits > 0 {
-    @bits_add_days(trap, from, to, start, seen, bits - 1)
-    @one_more_day(trap, from, start + bits - 1)
-    one_more_bit(seen, bits - 1)
-  }
-}
-
-proof fn Presence.one_more_day(self, trap: Int, from: Int, day: Int) {
-  claim @days_held(trap, from, day + 1)
-    == @days_held(trap, from, day) + Int(from <= day and @holds(trap, day))
+  if bits > 0 { @bits_add_days(trap, from, to, start, seen, bits - 1) }
 }
 
 spec fn ones_below(word: u64, end: Int) -> Int {
   range_list(0, end).count(bit => has_bit(word, bit))
-}
-
-proof fn one_more_bit(word: u64, bit: Int) {
-  require 0 <= bit
-  claim ones_below(word, bit + 1) == ones_below(word, bit) + Int(has_bit(word, bit))
 }
 
 proof fn popcount_counts_bits(word: u64) { claim word.count_ones() == ones_below(word, 64) }
@@ -68,18 +54,6 @@ proof fn Presence.scan_finds_first_day(self, from: Size, to: Size, n: Int, mask:
   spec stop = 64 * n + seen.trailing_zeros()
   claim if seen != 0 { from <= stop < to and @is_anywhere(stop) }
   claim every day in max(from, 64 * n)..min(stop, to) { not @is_anywhere(day) }
-
-  prove every bit in 0..64 {
-    has_bit(@blocks[n].anywhere, bit) == any trap in 0..@traps { @blocks[n].holds(trap, bit) }
-  }
-
-  prove every bit in 0..64 {
-    has_bit(seen, bit) == (from <= 64 * n + bit < to and @is_anywhere(64 * n + bit))
-  }
-
-  prove seen == 0 or has_bit(seen, seen.trailing_zeros())
-  prove every bit in 0..seen.trailing_zeros() { not has_bit(seen, bit) }
-  prove every day in max(from, 64 * n)..min(stop, to) { not has_bit(seen, day - 64 * n) }
 }
 
 // A trap is occupied by the end of block n if it was before that block, or is in it.
@@ -92,20 +66,6 @@ proof fn Presence.one_more_block(self, trap: Int, from: Size, to: Size, n: Int, 
     (has_bit(mask, bit) and @blocks[n].holds(trap, bit))
       == (from <= 64 * n + bit < to and @holds(trap, 64 * n + bit))
   }
-
-  prove every day in max(from, 64 * n)..min(64 * n + 64, to) {
-    has_bit(mask, day - 64 * n) and @holds(trap, day) == @blocks[n].holds(trap, day - 64 * n)
-  }
-}
-
-proof fn Presence.one_more_trap(self, trap: Int, from: Int, to: Int) {
-  require 0 <= trap
-  claim @occupied_below(trap + 1, from, to)
-    == if @is_occupied(trap, from, to) {
-      @occupied_below(trap, from, to) + [trap]
-    } else {
-      @occupied_below(trap, from, to)
-    }
 }
 
 // Whether `left` has a bit for just the occupied traps from `next` on, of the 64 from `first_trap`.
@@ -138,9 +98,7 @@ proof fn Presence.take_first_trap(
   claim @occupied_below(trap + 1, from, to) == @occupied_below(next, from, to) + [trap]
   claim @are_traps_left(masks.clear_first_set_bit(left), first_trap, trap + 1, from, to)
 
-  prove @is_occupied(trap, from, to) and next <= trap
   @skip_empty_traps(left, first_trap, next, trap, from, to)
-  @one_more_trap(trap, from, to)
 }
 
 // The traps in `next..end` add nothing to the list, since their bits in `left` are clear.
@@ -161,6 +119,5 @@ proof fn Presence.skip_empty_traps(
   if next < end {
     @skip_empty_traps(left, first_trap, next, end - 1, from, to)
     prove not has_bit(left, end - 1 - first_trap)
-    @one_more_trap(end - 1, from, to)
   }
 }

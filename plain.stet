@@ -30,10 +30,6 @@ fn Presence.plain_list_occupied(self, from: Size, to: Size, edit found: [Int]) -
 
   var count: Size = 0
   for trap in 0..@traps {
-    invariant count <= trap and found[..count] == @occupied_below(trap, from, to)
-    invariant every i in count..found.size { found[i] == (old found)[i] }
-
-    proof @one_more_trap(trap, from, to)
     if @plain_is_occupied(trap, from, to) {
       found[count] = trap
       count += 1

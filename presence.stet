@@ -139,9 +139,7 @@ pub simd fn Presence.list_occupied(self, from: Size, to: Size, edit found: [Int]
 
   var count: Size = 0, first_trap: Size = 0
   while first_trap < @traps {
-    invariant count <= first_trap and count <= @traps
     invariant found[..count] == @occupied_below(min(first_trap, @traps), from, to)
-    invariant every i in count..found.size { found[i] == (old found)[i] }
 
     count = @append_occupied(first_trap, from, to, edit found, count)
     first_trap += 64
@@ -171,15 +169,13 @@ inline fn Presence.append_occupied(
   var count = listed, left = @occupied(first_trap, from, to)
   spec var next = first_trap
   while left != 0 {
-    invariant first_trap <= next <= end and listed <= count <= next
+    // The occupied traps before `next` have been listed, and the others are still in `left`.
     invariant found[..count] == @occupied_below(next, from, to)
-    invariant every i in count..found.size { found[i] == (old found)[i] }
     invariant @are_traps_left(left, first_trap, next, from, to)
 
     trap = first_trap + masks.first_set_bit(left)
     proof @take_first_trap(left, first_trap, next, from, to)
     spec next = trap + 1
-    prove count < found.size
     found[count] = trap
     count += 1
     left = masks.clear_first_set_bit(left)
