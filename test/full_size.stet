@@ -1,0 +1,65 @@
+// Checks the built package on ten years of records from 5,000 traps, against a plain list of Bools.
+
+import random
+import trapbits { Days, Region, Species, week_from }
+
+const traps = 5000
+const season_days = 3653
+
+// `is_seen` has a list of days for each trap.
+data Survey { region: Region, species: Species, is_seen: List<List<Bool>> }
+
+// Makes this many sightings at random, and a tenth as many corrections.
+fn random_survey(edit rng: random.Rng, sightings: Int) -> Survey {
+  var region = Region.new(traps, season_days)
+  var is_seen = List.filled(traps, List.filled(season_days, false))
+  species = region.add_species()
+  records = List.filled_by(sightings, _ => (rng.below(traps), rng.below(season_days)))
+  for (trap, day) in records {
+    region.set(species, trap, day)
+    is_seen[trap][day] = true
+  }
+
+  for (trap, day) in records[..sightings / 10] {
+    region.set(species, trap, day, is_present: false)
+    is_seen[trap][day] = false
+  }
+
+  Survey { region, species, is_seen }
+}
+
+fn Survey.check(self, days: Days) {
+  var occupied = List<Int>(), first_days = List<Int>()
+  for trap, history in @is_seen {
+    seen = history[days.first..days.first + days.count]
+    if @region.days_seen(@species, trap, days) != seen.count(it => it) {
+      panic("wrong count for trap {trap} in {days}")
+    }
+
+    if seen.find(true) is some(offset) {
+      occupied.push(trap)
+      first_days.push(days.first + offset)
+    }
+  }
+
+  if @region.first_detection(@species, days) != first_days.min() {
+    panic("wrong first detection in {days}")
+  }
+
+  var buffer = List.filled(traps, 0)
+  count = @region.occupied_traps(@species, days, edit buffer)
+  if buffer[..count] != occupied { panic("wrong traps in {days}") }
+}
+
+fn main() {
+  var rng = random.new(1)
+  for sightings in [30, 20_000, 2_000_000] {
+    survey = random_survey(edit rng, sightings)
+    survey.check(survey.region.season())
+    for week in 0..season_days / 7 { survey.check(week_from(7 * week)) }
+    for _ in 0..10 {
+      first = rng.below(season_days)
+      survey.check(Days { first, count: rng.below(season_days - first + 1) })
+    }
+  }
+}
