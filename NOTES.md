@@ -17,3 +17,12 @@
 4. Recording or correcting one day never changes the answer for another day, trap or species.
 5. A question about days past the season's end is refused, and one about days inside it is answered.
 6. A query never allocates or frees memory.
+
+## Other rules
+- A week is any seven days in a row. The caller picks its first day.
+- A range of no days is answered, with nothing found, if it starts in the season or right at its end.
+- A day that was never recorded counts as absent, whether or not the trap was checked.
+- Recording a sighting twice, or taking back one that isn't there, changes nothing and isn't refused.
+- Species are numbered from 0 in the order they're added, so a `Species` from another region means
+  whichever has that number here.
+- A region's number of traps and of days are fixed when it's made.
