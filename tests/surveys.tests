@@ -1,0 +1,113 @@
+// Compares the package with a list of Bools, on generated surveys that vary in size, in where and
+// when the species lives, and in the order that its sightings are recorded.
+
+import random
+import trapbits { Days, Region, Species }
+
+data Sighting { trap: Int, day: Int }
+
+// `is_seen` has a list of days for each trap.
+data Survey { region: Region, species: Species, is_seen: List<List<Bool>> }
+
+type Order = by_day | by_day_with_late_reports | backward | by_trap | shuffled
+
+fn Survey.new(traps: Size, days: Size) -> Survey {
+  var region = Region.new(traps, days)
+  species = region.add_species()
+  Survey { region, species, is_seen: List.filled(traps, List.filled(days, false)) }
+}
+
+fn Survey.set(edit self, sighting: Sighting, is_present: Bool) {
+  @region.set(@species, sighting.trap, sighting.day, is_present)
+  @is_seen[sighting.trap][sighting.day] = is_present
+}
+
+fn Survey.expect_plain_answers(self, days: Days) {
+  var occupied = List<Int>(), first_days = List<Int>()
+  for trap, history in @is_seen {
+    seen = history[days.first..days.first + days.count]
+    expect @region.days_seen(@species, trap, days) == seen.count(it => it)
+    if seen.find(true) is some(offset) {
+      occupied.push(trap)
+      first_days.push(days.first + offset)
+    }
+  }
+
+  expect @region.first_detection(@species, days) == first_days.min()
+
+  // The part of the buffer that isn't needed has to be left alone.
+  before = List.filled_by(@region.traps + days.first % 2 * 20, i => -1 - i)
+  var buffer = copy before
+  count = @region.occupied_traps(@species, days, edit buffer)
+  expect buffer == occupied + before[occupied.size..] and count == occupied.size
+}
+
+fn Survey.expect_plain_answers_at_random(self, edit rng: random.Rng) {
+  @expect_plain_answers(@region.season())
+  for longest in [1, 7, 70, @region.days] {
+    first = rng.below(@region.days)
+    @expect_plain_answers(Days { first, count: min(rng.below(longest) + 1, @region.days - first) })
+  }
+
+  trap = rng.below(@region.traps)
+  for day, is_seen in @is_seen[trap] { expect @region.was_present(@species, trap, day) == is_seen }
+}
+
+// The species lives in one stretch of traps, and flies on some of every 100 days.
+fn random_sightings(edit rng: random.Rng, traps: Int, days: Int, order: Order) -> List<Sighting> {
+  first_trap = rng.below(2) * rng.below(traps)
+  stretch = traps - first_trap - rng.below(2) * rng.below(traps - first_trap)
+  flight = 1 + rng.below(100)
+  var sightings = List.filled_by(1 << rng.below(12), _ => Sighting {
+    trap: first_trap + rng.below(stretch),
+    day: rng.below(days),
+  })
+
+  sightings.retain(it => it.day % 100 < flight)
+  match order {
+    :by_day => sightings.sort_by(it => it.day)
+    :by_day_with_late_reports => {
+      sightings.sort_by(it => it.day)
+      for _ in 0..3 {
+        late = Sighting { trap: rng.below(traps), day: rng.below(days) }
+        sightings.insert(rng.below(sightings.size + 1), late)
+      }
+    }
+    :backward => sightings.sort_by(it => (-it.day, -it.trap))
+    :by_trap => sightings.sort_by(it => (it.trap, it.day))
+    :shuffled => {}
+  }
+
+  sightings
+}
+
+fn run_survey(seed: u32, traps: Size, days: Size, order: Order) {
+  var rng = random.new(seed), survey = Survey.new(traps, days)
+  sightings = random_sightings(edit rng, traps, days, order)
+  for i, sighting in sightings {
+    survey.set(sighting, true)
+    if rng.below(8) == 0 { survey.set(sightings[max(i - rng.below(3), 0)], false) }
+    if i == sightings.size / 2 { survey.expect_plain_answers_at_random(edit rng) }
+  }
+
+  survey.expect_plain_answers_at_random(edit rng)
+
+  // The earliest days turn out to be misidentified.
+  first_good_day = rng.below(days + 1)
+  for sighting in sightings {
+    if sighting.day < first_good_day { survey.set(sighting, false) }
+  }
+
+  survey.expect_plain_answers_at_random(edit rng)
+}
+
+test "generated surveys agree with a list of Bools" (seed: u32, traps: u8, days: u8, order: Order) {
+  set_time_limit(120s)
+  run_survey(seed, traps: 1 + Int(traps), days: 1 + Int(days), order)
+}
+
+test "wide and long surveys agree with a list of Bools" {
+  set_time_limit(120s)
+  (traps, days) = each((1200, 210), (3, 1500), (192, 640))
+  run_survey(seed: u32(each(0..4)), traps, days, each(Order.all))
+}
