@@ -1,20 +1,51 @@
 // Where and when one species was seen, as one bit for each trap and day.
 //
+// Most species are absent from most traps for most of the year, so the bits are kept in a Grid that
+// only has slots for some traps and columns for some days. Both are in order, so a trap's slot and
+// a day's column are their ranks among those that have one, and a range of days is a range of
+// columns.
+//
 // Traps and days are taken to be in range here. trapbits.stet refuses those that aren't.
 
-part plain, lemmas
+part plain
 
-import masks
-import ./block { Block, all_bits, bits_below, bits_from }
+import ./bits { all_bits, bits_below, bits_from, is_set, only_bit }
+import ./grid { Grid }
+import ./ranked { RankedSet }
 
-// Block n has the days from 64 * n to 64 * n + 63.
-pub type Presence { pub readonly traps: Size, pub readonly days: Size, blocks: List<Block> }
-  where blocks.size == (days + 63) / 64
-  claim every each_block in @blocks { each_block.by_trap.size <= @traps }
+// Slots are given out one at a time to this many traps at most, since each moves the later ones.
+const most_scattered = 256
+
+// A grid of up to this many bits is quick enough to copy that it's widened with no slots to spare.
+const small_grid_bits = 1 << 16
+
+pub type Presence {
+  pub readonly traps: Size,
+  pub readonly days: Size,
+  // At first these are just the traps that have had the species. Once there are many, they're a
+  // stretch of traps with no gaps, and `stretch_start` is the first of them.
+  slot_traps: RankedSet,
+  stretch_start: Size?,
+  column_days: RankedSet,
+  grid: Grid,
+  // A bit for each day on which any trap had the species, so that a first detection needn't read
+  // the grid.
+  anywhere: List<u64>,
+} where anywhere.size == (days + 63) / 64
+  claim @grid.slots == @slot_traps.size == @slot_traps.rank(@traps)
+  claim @grid.columns() == @column_days.size
+  claim if @stretch_start is some(start) {
+    @grid.slots > 0 and every slot in 0..@grid.slots { @slot_traps.member(slot) == start + slot }
+  }
+
+  claim every day in 0..@days {
+    is_set(@anywhere[day / 64], day % 64)
+      == (@column_days.has(day) and @grid.is_in_use(@column_days.rank(day)))
+  }
 
 // Whether this trap had the species on this day.
 pub spec fn Presence.holds(self, trap: Int, day: Int) -> Bool {
-  0 <= day < @days and @blocks[day / 64].holds(trap, day % 64)
+  0 <= trap < @traps and 0 <= day < @days and @has(trap, day)
 }
 
 // The number of days in `from..to` on which this trap had the species.
@@ -41,182 +72,132 @@ pub fn Presence.new(traps: Size, days: Size) -> Presence {
   claim result.traps == traps and result.days == days
   claim every trap: Int, day: Int { not result.holds(trap, day) }
 
-  Presence { traps, days, blocks: List.filled((days + 63) / 64, Block.new()) }
+  Presence {
+    traps,
+    days,
+    slot_traps: RankedSet.new(),
+    stretch_start: none,
+    column_days: RankedSet.new(),
+    grid: Grid.new(),
+    anywhere: List.filled((days + 63) / 64, u64(0)),
+  }
 }
 
 pub fn Presence.has(self, trap: Size, day: Size) -> Bool {
   require day < @days
-  claim result == @holds(trap, day)
 
-  @blocks[day / 64].has(trap, day % 64)
+  @slot_traps.has(trap)
+    and @column_days.has(day)
+    and @grid.has(@slot_traps.rank(trap), @column_days.rank(day))
 }
 
 pub fn Presence.set(edit self, trap: Size, day: Size, is_present: Bool) {
   require trap < @traps, day < @days
   claim @traps == old @traps and @days == old @days
-  claim every t: Int, d: Int {
+  tested claim every t: Int, d: Int {
     @holds(t, d) == if t == trap and d == day { is_present } else { (old self).holds(t, d) }
   }
 
-  if is_present {
-    @blocks[day / 64].add(trap, day % 64, @traps)
+  if is_present { @add(trap, day) } else { @remove(trap, day) }
+}
+
+fn Presence.add(edit self, trap: Size, day: Size) {
+  require trap < @traps, day < @days
+
+  if not @slot_traps.has(trap) { @make_slot(trap) }
+  if not @column_days.has(day) { @make_column(day) }
+  @grid.add(@slot_traps.rank(trap), @column_days.rank(day))
+  @anywhere[day / 64] |= only_bit(day % 64)
+}
+
+fn Presence.remove(edit self, trap: Size, day: Size) {
+  require day < @days
+
+  if not @has(trap, day) { return }
+  column = @column_days.rank(day)
+  @grid.remove(@slot_traps.rank(trap), column)
+  if not @grid.is_in_use(column) { @anywhere[day / 64] &= ~only_bit(day % 64) }
+}
+
+fn Presence.make_slot(edit self, trap: Size) {
+  require trap < @traps
+
+  if @stretch_start is none and @grid.slots < min(1 + @traps / 32, most_scattered) {
+    @grid.insert_slot(@slot_traps.rank(trap))
+    @slot_traps.add(trap)
   } else {
-    @blocks[day / 64].remove(trap, day % 64)
+    @stretch_to(trap)
   }
+}
+
+// Gives a slot to this trap, and to each that lies between it and those that have one.
+fn Presence.stretch_to(edit self, trap: Size) {
+  require trap < @traps
+
+  // Spare slots keep the total copying in proportion to the grid's final size.
+  spare = if @grid.slots * @grid.columns() <= small_grid_bits { 0 } else { @grid.slots / 8 }
+  first = @slot_traps.member(0)
+  last = @slot_traps.member(@slot_traps.size - 1)
+  start = if trap < first { max(trap - spare, 0) } else { first }
+  end = if trap > last { min(trap + 1 + spare, @traps) } else { last + 1 }
+
+  if @stretch_start is none {
+    @grid.spread(end - start, slot => @slot_traps.member(slot) - start)
+  } else {
+    @grid.spread(end - start, slot => first - start + slot)
+  }
+
+  @slot_traps = RankedSet.of_range(start, end)
+  @stretch_start = start
+}
+
+fn Presence.make_column(edit self, day: Size) {
+  @grid.insert_band(@column_days.rank(day) / 64)
+  @column_days.add_whole_word(day)
 }
 
 // Counts the days in `from..to` on which this trap had the species.
 pub fn Presence.count_days(self, trap: Size, from: Size, to: Size) -> Int {
   require from <= to <= @days
-  claim same as Presence.plain_count_days
-  claim result == @days_held(trap, from, to)
+  tested claim same as Presence.plain_count_days
+  tested claim result == @days_held(trap, from, to)
 
-  // At each day, this is what the day-by-day loop has counted so far.
-  prove every day in from..to + 1 {
-    Presence.plain_count_days.after(day - from).count == @days_held(trap, from, day)
-  }
-
-  var count = 0, mask = bits_from(from % 64)
-  for n in from / 64..to / 64 {
-    invariant mask == bits_from(max(from - 64 * n, 0))
-    invariant count == @days_held(trap, from, 64 * n)
-
-    proof @popcount_adds_days(trap, from, to, n, mask)
-    count += (@blocks[n].word(trap) & mask).count_ones()
-    mask = all_bits
-  }
-
-  if to % 64 == 0 { return count }
-  mask &= bits_below(to % 64)
-  proof @popcount_adds_days(trap, from, to, to / 64, mask)
-  count + (@blocks[to / 64].word(trap) & mask).count_ones()
+  if not @slot_traps.has(trap) { return 0 }
+  @grid.count(@slot_traps.rank(trap), @column_days.rank(from), @column_days.rank(to))
 }
 
 // Returns the earliest day in `from..to` on which any trap had the species.
 pub fn Presence.first_day(self, from: Size, to: Size) -> Int? {
   require from <= to <= @days
-  claim same as Presence.plain_first_day
-  claim if result is some(day) { from <= day < to and @is_anywhere(day) }
-  claim every day in from..(result else to) { not @is_anywhere(day) }
+  tested claim same as Presence.plain_first_day
+  tested claim if result is some(day) { from <= day < to and @is_anywhere(day) }
+  tested claim every day in from..(result else to) { not @is_anywhere(day) }
 
   var mask = bits_from(from % 64)
   for n in from / 64..to / 64 {
-    invariant mask == bits_from(max(from - 64 * n, 0))
-    invariant every day in from..64 * n { not @is_anywhere(day) }
-
-    proof @scan_finds_first_day(from, to, n, mask)
-    seen = @blocks[n].anywhere & mask
-
-    // The day-by-day loop gets as far as this scan does.
-    prove every day in from..64 * n + seen.trailing_zeros() + 1 {
-      Presence.plain_first_day.reaches(day - from)
-    }
-
+    seen = @anywhere[n] & mask
     if seen != 0 { return 64 * n + seen.trailing_zeros() }
     mask = all_bits
   }
 
   if to % 64 == 0 { return none }
-  mask &= bits_below(to % 64)
-  proof @scan_finds_first_day(from, to, to / 64, mask)
-  seen = @blocks[to / 64].anywhere & mask
-
-  // It does so in the last block too.
-  prove every day in from..min(to / 64 * 64 + seen.trailing_zeros(), to) + 1 {
-    Presence.plain_first_day.reaches(day - from)
-  }
-
+  seen = @anywhere[to / 64] & mask & bits_below(to % 64)
   if seen != 0 { to / 64 * 64 + seen.trailing_zeros() } else { none }
 }
 
 // Writes the traps that had the species on any day in `from..to` at the start of `found`, in order,
 // and returns how many there are.
-pub simd fn Presence.list_occupied(self, from: Size, to: Size, edit found: [Int]) -> Size {
+pub fn Presence.list_occupied(self, from: Size, to: Size, edit found: [Int]) -> Size {
   require from <= to <= @days, found.size >= @traps
-  claim same as Presence.plain_list_occupied
-  claim result <= @traps and found[..result] == @occupied_below(@traps, from, to)
-  claim every i in result..found.size { found[i] == (old found)[i] }
+  tested claim same as Presence.plain_list_occupied
+  tested claim result <= @traps and found[..result] == @occupied_below(@traps, from, to)
+  tested claim every i in result..found.size { found[i] == (old found)[i] }
 
-  var count: Size = 0, first_trap: Size = 0
-  while first_trap < @traps {
-    invariant found[..count] == @occupied_below(min(first_trap, @traps), from, to)
-
-    count = @append_occupied(first_trap, from, to, edit found, count)
-    first_trap += 64
+  columns = (@column_days.rank(from), @column_days.rank(to))
+  count = @grid.list_occupied(columns.0, columns.1, offset: @stretch_start else 0, edit found)
+  if @stretch_start is none {
+    for edit slot in found[..count] { slot = @slot_traps.member(slot) }
   }
 
   count
-}
-
-// Adds the occupied ones of the 64 traps from `first_trap` on to the `listed` traps that `found`
-// has already, and returns the new total.
-inline fn Presence.append_occupied(
-  self,
-  first_trap: Size,
-  from: Size,
-  to: Size,
-  edit found: [Int],
-  listed: Size,
-) -> Size {
-  require from <= to <= @days, listed <= first_trap < @traps <= found.size
-  proved require found[..listed] == @occupied_below(first_trap, from, to)
-
-  spec end = min(first_trap + 64, @traps)
-  claim listed <= result <= first_trap + 64 and result <= @traps
-  claim found[..result] == @occupied_below(end, from, to)
-  claim every i in result..found.size { found[i] == (old found)[i] }
-
-  var count = listed, left = @occupied(first_trap, from, to)
-  spec var next = first_trap
-  while left != 0 {
-    // The occupied traps before `next` have been listed, and the others are still in `left`.
-    invariant found[..count] == @occupied_below(next, from, to)
-    invariant @are_traps_left(left, first_trap, next, from, to)
-
-    trap = first_trap + masks.first_set_bit(left)
-    proof @take_first_trap(left, first_trap, next, from, to)
-    spec next = trap + 1
-    found[count] = trap
-    count += 1
-    left = masks.clear_first_set_bit(left)
-  }
-
-  proof @skip_empty_traps(left, first_trap, next, end, from, to)
-  count
-}
-
-// Looks at the 64 traps from `first_trap` on, and returns a bit for each, which is set if that trap
-// had the species on any day in `from..to`.
-inline fn Presence.occupied(self, first_trap: Size, from: Size, to: Size) -> u64 {
-  require from <= to <= @days
-  claim every k in 0..64 { has_bit(result, k) == @is_occupied(first_trap + k, from, to) }
-
-  var traps: u64 = 0, mask = bits_from(from % 64)
-  for n in from / 64..to / 64 {
-    invariant mask == bits_from(max(from - 64 * n, 0))
-    invariant every k in 0..64 {
-      has_bit(traps, k) == @is_occupied(first_trap + k, from, 64 * n)
-    }
-
-    prove every k in 0..64 {
-      @is_occupied(first_trap + k, from, 64 * n + 64)
-        == (has_bit(traps, k) or @blocks[n].holds_any(first_trap + k, mask))
-    } by {
-      @one_more_block(first_trap + k, from, to, n, mask)
-    }
-
-    traps |= @blocks[n].occupied(first_trap, mask)
-    mask = all_bits
-  }
-
-  if to % 64 == 0 { return traps }
-  mask &= bits_below(to % 64)
-  prove every k in 0..64 {
-    @is_occupied(first_trap + k, from, to)
-      == (has_bit(traps, k) or @blocks[to / 64].holds_any(first_trap + k, mask))
-  } by {
-    @one_more_block(first_trap + k, from, to, to / 64, mask)
-  }
-
-  traps | @blocks[to / 64].occupied(first_trap, mask)
 }

@@ -1,0 +1,113 @@
+// A table of bits, with a slot for each trap and a column for each day that a species needs.
+//
+// A slot's 64 columns in a row are one word, with the first in the lowest bit. A band has that word
+// for every slot, side by side, so that one day's records are close together in memory.
+
+import masks
+import ./bits { all_bits, bits_below, bits_from, is_set, only_bit }
+
+// Band n has the columns from 64 * n to 64 * n + 63.
+pub type Grid { pub readonly slots: Size, bands: List<List<u64>> }
+  claim every band in @bands { band.size == @slots }
+
+pub fn Grid.new() -> Grid { Grid { slots: 0, bands: [] } }
+
+pub fn Grid.columns(self) -> Int { 64 * @bands.size }
+
+pub fn Grid.has(self, slot: Size, column: Size) -> Bool {
+  is_set(@bands[column / 64][slot], column % 64)
+}
+
+pub fn Grid.add(edit self, slot: Size, column: Size) {
+  @bands[column / 64][slot] |= only_bit(column % 64)
+}
+
+pub fn Grid.remove(edit self, slot: Size, column: Size) {
+  @bands[column / 64][slot] &= ~only_bit(column % 64)
+}
+
+// Returns whether any slot has a bit in this column.
+pub fn Grid.is_in_use(self, column: Size) -> Bool {
+  @bands[column / 64].any(word => is_set(word, column % 64))
+}
+
+// Makes 64 empty columns in front of band n.
+pub fn Grid.insert_band(edit self, n: Size) { @bands.insert(n, List.filled(@slots, u64(0))) }
+
+// Makes an empty slot in front of this one.
+pub fn Grid.insert_slot(edit self, slot: Size) {
+  for edit band in @bands { band.insert(slot, 0) }
+  @slots += 1
+}
+
+// Changes the number of slots, and moves each old one to where `new_slot` says.
+pub fn Grid.spread(edit self, slots: Size, new_slot: fn(Size) -> Size) {
+  for edit band in @bands {
+    var wider = List.filled(slots, u64(0))
+    for slot, word in band { wider[new_slot(slot)] = word }
+    band = wider
+  }
+
+  @slots = slots
+}
+
+// Counts this slot's bits in the columns `from..to`.
+pub fn Grid.count(self, slot: Size, from: Size, to: Size) -> Int {
+  if from >= to { return 0 }
+
+  last = to - 1
+  var count = 0, word = @bands[from / 64][slot] & bits_from(from % 64)
+  for band in @bands[from / 64 + 1..=last / 64] {
+    count += word.count_ones()
+    word = band[slot]
+  }
+
+  count + (word <<% (63 - last % 64)).count_ones()
+}
+
+// Writes the slots that have a bit in the columns `from..to` at the start of `found`, in order and
+// with `offset` added to each, and returns how many there are.
+pub simd fn Grid.list_occupied(
+  self,
+  from: Size,
+  to: Size,
+  offset: Size,
+  edit found: [Int],
+) -> Size {
+  if from >= to { return 0 }
+
+  var count: Size = 0
+  for first in 0..@slots by 64 {
+    var left = @occupied(first, from, to)
+    while left != 0 {
+      found[count] = offset + first + masks.first_set_bit(left)
+      count += 1
+      left = masks.clear_first_set_bit(left)
+    }
+  }
+
+  count
+}
+
+// Looks at the 64 slots from `first` on, and returns a bit for each, which is set if that slot has
+// a bit in the columns `from..to`.
+inline fn Grid.occupied(self, first: Size, from: Size, to: Size) -> u64 {
+  var slots: u64 = 0, mask = bits_from(from % 64)
+  for band in @bands[from / 64..to / 64] {
+    slots |= overlapping(band[first..], mask)
+    mask = all_bits
+  }
+
+  if to % 64 == 0 { return slots }
+  slots | overlapping(@bands[to / 64][first..], mask & bits_below(to % 64))
+}
+
+// Returns a bit for each of the first 64 words, which is set if that word has a bit of `mask`.
+inline fn overlapping(words: [u64], mask: u64) -> u64 {
+  // With no bounds to test, this becomes a few vector instructions.
+  if words.size >= 64 { return masks.bitmask_x64(k => words[k] & mask != 0) }
+
+  var found: u64 = 0
+  for k, word in words { found |= u64(word & mask != 0) << k }
+  found
+}

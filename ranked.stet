@@ -1,0 +1,73 @@
+// A bitset that can also say, with one popcount, how many of its members are below a number.
+
+import masks
+import ./bits { all_bits, bits_below, bits_from, is_set, only_bit }
+
+// Group n has a bit for each number from 64 * n to 64 * n + 63. `before` counts the members of the
+// earlier groups.
+data Group { members: u64, before: Size }
+
+// The groups stop after the last one that has a member.
+pub type RankedSet { groups: List<Group>, pub readonly size: Size }
+  claim is_counted(@groups, @size)
+
+// Whether each group's `before` is right, and `size` counts the members of them all.
+spec fn is_counted(groups: [Group], size: Int) -> Bool {
+  before_group(groups, size, 0) == 0 and every n in 0..groups.size {
+    before_group(groups, size, n + 1) == groups[n].before + groups[n].members.count_ones()
+  }
+}
+
+spec fn before_group(groups: [Group], size: Int, n: Int) -> Int {
+  if 0 <= n < groups.size { groups[n].before } else { size }
+}
+
+pub fn RankedSet.new() -> RankedSet { RankedSet { groups: [], size: 0 } }
+
+// Returns the set of the numbers in `from..to`.
+pub fn RankedSet.of_range(from: Size, to: Size) -> RankedSet {
+  require from < to
+
+  groups = List.filled_by(to.ceil_div(64), n => {
+    before = (64 * n).clamp(from, to) - from
+    if n < from / 64 { return Group { members: 0, before } }
+    from_start = if n == from / 64 { bits_from(from % 64) } else { all_bits }
+    to_end = if n == to / 64 { bits_below(to % 64) } else { all_bits }
+    Group { members: from_start & to_end, before }
+  })
+
+  RankedSet { groups, size: to - from }
+}
+
+pub fn RankedSet.has(self, number: Size) -> Bool {
+  @groups.get(number / 64) is some(group) and is_set(group.members, number % 64)
+}
+
+// Returns how many members are less than this number.
+pub fn RankedSet.rank(self, number: Size) -> Size {
+  group = @groups.get(number / 64) else return @size
+  group.before + (group.members & bits_below(number % 64)).count_ones()
+}
+
+// Returns the member that has this rank.
+pub fn RankedSet.member(self, rank: Size) -> Size {
+  require rank < @size
+
+  n = @groups.partition_point(group => group.before <= rank) - 1
+  var members = @groups[n].members
+  for _ in @groups[n].before..rank { members = masks.clear_first_set_bit(members) }
+  64 * n + masks.first_set_bit(members)
+}
+
+pub fn RankedSet.add(edit self, number: Size) { @add_to_group(number / 64, only_bit(number % 64)) }
+
+// Adds this number and the 63 others that share its word.
+pub fn RankedSet.add_whole_word(edit self, number: Size) { @add_to_group(number / 64, all_bits) }
+
+fn RankedSet.add_to_group(edit self, n: Size, members: u64) {
+  @groups.grow_to(n + 1, Group { members: 0, before: @size })
+  added = (members & ~@groups[n].members).count_ones()
+  @groups[n].members |= members
+  for edit group in @groups[n + 1..] { group.before += added }
+  @size += added
+}
