@@ -18,6 +18,23 @@ pub fn Grid.has(self, slot: Size, column: Size) -> Bool {
   is_set(@bands[column / 64][slot], column % 64)
 }
 
+// Where a column is, worked out once so that it can be used for many slots.
+pub data Column { band: Int, mask: u64 }
+
+pub const no_column = Column { band: -1, mask: 0 }
+
+pub fn Column.at(column: Size) -> Column {
+  Column { band: column / 64, mask: only_bit(column % 64) }
+}
+
+// Sets a bit, or returns false if there's no such slot or column.
+pub inline fn Grid.try_add(edit self, slot: Int, column: Column) -> Bool {
+  edit band = @bands.get(column.band) else return false
+  edit word = band.get(slot) else return false
+  word |= column.mask
+  true
+}
+
 pub fn Grid.add(edit self, slot: Size, column: Size) {
   @bands[column / 64][slot] |= only_bit(column % 64)
 }

@@ -9,8 +9,9 @@
 
 part plain
 
+import hint
 import ./bits { all_bits, bits_below, bits_from, is_set, only_bit }
-import ./grid { Grid }
+import ./grid { Column, Grid, no_column }
 import ./ranked { RankedSet }
 
 // Slots are given out one at a time to this many traps at most, since each moves the later ones.
@@ -18,6 +19,12 @@ const most_scattered = 256
 
 // A grid of up to this many bits is quick enough to copy that it's widened with no slots to spare.
 const small_grid_bits = 1 << 16
+
+// The day that was last recorded. Sightings mostly come a day at a time, and another one on this
+// day then only has to set a bit in `column`, at its distance from `first_trap`.
+data OpenDay { day: Int, first_trap: Size, column: Column }
+
+const no_open_day = OpenDay { day: -1, first_trap: 0, column: no_column }
 
 pub type Presence {
   pub readonly traps: Size,
@@ -31,6 +38,7 @@ pub type Presence {
   // A bit for each day on which any trap had the species, so that a first detection needn't read
   // the grid.
   anywhere: List<u64>,
+  open: OpenDay,
 } where anywhere.size == (days + 63) / 64
   claim @grid.slots == @slot_traps.size == @slot_traps.rank(@traps)
   claim @grid.columns() == @column_days.size
@@ -80,6 +88,7 @@ pub fn Presence.new(traps: Size, days: Size) -> Presence {
     column_days: RankedSet.new(),
     grid: Grid.new(),
     anywhere: List.filled((days + 63) / 64, u64(0)),
+    open: no_open_day,
   }
 }
 
@@ -91,23 +100,33 @@ pub fn Presence.has(self, trap: Size, day: Size) -> Bool {
     and @grid.has(@slot_traps.rank(trap), @column_days.rank(day))
 }
 
-pub fn Presence.set(edit self, trap: Size, day: Size, is_present: Bool) {
-  require trap < @traps, day < @days
+pub inline fn Presence.set(edit self, trap: Size, day: Size, is_present: Bool) {
+  proved require trap < @traps, day < @days
   claim @traps == old @traps and @days == old @days
   tested claim every t: Int, d: Int {
     @holds(t, d) == if t == trap and d == day { is_present } else { (old self).holds(t, d) }
   }
 
-  if is_present { @add(trap, day) } else { @remove(trap, day) }
+  if not is_present {
+    @remove(trap, day)
+  } else if day != @open.day or not @grid.try_add(trap - @open.first_trap, @open.column) {
+    hint.cold_path()
+    @add(trap, day)
+  }
 }
 
 fn Presence.add(edit self, trap: Size, day: Size) {
   require trap < @traps, day < @days
 
+  hint.no_inline()
   if not @slot_traps.has(trap) { @make_slot(trap) }
   if not @column_days.has(day) { @make_column(day) }
-  @grid.add(@slot_traps.rank(trap), @column_days.rank(day))
+  column = @column_days.rank(day)
+  @grid.add(@slot_traps.rank(trap), column)
   @anywhere[day / 64] |= only_bit(day % 64)
+  if @stretch_start is some(first_trap) {
+    @open = OpenDay { day, first_trap, column: Column.at(column) }
+  }
 }
 
 fn Presence.remove(edit self, trap: Size, day: Size) {
@@ -116,7 +135,10 @@ fn Presence.remove(edit self, trap: Size, day: Size) {
   if not @has(trap, day) { return }
   column = @column_days.rank(day)
   @grid.remove(@slot_traps.rank(trap), column)
-  if not @grid.is_in_use(column) { @anywhere[day / 64] &= ~only_bit(day % 64) }
+  if not @grid.is_in_use(column) {
+    @anywhere[day / 64] &= ~only_bit(day % 64)
+    @open = no_open_day
+  }
 }
 
 fn Presence.make_slot(edit self, trap: Size) {

@@ -169,3 +169,13 @@ fn refusal_of<T: Owned>(query: fn() -> T fails Refusal) -> Refusal? {
   _ = query() catch refusal { return refusal }
   none
 }
+
+test "a day that was emptied is detected again once it has a new sighting" {
+  var region = Region.new(traps: 3, days: 10)
+  moth = region.add_species()
+  for trap in 0..3 { region.set(moth, trap, day: 5) }
+  for trap in 0..3 { region.set(moth, trap, day: 5, is_present: false) }
+  expect region.first_detection(moth, region.season()) is none
+  region.set(moth, trap: 1, day: 5)
+  expect region.first_detection(moth, region.season()) == 5
+}
