@@ -43,9 +43,29 @@ pub fn Grid.remove(edit self, slot: Size, column: Size) {
   @bands[column / 64][slot] &= ~only_bit(column % 64)
 }
 
-// Returns whether any slot has a bit in this column.
-pub fn Grid.is_in_use(self, column: Size) -> Bool {
-  @bands[column / 64].any(word => is_set(word, column % 64))
+// Returns whether any slot has a bit in this column, given a slot that has just lost its own.
+//
+// A column that's well used has a bit in the first few slots, which are likely to be in the cache.
+// Otherwise the search widens from `near`, so emptying a column costs little in any order.
+pub simd fn Grid.is_in_use(self, column: Size, near: Size) -> Bool {
+  require near < @slots
+
+  band = @bands[column / 64]
+  bit = column % 64
+  if band.size >= 64 and is_set(union(band[..64]), bit) { return true }
+
+  var reach: Size = 16
+  loop {
+    if is_set(union(band[max(near - reach, 0)..min(near + reach, band.size)]), bit) { return true }
+    if reach >= band.size { return false }
+    reach *= 4
+  }
+}
+
+inline fn union(words: [u64]) -> u64 {
+  var all: u64 = 0
+  for word in words { all |= word }
+  all
 }
 
 // Makes 64 empty columns in front of band n.

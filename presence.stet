@@ -46,10 +46,7 @@ pub type Presence {
     @grid.slots > 0 and every slot in 0..@grid.slots { @slot_traps.member(slot) == start + slot }
   }
 
-  claim every day in 0..@days {
-    is_set(@anywhere[day / 64], day % 64)
-      == (@column_days.has(day) and @grid.is_in_use(@column_days.rank(day)))
-  }
+  claim every day in 0..@days { is_set(@anywhere[day / 64], day % 64) == @is_anywhere(day) }
 
 // Whether this trap had the species on this day.
 pub spec fn Presence.holds(self, trap: Int, day: Int) -> Bool {
@@ -134,8 +131,9 @@ fn Presence.remove(edit self, trap: Size, day: Size) {
 
   if not @has(trap, day) { return }
   column = @column_days.rank(day)
-  @grid.remove(@slot_traps.rank(trap), column)
-  if not @grid.is_in_use(column) {
+  slot = @slot_traps.rank(trap)
+  @grid.remove(slot, column)
+  if not @grid.is_in_use(column, near: slot) {
     @anywhere[day / 64] &= ~only_bit(day % 64)
     @open = no_open_day
   }

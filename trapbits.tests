@@ -179,3 +179,19 @@ test "a day that was emptied is detected again once it has a new sighting" {
   region.set(moth, trap: 1, day: 5)
   expect region.first_detection(moth, region.season()) == 5
 }
+
+test "a day stays detected while one trap has it, however far that is from the others" {
+  var region = Region.new(traps: 300, days: 10)
+  moth = region.add_species()
+  for trap in 0..300 { region.set(moth, trap, day: 5) }
+  kept = each(0, 63, 64, 150, 299)
+  is_backward = each(false, true)
+  for i in 0..300 {
+    trap = if is_backward { 299 - i } else { i }
+    if trap != kept { region.set(moth, trap, day: 5, is_present: false) }
+    expect region.first_detection(moth, region.season()) == 5
+  }
+
+  region.set(moth, kept, day: 5, is_present: false)
+  expect region.first_detection(moth, region.season()) is none
+}
