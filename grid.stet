@@ -4,7 +4,7 @@
 // for every slot, side by side, so that one day's records are close together in memory.
 
 import masks
-import ./bits { all_bits, bits_below, bits_from, is_set, only_bit }
+import ./bits { Bit, all_bits, bits_below, bits_from, is_set, only_bit }
 
 // Band n has the columns from 64 * n to 64 * n + 63.
 pub type Grid { pub readonly slots: Size, bands: List<List<u64>> }
@@ -78,7 +78,7 @@ pub fn Grid.insert_slot(edit self, slot: Size) {
 }
 
 // Changes the number of slots, and moves each old one to where `new_slot` says.
-pub fn Grid.spread(edit self, slots: Size, new_slot: fn(Size) -> Size) {
+pub fn Grid.spread_slots(edit self, slots: Size, new_slot: fn(Size) -> Size) {
   for edit band in @bands {
     var wider = List.filled(slots, u64(0))
     for slot, word in band { wider[new_slot(slot)] = word }
@@ -86,6 +86,22 @@ pub fn Grid.spread(edit self, slots: Size, new_slot: fn(Size) -> Size) {
   }
 
   @slots = slots
+}
+
+// Changes the number of bands, and moves each old column to where `new_columns` says.
+pub fn Grid.spread_columns(edit self, bands: Size, new_columns: [Size]) {
+  var spread = List.filled(bands, List.filled(@slots, u64(0)))
+  for from, to in new_columns {
+    copy_bit(@bands[from / 64], from % 64, edit spread[to / 64], to % 64)
+  }
+
+  @bands = spread
+}
+
+simd fn copy_bit(from: [u64], from_bit: Bit, edit to: [u64], to_bit: Bit) {
+  require from.size == to.size
+
+  for slot, word in from { to[slot] |= ((word >> from_bit) & 1) <<% to_bit }
 }
 
 // Counts this slot's bits in the columns `from..to`.

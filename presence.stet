@@ -33,7 +33,10 @@ pub type Presence {
   // stretch of traps with no gaps, and `stretch_start` is the first of them.
   slot_traps: RankedSet,
   stretch_start: Size?,
+  // While days are recorded in order, these are just the days that have had the species. After
+  // that, they come 64 at a time, so that making room for one never shifts bits between words.
   column_days: RankedSet,
+  is_in_order: Bool,
   grid: Grid,
   // A bit for each day on which any trap had the species, so that a first detection needn't read
   // the grid.
@@ -41,7 +44,8 @@ pub type Presence {
   open: OpenDay,
 } where anywhere.size == (days + 63) / 64
   claim @grid.slots == @slot_traps.size == @slot_traps.rank(@traps)
-  claim @grid.columns() == @column_days.size
+  claim @grid.columns()
+    == if @is_in_order { @column_days.size.round_up(64) } else { @column_days.size }
   claim if @stretch_start is some(start) {
     @grid.slots > 0 and every slot in 0..@grid.slots { @slot_traps.member(slot) == start + slot }
   }
@@ -83,6 +87,7 @@ pub fn Presence.new(traps: Size, days: Size) -> Presence {
     slot_traps: RankedSet.new(),
     stretch_start: none,
     column_days: RankedSet.new(),
+    is_in_order: true,
     grid: Grid.new(),
     anywhere: List.filled((days + 63) / 64, u64(0)),
     open: no_open_day,
@@ -162,9 +167,9 @@ fn Presence.stretch_to(edit self, trap: Size) {
   end = if trap > last { min(trap + 1 + spare, @traps) } else { last + 1 }
 
   if @stretch_start is none {
-    @grid.spread(end - start, slot => @slot_traps.member(slot) - start)
+    @grid.spread_slots(end - start, slot => @slot_traps.member(slot) - start)
   } else {
-    @grid.spread(end - start, slot => first - start + slot)
+    @grid.spread_slots(end - start, slot => first - start + slot)
   }
 
   @slot_traps = RankedSet.of_range(start, end)
@@ -172,8 +177,24 @@ fn Presence.stretch_to(edit self, trap: Size) {
 }
 
 fn Presence.make_column(edit self, day: Size) {
-  @grid.insert_band(@column_days.rank(day) / 64)
-  @column_days.add_whole_word(day)
+  if @is_in_order and @column_days.rank(day) == @column_days.size {
+    if @column_days.size == @grid.columns() { @grid.insert_band(@column_days.size / 64) }
+    @column_days.add(day)
+    return
+  }
+
+  if @is_in_order { @give_days_whole_words() }
+  if not @column_days.has(day) {
+    @grid.insert_band(@column_days.rank(day) / 64)
+    @column_days.add_whole_word(day)
+  }
+}
+
+fn Presence.give_days_whole_words(edit self) {
+  days = List.filled_by(@column_days.size, column => @column_days.member(column))
+  for day in days { @column_days.add_whole_word(day) }
+  @grid.spread_columns(@column_days.size / 64, days.map(day => @column_days.rank(day)))
+  @is_in_order = false
 }
 
 // Counts the days in `from..to` on which this trap had the species.
