@@ -11,4 +11,7 @@ pub fn bits_from(bit: Bit) -> u64 { all_bits <<% bit }
 
 pub fn bits_below(bit: Bit) -> u64 { ~bits_from(bit) }
 
+// Returns a mask of this bit and all that are below it.
+pub fn bits_through(bit: Bit) -> u64 { all_bits >> (63 - bit) }
+
 pub fn is_set(word: u64, bit: Bit) -> Bool { (word >> bit) & 1 == 1 }

@@ -4,43 +4,41 @@
 // for every slot, side by side, so that one day's records are close together in memory.
 
 import masks
-import ./bits { Bit, all_bits, bits_below, bits_from, is_set, only_bit }
+import ./bits { Bit, all_bits, bits_from, bits_through, is_set, only_bit }
 
-// Band n has the columns from 64 * n to 64 * n + 63.
-pub type Grid { pub readonly slots: Size, bands: List<List<u64>> }
-  claim every band in @bands { band.size == @slots }
+// Band n has the columns from 64 * n to 64 * n + 63. The last band is the one that's usually being
+// written, so it's kept where it takes the fewest steps to reach.
+pub type Grid { earlier: List<List<u64>>, last: List<u64> }
+  claim every band in @earlier { band.size == @last.size }
 
-pub fn Grid.new() -> Grid { Grid { slots: 0, bands: [] } }
+// Returns a grid of 64 columns and no slots.
+pub fn Grid.new() -> Grid { Grid { earlier: [], last: [] } }
 
-pub fn Grid.columns(self) -> Int { 64 * @bands.size }
+pub fn Grid.slots(self) -> Size { @last.size }
+
+pub fn Grid.columns(self) -> Int { 64 * @earlier.size + 64 }
+
+fn Grid.band(self, n: Int) -> edit [u64] {
+  if n < @earlier.size { @earlier[n] } else { @last }
+}
 
 pub fn Grid.has(self, slot: Size, column: Size) -> Bool {
-  is_set(@bands[column / 64][slot], column % 64)
-}
-
-// Where a column is, worked out once so that it can be used for many slots.
-pub data Column { band: Int, mask: u64 }
-
-pub const no_column = Column { band: -1, mask: 0 }
-
-pub fn Column.at(column: Size) -> Column {
-  Column { band: column / 64, mask: only_bit(column % 64) }
-}
-
-// Sets a bit, or returns false if there's no such slot or column.
-pub inline fn Grid.try_add(edit self, slot: Int, column: Column) -> Bool {
-  edit band = @bands.get(column.band) else return false
-  edit word = band.get(slot) else return false
-  word |= column.mask
-  true
+  is_set(@band(column / 64)[slot], column % 64)
 }
 
 pub fn Grid.add(edit self, slot: Size, column: Size) {
-  @bands[column / 64][slot] |= only_bit(column % 64)
+  @band(column / 64)[slot] |= only_bit(column % 64)
+}
+
+// Sets these bits of a slot's word in the last band, or returns false if there's no such slot.
+pub inline fn Grid.try_add_to_last_band(edit self, slot: Int, bits: u64) -> Bool {
+  if not 0 <= slot < @last.size { return false }
+  @last[slot] |= bits
+  true
 }
 
 pub fn Grid.remove(edit self, slot: Size, column: Size) {
-  @bands[column / 64][slot] &= ~only_bit(column % 64)
+  @band(column / 64)[slot] &= ~only_bit(column % 64)
 }
 
 // Returns whether any slot has a bit in this column, given a slot that has just lost its own.
@@ -48,9 +46,9 @@ pub fn Grid.remove(edit self, slot: Size, column: Size) {
 // A column that's well used has a bit in the first few slots, which are likely to be in the cache.
 // Otherwise the search widens from `near`, so emptying a column costs little in any order.
 pub simd fn Grid.is_in_use(self, column: Size, near: Size) -> Bool {
-  require near < @slots
+  require near < @slots()
 
-  band = @bands[column / 64]
+  band = @band(column / 64)
   bit = column % 64
   if band.size >= 64 and is_set(union(band[..64]), bit) { return true }
 
@@ -68,34 +66,43 @@ inline fn union(words: [u64]) -> u64 {
   all
 }
 
-// Makes 64 empty columns in front of band n.
-pub fn Grid.insert_band(edit self, n: Size) { @bands.insert(n, List.filled(@slots, u64(0))) }
+// Makes 64 empty columns in front of band n, or at the end if n is the number of bands.
+pub fn Grid.insert_band(edit self, n: Size) {
+  empty = List.filled(@last.size, u64(0))
+  if n <= @earlier.size {
+    @earlier.insert(n, empty)
+  } else {
+    @earlier.push(replace(edit @last, empty))
+  }
+}
 
 // Makes an empty slot in front of this one.
 pub fn Grid.insert_slot(edit self, slot: Size) {
-  for edit band in @bands { band.insert(slot, 0) }
-  @slots += 1
+  for edit band in @earlier { band.insert(slot, 0) }
+  @last.insert(slot, 0)
 }
 
 // Changes the number of slots, and moves each old one to where `new_slot` says.
 pub fn Grid.spread_slots(edit self, slots: Size, new_slot: fn(Size) -> Size) {
-  for edit band in @bands {
-    var wider = List.filled(slots, u64(0))
-    for slot, word in band { wider[new_slot(slot)] = word }
-    band = wider
-  }
+  for edit band in @earlier { band = spread(band, slots, new_slot) }
+  @last = spread(@last, slots, new_slot)
+}
 
-  @slots = slots
+fn spread(band: [u64], slots: Size, new_slot: fn(Size) -> Size) -> List<u64> {
+  var wider = List.filled(slots, u64(0))
+  for slot, word in band { wider[new_slot(slot)] = word }
+  wider
 }
 
 // Changes the number of bands, and moves each old column to where `new_columns` says.
 pub fn Grid.spread_columns(edit self, bands: Size, new_columns: [Size]) {
-  var spread = List.filled(bands, List.filled(@slots, u64(0)))
+  empty = List.filled(@last.size, u64(0))
+  var longer = Grid { earlier: List.filled(bands - 1, empty), last: empty }
   for from, to in new_columns {
-    copy_bit(@bands[from / 64], from % 64, edit spread[to / 64], to % 64)
+    copy_bit(@band(from / 64), from % 64, edit longer.band(to / 64), to % 64)
   }
 
-  @bands = spread
+  self = longer
 }
 
 simd fn copy_bit(from: [u64], from_bit: Bit, edit to: [u64], to_bit: Bit) {
@@ -108,14 +115,14 @@ simd fn copy_bit(from: [u64], from_bit: Bit, edit to: [u64], to_bit: Bit) {
 pub fn Grid.count(self, slot: Size, from: Size, to: Size) -> Int {
   if from >= to { return 0 }
 
-  last = to - 1
-  var count = 0, word = @bands[from / 64][slot] & bits_from(from % 64)
-  for band in @bands[from / 64 + 1..=last / 64] {
-    count += word.count_ones()
-    word = band[slot]
+  end = to - 1
+  var count = 0, mask = bits_from(from % 64)
+  for band in @earlier[from / 64..end / 64] {
+    count += (band[slot] & mask).count_ones()
+    mask = all_bits
   }
 
-  count + (word <<% (63 - last % 64)).count_ones()
+  count + (@band(end / 64)[slot] & mask & bits_through(end % 64)).count_ones()
 }
 
 // Writes the slots that have a bit in the columns `from..to` at the start of `found`, in order and
@@ -130,7 +137,7 @@ pub simd fn Grid.list_occupied(
   if from >= to { return 0 }
 
   var count: Size = 0
-  for first in 0..@slots by 64 {
+  for first in 0..@last.size by 64 {
     var left = @occupied(first, from, to)
     while left != 0 {
       found[count] = offset + first + masks.first_set_bit(left)
@@ -145,14 +152,14 @@ pub simd fn Grid.list_occupied(
 // Looks at the 64 slots from `first` on, and returns a bit for each, which is set if that slot has
 // a bit in the columns `from..to`.
 inline fn Grid.occupied(self, first: Size, from: Size, to: Size) -> u64 {
+  end = to - 1
   var slots: u64 = 0, mask = bits_from(from % 64)
-  for band in @bands[from / 64..to / 64] {
+  for band in @earlier[from / 64..end / 64] {
     slots |= overlapping(band[first..], mask)
     mask = all_bits
   }
 
-  if to % 64 == 0 { return slots }
-  slots | overlapping(@bands[to / 64][first..], mask & bits_below(to % 64))
+  slots | overlapping(@band(end / 64)[first..], mask & bits_through(end % 64))
 }
 
 // Returns a bit for each of the first 64 words, which is set if that word has a bit of `mask`.

@@ -11,7 +11,7 @@ part plain
 
 import hint
 import ./bits { all_bits, bits_below, bits_from, is_set, only_bit }
-import ./grid { Column, Grid, no_column }
+import ./grid { Grid }
 import ./ranked { RankedSet }
 
 // Slots are given out one at a time to this many traps at most, since each moves the later ones.
@@ -20,11 +20,12 @@ const most_scattered = 256
 // A grid of up to this many bits is quick enough to copy that it's widened with no slots to spare.
 const small_grid_bits = 1 << 16
 
-// The day that was last recorded. Sightings mostly come a day at a time, and another one on this
-// day then only has to set a bit in `column`, at its distance from `first_trap`.
-data OpenDay { day: Int, first_trap: Size, column: Column }
+// The day that was last recorded, if it's in the grid's last band. Sightings mostly come a day at a
+// time, and another one on this day then only has to set `bit`, in the slot that's its distance
+// from `first_trap`.
+data OpenDay { day: Int, first_trap: Size, bit: u64 }
 
-const no_open_day = OpenDay { day: -1, first_trap: 0, column: no_column }
+const no_open_day = OpenDay { day: -1, first_trap: 0, bit: 0 }
 
 pub type Presence {
   pub readonly traps: Size,
@@ -43,11 +44,12 @@ pub type Presence {
   anywhere: List<u64>,
   open: OpenDay,
 } where anywhere.size == (days + 63) / 64
-  claim @grid.slots == @slot_traps.size == @slot_traps.rank(@traps)
+  claim @grid.slots() == @slot_traps.size == @slot_traps.rank(@traps)
   claim @grid.columns()
-    == if @is_in_order { @column_days.size.round_up(64) } else { @column_days.size }
+    == if @is_in_order { max(@column_days.size.round_up(64), 64) } else { @column_days.size }
   claim if @stretch_start is some(start) {
-    @grid.slots > 0 and every slot in 0..@grid.slots { @slot_traps.member(slot) == start + slot }
+    @grid.slots() > 0
+      and every slot in 0..@grid.slots() { @slot_traps.member(slot) == start + slot }
   }
 
   claim every day in 0..@days { is_set(@anywhere[day / 64], day % 64) == @is_anywhere(day) }
@@ -111,7 +113,7 @@ pub inline fn Presence.set(edit self, trap: Size, day: Size, is_present: Bool) {
 
   if not is_present {
     @remove(trap, day)
-  } else if day != @open.day or not @grid.try_add(trap - @open.first_trap, @open.column) {
+  } else if day != @open.day or not @grid.try_add_to_last_band(trap - @open.first_trap, @open.bit) {
     hint.cold_path()
     @add(trap, day)
   }
@@ -126,14 +128,17 @@ fn Presence.add(edit self, trap: Size, day: Size) {
   column = @column_days.rank(day)
   @grid.add(@slot_traps.rank(trap), column)
   @anywhere[day / 64] |= only_bit(day % 64)
-  if @stretch_start is some(first_trap) {
-    @open = OpenDay { day, first_trap, column: Column.at(column) }
+  @open = if @stretch_start is some(first_trap) and column >= @grid.columns() - 64 {
+    OpenDay { day, first_trap, bit: only_bit(column % 64) }
+  } else {
+    no_open_day
   }
 }
 
 fn Presence.remove(edit self, trap: Size, day: Size) {
   require day < @days
 
+  hint.no_inline()
   if not @has(trap, day) { return }
   column = @column_days.rank(day)
   slot = @slot_traps.rank(trap)
@@ -147,7 +152,8 @@ fn Presence.remove(edit self, trap: Size, day: Size) {
 fn Presence.make_slot(edit self, trap: Size) {
   require trap < @traps
 
-  if @stretch_start is none and @grid.slots < min(1 + @traps / 32, most_scattered) {
+  hint.no_inline()
+  if @stretch_start is none and @grid.slots() < min(1 + @traps / 32, most_scattered) {
     @grid.insert_slot(@slot_traps.rank(trap))
     @slot_traps.add(trap)
   } else {
@@ -160,7 +166,7 @@ fn Presence.stretch_to(edit self, trap: Size) {
   require trap < @traps
 
   // Spare slots keep the total copying in proportion to the grid's final size.
-  spare = if @grid.slots * @grid.columns() <= small_grid_bits { 0 } else { @grid.slots / 8 }
+  spare = if @grid.slots() * @grid.columns() <= small_grid_bits { 0 } else { @grid.slots() / 8 }
   first = @slot_traps.member(0)
   last = @slot_traps.member(@slot_traps.size - 1)
   start = if trap < first { max(trap - spare, 0) } else { first }
@@ -177,6 +183,7 @@ fn Presence.stretch_to(edit self, trap: Size) {
 }
 
 fn Presence.make_column(edit self, day: Size) {
+  hint.no_inline()
   if @is_in_order and @column_days.rank(day) == @column_days.size {
     if @column_days.size == @grid.columns() { @grid.insert_band(@column_days.size / 64) }
     @column_days.add(day)

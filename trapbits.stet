@@ -68,7 +68,7 @@ pub fn Region.add_species(edit self) -> Species {
 }
 
 // Records that a species was in a trap on a day. Pass `is_present: false` to take that back.
-pub fn Region.set(edit self, species: Species, trap: Int, day: Int, is_present: Bool = true)
+pub inline fn Region.set(edit self, species: Species, trap: Int, day: Int, is_present: Bool = true)
     fails Refusal {
   claim succeeds == (@knows(species) and 0 <= trap < @traps and 0 <= day < @days)
   claim if succeeds { @holds(species, trap, day) == is_present } else { identical(self, old self) }
