@@ -5,6 +5,7 @@
 
 import masks
 import ./bits { Bit, all_bits, bits_from, bits_through, is_set, only_bit }
+import ./ranked { Rank }
 
 // Band n has the columns from 64 * n to 64 * n + 63. The last band is the one that's usually being
 // written, so it's kept where it takes the fewest steps to reach.
@@ -18,15 +19,17 @@ pub fn Grid.slots(self) -> Size { @last.size }
 
 pub fn Grid.columns(self) -> Int { 64 * @earlier.size + 64 }
 
+pub fn Grid.is_in_last_band(self, column: Rank) -> Bool { column / 64 >= @earlier.size }
+
 fn Grid.band(self, n: Int) -> edit [u64] {
   if n < @earlier.size { @earlier[n] } else { @last }
 }
 
-pub fn Grid.has(self, slot: Size, column: Size) -> Bool {
+pub fn Grid.has(self, slot: Rank, column: Rank) -> Bool {
   is_set(@band(column / 64)[slot], column % 64)
 }
 
-pub fn Grid.add(edit self, slot: Size, column: Size) {
+pub fn Grid.add(edit self, slot: Rank, column: Rank) {
   @band(column / 64)[slot] |= only_bit(column % 64)
 }
 
@@ -37,7 +40,7 @@ pub inline fn Grid.try_add_to_last_band(edit self, slot: Int, bits: u64) -> Bool
   true
 }
 
-pub fn Grid.remove(edit self, slot: Size, column: Size) {
+pub fn Grid.remove(edit self, slot: Rank, column: Rank) {
   @band(column / 64)[slot] &= ~only_bit(column % 64)
 }
 
@@ -45,7 +48,7 @@ pub fn Grid.remove(edit self, slot: Size, column: Size) {
 //
 // A column that's well used has a bit in the first few slots, which are likely to be in the cache.
 // Otherwise the search widens from `near`, so emptying a column costs little in any order.
-pub simd fn Grid.is_in_use(self, column: Size, near: Size) -> Bool {
+pub simd fn Grid.is_in_use(self, column: Rank, near: Rank) -> Bool {
   require near < @slots()
 
   band = @band(column / 64)
@@ -77,9 +80,16 @@ pub fn Grid.insert_band(edit self, n: Size) {
 }
 
 // Makes an empty slot in front of this one.
-pub fn Grid.insert_slot(edit self, slot: Size) {
+pub fn Grid.insert_slot(edit self, slot: Rank) {
   for edit band in @earlier { band.insert(slot, 0) }
   @last.insert(slot, 0)
+}
+
+// Returns how many slots to add beyond those that are needed. A small grid is quick to copy, so it
+// gets none. The more bands there are to copy, the more it gets, up to doubling.
+pub fn Grid.slots_to_spare(self) -> Size {
+  bands = min(@earlier.size + 1, 64)
+  if @last.size <= 1024 / bands { 0 } else { min(@last.size * bands / 8, @last.size) }
 }
 
 // Changes the number of slots, and moves each old one to where `new_slot` says.
@@ -95,7 +105,7 @@ fn spread(band: [u64], slots: Size, new_slot: fn(Size) -> Size) -> List<u64> {
 }
 
 // Changes the number of bands, and moves each old column to where `new_columns` says.
-pub fn Grid.spread_columns(edit self, bands: Size, new_columns: [Size]) {
+pub fn Grid.spread_columns(edit self, bands: Size, new_columns: [Rank]) {
   empty = List.filled(@last.size, u64(0))
   var longer = Grid { earlier: List.filled(bands - 1, empty), last: empty }
   for from, to in new_columns {
@@ -112,7 +122,7 @@ simd fn copy_bit(from: [u64], from_bit: Bit, edit to: [u64], to_bit: Bit) {
 }
 
 // Counts this slot's bits in the columns `from..to`.
-pub fn Grid.count(self, slot: Size, from: Size, to: Size) -> Int {
+pub fn Grid.count(self, slot: Rank, from: Rank, to: Rank) -> Int {
   if from >= to { return 0 }
 
   end = to - 1
@@ -129,8 +139,8 @@ pub fn Grid.count(self, slot: Size, from: Size, to: Size) -> Int {
 // with `offset` added to each, and returns how many there are.
 pub simd fn Grid.list_occupied(
   self,
-  from: Size,
-  to: Size,
+  from: Rank,
+  to: Rank,
   offset: Size,
   edit found: [Int],
 ) -> Size {
@@ -151,7 +161,7 @@ pub simd fn Grid.list_occupied(
 
 // Looks at the 64 slots from `first` on, and returns a bit for each, which is set if that slot has
 // a bit in the columns `from..to`.
-inline fn Grid.occupied(self, first: Size, from: Size, to: Size) -> u64 {
+inline fn Grid.occupied(self, first: Size, from: Rank, to: Rank) -> u64 {
   end = to - 1
   var slots: u64 = 0, mask = bits_from(from % 64)
   for band in @earlier[from / 64..end / 64] {

@@ -12,20 +12,17 @@ part plain
 import hint
 import ./bits { all_bits, bits_below, bits_from, is_set, only_bit }
 import ./grid { Grid }
-import ./ranked { RankedSet }
+import ./ranked { Rank, RankedSet }
 
 // Slots are given out one at a time to this many traps at most, since each moves the later ones.
 const most_scattered = 256
 
-// A grid of up to this many bits is quick enough to copy that it's widened with no slots to spare.
-const small_grid_bits = 1 << 16
-
 // The day that was last recorded, if it's in the grid's last band. Sightings mostly come a day at a
 // time, and another one on this day then only has to set `bit`, in the slot that's its distance
 // from `first_trap`.
-data OpenDay { day: Int, first_trap: Size, bit: u64 }
+data OpenDay { day: Int = no_day, first_trap: Size = 0, bit: u64 = 0 }
 
-const no_open_day = OpenDay { day: -1, first_trap: 0, bit: 0 }
+const no_day = -1
 
 pub type Presence {
   pub readonly traps: Size,
@@ -92,16 +89,16 @@ pub fn Presence.new(traps: Size, days: Size) -> Presence {
     is_in_order: true,
     grid: Grid.new(),
     anywhere: List.filled((days + 63) / 64, u64(0)),
-    open: no_open_day,
+    open: OpenDay {},
   }
 }
 
 pub fn Presence.has(self, trap: Size, day: Size) -> Bool {
   require day < @days
 
-  @slot_traps.has(trap)
-    and @column_days.has(day)
-    and @grid.has(@slot_traps.rank(trap), @column_days.rank(day))
+  @slot_traps.find(trap) is some(slot)
+    and @column_days.find(day) is some(column)
+    and @grid.has(slot, column)
 }
 
 pub inline fn Presence.set(edit self, trap: Size, day: Size, is_present: Bool) {
@@ -120,39 +117,53 @@ pub inline fn Presence.set(edit self, trap: Size, day: Size, is_present: Bool) {
 }
 
 fn Presence.add(edit self, trap: Size, day: Size) {
+  proved require trap < @traps, day < @days
+
+  hint.no_inline()
+  if @slot_traps.find(trap) is some(slot) and @column_days.find(day) is some(column) {
+    @add_at(slot, column, day)
+  } else {
+    hint.cold_path()
+    @make_room_and_add(trap, day)
+  }
+}
+
+fn Presence.make_room_and_add(edit self, trap: Size, day: Size) {
   require trap < @traps, day < @days
 
   hint.no_inline()
   if not @slot_traps.has(trap) { @make_slot(trap) }
   if not @column_days.has(day) { @make_column(day) }
-  column = @column_days.rank(day)
-  @grid.add(@slot_traps.rank(trap), column)
+  @add_at(@slot_traps.rank(trap), @column_days.rank(day), day)
+}
+
+inline fn Presence.add_at(edit self, slot: Rank, column: Rank, day: Size) {
+  @grid.add(slot, column)
   @anywhere[day / 64] |= only_bit(day % 64)
-  @open = if @stretch_start is some(first_trap) and column >= @grid.columns() - 64 {
-    OpenDay { day, first_trap, bit: only_bit(column % 64) }
+  if @grid.is_in_last_band(column) and @stretch_start is some(first_trap) {
+    @open = OpenDay { day, first_trap, bit: only_bit(column % 64) }
   } else {
-    no_open_day
+    @open.day = no_day
   }
 }
 
 fn Presence.remove(edit self, trap: Size, day: Size) {
-  require day < @days
+  proved require day < @days
 
   hint.no_inline()
-  if not @has(trap, day) { return }
-  column = @column_days.rank(day)
-  slot = @slot_traps.rank(trap)
+  slot = @slot_traps.find(trap) else return
+  column = @column_days.find(day) else return
+  if not @grid.has(slot, column) { return }
   @grid.remove(slot, column)
   if not @grid.is_in_use(column, near: slot) {
     @anywhere[day / 64] &= ~only_bit(day % 64)
-    @open = no_open_day
+    @open.day = no_day
   }
 }
 
 fn Presence.make_slot(edit self, trap: Size) {
   require trap < @traps
 
-  hint.no_inline()
   if @stretch_start is none and @grid.slots() < min(1 + @traps / 32, most_scattered) {
     @grid.insert_slot(@slot_traps.rank(trap))
     @slot_traps.add(trap)
@@ -165,8 +176,7 @@ fn Presence.make_slot(edit self, trap: Size) {
 fn Presence.stretch_to(edit self, trap: Size) {
   require trap < @traps
 
-  // Spare slots keep the total copying in proportion to the grid's final size.
-  spare = if @grid.slots() * @grid.columns() <= small_grid_bits { 0 } else { @grid.slots() / 8 }
+  spare = @grid.slots_to_spare()
   first = @slot_traps.member(0)
   last = @slot_traps.member(@slot_traps.size - 1)
   start = if trap < first { max(trap - spare, 0) } else { first }
@@ -183,7 +193,6 @@ fn Presence.stretch_to(edit self, trap: Size) {
 }
 
 fn Presence.make_column(edit self, day: Size) {
-  hint.no_inline()
   if @is_in_order and @column_days.rank(day) == @column_days.size {
     if @column_days.size == @grid.columns() { @grid.insert_band(@column_days.size / 64) }
     @column_days.add(day)

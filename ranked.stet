@@ -3,6 +3,9 @@
 import masks
 import ./bits { all_bits, bits_below, bits_from, is_set, only_bit }
 
+// A number of members. Unlike a Size it has no upper limit, which would cost a test in each query.
+pub type Rank = Int where 0 <= it
+
 // Group n has a bit for each number from 64 * n to 64 * n + 63. `before` counts the members of the
 // earlier groups.
 data Group { members: u64, before: Size }
@@ -44,13 +47,18 @@ pub fn RankedSet.has(self, number: Size) -> Bool {
 }
 
 // Returns how many members are less than this number.
-pub fn RankedSet.rank(self, number: Size) -> Size {
+pub fn RankedSet.rank(self, number: Size) -> Rank {
   group = @groups.get(number / 64) else return @size
   group.before + (group.members & bits_below(number % 64)).count_ones()
 }
 
+// Returns this number's rank if it's a member.
+pub inline fn RankedSet.find(self, number: Size) -> Rank? {
+  if @has(number) { @rank(number) } else { none }
+}
+
 // Returns the member that has this rank.
-pub fn RankedSet.member(self, rank: Size) -> Size {
+pub fn RankedSet.member(self, rank: Rank) -> Size {
   require rank < @size
 
   n = @groups.partition_point(group => group.before <= rank) - 1

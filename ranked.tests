@@ -3,6 +3,7 @@ fn RankedSet.expect_members(self, members: [Int]) {
   for rank, member in members { expect @member(rank) == member }
   for number in 0..330 {
     expect @has(number) == members.has(number)
+    expect @find(number) == members.find(number)
     expect @rank(number) == members.count(member => member < number)
   }
 }
