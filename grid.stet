@@ -126,13 +126,15 @@ pub fn Grid.count(self, slot: Rank, from: Rank, to: Rank) -> Int {
   if from >= to { return 0 }
 
   end = to - 1
-  var count = 0, mask = bits_from(from % 64)
-  for band in @earlier[from / 64..end / 64] {
-    count += (band[slot] & mask).count_ones()
-    mask = all_bits
+  var count = 0, n = from / 64
+  var word = @band(n)[slot] & bits_from(from % 64)
+  while n != end / 64 {
+    count += word.count_ones()
+    n += 1
+    word = @band(n)[slot]
   }
 
-  count + (@band(end / 64)[slot] & mask & bits_through(end % 64)).count_ones()
+  count + (word & bits_through(end % 64)).count_ones()
 }
 
 // Writes the slots that have a bit in the columns `from..to` at the start of `found`, in order and

@@ -214,12 +214,19 @@ fn Presence.give_days_whole_words(edit self) {
 }
 
 // Counts the days in `from..to` on which this trap had the species.
-pub fn Presence.count_days(self, trap: Size, from: Size, to: Size) -> Int {
-  require from <= to <= @days
+pub inline fn Presence.count_days(self, trap: Size, from: Size, to: Size) -> Int {
+  proved require from <= to <= @days
   tested claim same as Presence.plain_count_days
   tested claim result == @days_held(trap, from, to)
 
+  // Only this test is inlined, which keeps a caller's loop over many traps small.
   if not @slot_traps.has(trap) { return 0 }
+  hint.cold_path()
+  @count_in_grid(trap, from, to)
+}
+
+simd fn Presence.count_in_grid(self, trap: Size, from: Size, to: Size) -> Int {
+  hint.no_inline()
   @grid.count(@slot_traps.rank(trap), @column_days.rank(from), @column_days.rank(to))
 }
 

@@ -100,7 +100,7 @@ pub fn Region.was_present(self, species: Species, trap: Int, day: Int) -> Bool f
 }
 
 // Returns on how many of these days a species was in a trap.
-pub fn Region.days_seen(self, species: Species, trap: Int, days: Days) -> Int fails Refusal {
+pub inline fn Region.days_seen(self, species: Species, trap: Int, days: Days) -> Int fails Refusal {
   claim never allocates
   claim never frees
   claim succeeds == (@knows(species) and 0 <= trap < @traps and @covers(days))

@@ -3,6 +3,7 @@
 // Usage: survey ROUNDS [ORDER]. The sightings are made up once, before the clock starts, so a run
 // of no rounds shows how much of the memory is theirs and not the package's.
 
+import hint
 import random
 import trapbits { Days, Region, Species, week_from }
 
@@ -93,11 +94,16 @@ fn random_survey(order: Order) -> Survey {
   Survey { sightings, mistakes, misidentified }
 }
 
+// These parts aren't inlined, so that the compiler can't drop the package's checks by knowing the
+// region's size and the years, as it couldn't for a caller that read them from a file.
+
 fn record(edit region: Region, sightings: [Sighting]) {
+  hint.no_inline()
   for it in sightings { region.set(Species(it.species), it.trap, it.day) }
 }
 
 fn take_back(edit region: Region, sightings: [Sighting]) {
+  hint.no_inline()
   for it in sightings {
     region.set(Species(it.species), it.trap, it.day, is_present: false)
   }
@@ -105,8 +111,8 @@ fn take_back(edit region: Region, sightings: [Sighting]) {
 
 // Each report returns a checksum of its answers.
 
-fn report_days_seen(region: Region, all_species: [Species]) -> Int {
-  each_year = List.filled_by(years, year => period(year, years))
+fn report_days_seen(region: Region, all_species: [Species], each_year: [Days]) -> Int {
+  hint.no_inline()
   var sum = 0
   for species in all_species {
     for trap in 0..region.traps {
@@ -119,6 +125,7 @@ fn report_days_seen(region: Region, all_species: [Species]) -> Int {
 }
 
 fn report_first_detections(region: Region, all_species: [Species]) -> Int {
+  hint.no_inline()
   var sum = 0
   for species in all_species {
     for parts in [years, 12 * years] {
@@ -132,6 +139,7 @@ fn report_first_detections(region: Region, all_species: [Species]) -> Int {
 }
 
 fn report_occupied_traps(region: Region, all_species: [Species]) -> Int {
+  hint.no_inline()
   var sum = 0, buffer = List.filled(region.traps, 0)
   for species in all_species {
     for week in 0..season_days / 7 {
@@ -163,7 +171,7 @@ fn run_round(survey: Survey, edit watch: Stopwatch) -> [Int; 3] {
   watch.lap("take back 1%")
   take_back(edit region, survey.misidentified)
   watch.lap("take back a year")
-  days_seen = report_days_seen(region, all_species)
+  days_seen = report_days_seen(region, all_species, List.filled_by(years, n => period(n, years)))
   watch.lap("days_seen")
   first_detections = report_first_detections(region, all_species)
   watch.lap("first_detection")
