@@ -1,5 +1,7 @@
 // Single bits and masks of a word. Bit 0 is the lowest.
 
+import masks
+
 pub type Bit = Int where 0 <= it < 64
 
 pub const all_bits = u64.max_value()
@@ -15,3 +17,44 @@ pub fn bits_below(bit: Bit) -> u64 { ~bits_from(bit) }
 pub fn bits_through(bit: Bit) -> u64 { all_bits >> (63 - bit) }
 
 pub fn is_set(word: u64, bit: Bit) -> Bool { (word >> bit) & 1 == 1 }
+
+// For each byte, the numbers of the bits that it has set, in order and then padded.
+const bit_numbers: List<[u8; 8]> = List.filled_by(256, byte => {
+  var numbers = [u8(0); 8], left = u64(byte)
+  for edit number in numbers {
+    number = u8(masks.first_set_bit(left))
+    left = masks.clear_first_set_bit(left)
+  }
+
+  numbers
+})
+
+// Writes `offset + bit` for each bit that's set in `word`, in order from `out[start]` on, and
+// returns where they end. The rest of `out` is left as it was.
+pub inline fn write_bit_numbers(word: u64, offset: Size, edit out: [Int], start: Size) -> Size {
+  end = start + word.count_ones()
+  if end - start < 8 or end + 8 > out.size {
+    var left = word
+    for edit number in out[start..end] {
+      number = offset + masks.first_set_bit(left)
+      left = masks.clear_first_set_bit(left)
+    }
+
+    return end
+  }
+
+  // Each byte writes eight numbers, and the next one overwrites the padding. What the last one's
+  // padding overwrites is put back.
+  var kept = [0; 8], at = start
+  for k in 0..8 { kept[k] = out[end + k] }
+  for n in 0..8 {
+    byte = u8.wrap(word >> (8 * n))
+    numbers = bit_numbers[byte]
+    edit eight = out[at..at + 8]
+    for k in 0..8 { eight[k] = offset + 8 * n + Int(numbers[k]) }
+    at += byte.count_ones()
+  }
+
+  for k in 0..8 { out[end + k] = kept[k] }
+  end
+}

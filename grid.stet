@@ -4,7 +4,7 @@
 // for every slot, side by side, so that one day's records are close together in memory.
 
 import masks
-import ./bits { Bit, all_bits, bits_from, bits_through, is_set, only_bit }
+import ./bits { Bit, all_bits, bits_from, bits_through, is_set, only_bit, write_bit_numbers }
 import ./ranked { Rank }
 
 // Band n has the columns from 64 * n to 64 * n + 63. The last band is the one that's usually being
@@ -150,12 +150,7 @@ pub simd fn Grid.list_occupied(
 
   var count: Size = 0
   for first in 0..@last.size by 64 {
-    var left = @occupied(first, from, to)
-    while left != 0 {
-      found[count] = offset + first + masks.first_set_bit(left)
-      count += 1
-      left = masks.clear_first_set_bit(left)
-    }
+    count = write_bit_numbers(@occupied(first, from, to), offset + first, edit found, count)
   }
 
   count
@@ -167,19 +162,29 @@ inline fn Grid.occupied(self, first: Size, from: Rank, to: Rank) -> u64 {
   end = to - 1
   var slots: u64 = 0, mask = bits_from(from % 64)
   for band in @earlier[from / 64..end / 64] {
-    slots |= overlapping(band[first..], mask)
+    slots |= overlapping(band, first, mask)
     mask = all_bits
   }
 
-  slots | overlapping(@band(end / 64)[first..], mask & bits_through(end % 64))
+  slots | overlapping(@band(end / 64), first, mask & bits_through(end % 64))
 }
 
-// Returns a bit for each of the first 64 words, which is set if that word has a bit of `mask`.
-inline fn overlapping(words: [u64], mask: u64) -> u64 {
-  // With no bounds to test, this becomes a few vector instructions.
-  if words.size >= 64 { return masks.bitmask_x64(k => words[k] & mask != 0) }
+// Returns a bit for each of the 64 words from `first` on, which is set if that word is there and
+// has a bit of `mask`.
+inline fn overlapping(band: [u64], first: Size, mask: u64) -> u64 {
+  require first < band.size
 
   var found: u64 = 0
-  for k, word in words { found |= u64(word & mask != 0) << k }
-  found
+  if band.size < 64 {
+    for k, word in band[first..] { found |= u64(word & mask != 0) << k }
+    return found
+  }
+
+  // Near the end this starts early, so that it's always the same few vector instructions.
+  start = min(first, band.size - 64)
+  for n in 0..4 {
+    found |= u64(masks.bitmask_x16(k => band[start + 16 * n + k] & mask != 0)) << (16 * n)
+  }
+
+  found >> (first - start)
 }
