@@ -16,6 +16,14 @@ pub fn bits_below(bit: Bit) -> u64 { ~bits_from(bit) }
 // Returns a mask of this bit and all that are below it.
 pub fn bits_through(bit: Bit) -> u64 { all_bits >> (63 - bit) }
 
+// Returns a mask of the bits in `low..high`.
+pub fn bits_between(low: Size, high: Size) -> u64 {
+  require low <= high <= 64
+  claim result.count_ones() == high - low by bits
+
+  if low == high { 0 } else { bits_from(low) & bits_through(high - 1) }
+}
+
 pub fn is_set(word: u64, bit: Bit) -> Bool { (word >> bit) & 1 == 1 }
 
 // For each byte, the numbers of the bits that it has set, in order and then padded.

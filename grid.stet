@@ -25,7 +25,14 @@ fn Grid.band(self, n: Int) -> edit [u64] {
   if n < @earlier.size { @earlier[n] } else { @last }
 }
 
+// Whether this slot has a bit in this column.
+pub spec fn Grid.holds(self, slot: Rank, column: Rank) -> Bool {
+  slot < @slots() and is_set(@band(column / 64)[slot], column % 64)
+}
+
 pub fn Grid.has(self, slot: Rank, column: Rank) -> Bool {
+  claim result == @holds(slot, column)
+
   is_set(@band(column / 64)[slot], column % 64)
 }
 
@@ -92,15 +99,15 @@ pub fn Grid.slots_to_spare(self) -> Size {
   if @last.size <= 1024 / bands { 0 } else { min(@last.size * bands / 8, @last.size) }
 }
 
-// Changes the number of slots, and moves each old one to where `new_slot` says.
-pub fn Grid.spread_slots(edit self, slots: Size, new_slot: fn(Size) -> Size) {
-  for edit band in @earlier { band = spread(band, slots, new_slot) }
-  @last = spread(@last, slots, new_slot)
+// Changes the number of slots, and moves each old one to where `new_slots` says.
+pub fn Grid.spread_slots(edit self, slots: Size, new_slots: [Int]) {
+  for edit band in @earlier { band = spread(band, slots, new_slots) }
+  @last = spread(@last, slots, new_slots)
 }
 
-fn spread(band: [u64], slots: Size, new_slot: fn(Size) -> Size) -> List<u64> {
+fn spread(band: [u64], slots: Size, new_slots: [Int]) -> List<u64> {
   var wider = List.filled(slots, u64(0))
-  for slot, word in band { wider[new_slot(slot)] = word }
+  for slot, word in band { wider[new_slots[slot]] = word }
   wider
 }
 

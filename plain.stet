@@ -40,7 +40,7 @@ fn Presence.plain_list_occupied(self, from: Size, to: Size, edit found: [Int]) -
 }
 
 fn Presence.plain_is_occupied(self, trap: Size, from: Size, to: Size) -> Bool {
-  require from <= to <= @days
+  require trap < @traps, from <= to <= @days
   claim result == @is_occupied(trap, from, to)
 
   for day in from..to {

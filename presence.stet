@@ -41,19 +41,57 @@ pub type Presence {
   anywhere: List<u64>,
   open: OpenDay,
 } where anywhere.size == (days + 63) / 64
-  claim @grid.slots() == @slot_traps.size == @slot_traps.rank(@traps)
-  claim @grid.columns()
-    == if @is_in_order { max(@column_days.size.round_up(64), 64) } else { @column_days.size }
-  claim if @stretch_start is some(start) {
-    @grid.slots() > 0
-      and every slot in 0..@grid.slots() { @slot_traps.member(slot) == start + slot }
+
+// Whether the fields agree with each other, as they do after `new` and any calls of `set`.
+//
+// This belongs in claims on the type once it's proved. As `tested` claims there, it would stop the
+// proofs of any code that holds a Presence, including a caller's.
+pub spec fn Presence.is_valid(self) -> Bool {
+  @are_slots_valid() and @are_columns_valid() and @is_anywhere_valid() and @is_open_day_valid()
+}
+
+spec fn Presence.are_slots_valid(self) -> Bool {
+  @grid.slots() == @slot_traps.size == @slot_traps.rank(@traps)
+    and if @stretch_start is some(start) {
+      0 < @grid.slots() <= @traps - start
+        and @slot_traps.rank(start) == 0
+        and @slot_traps.rank(start + @grid.slots()) == @grid.slots()
+    }
+}
+
+spec fn Presence.are_columns_valid(self) -> Bool {
+  if @is_in_order {
+    return @grid.columns() == max(@column_days.size.round_up(64), 64)
   }
 
-  claim every day in 0..@days { is_set(@anywhere[day / 64], day % 64) == @is_anywhere(day) }
+  @grid.columns() == @column_days.size
+    and every n in 0..@anywhere.size { @column_days.rank(64 * n) % 64 == 0 }
+}
+
+spec fn Presence.is_anywhere_valid(self) -> Bool {
+  every day in 0..@days { @is_marked(day) == @is_anywhere(day) }
+}
+
+// Whether `anywhere` has this day's bit.
+spec fn Presence.is_marked(self, day: Int) -> Bool {
+  0 <= day < @days and has_bit(@anywhere[day / 64], day % 64)
+}
+
+spec fn Presence.is_open_day_valid(self) -> Bool {
+  @open.day == no_day
+    or @is_marked(@open.day)
+      and @stretch_start == @open.first_trap
+      and @grid.is_in_last_band(@column_days.rank(@open.day))
+      and @open.bit == only_bit(@column_days.rank(@open.day) % 64)
+}
 
 // Whether this trap had the species on this day.
 pub spec fn Presence.holds(self, trap: Int, day: Int) -> Bool {
-  0 <= trap < @traps and 0 <= day < @days and @has(trap, day)
+  0 <= trap < @traps
+    and 0 <= day < @days
+    and @slot_traps.has(trap)
+    and @column_days.has(day)
+    and @grid.holds(@slot_traps.rank(trap), @column_days.rank(day))
 }
 
 // The number of days in `from..to` on which this trap had the species.
@@ -79,6 +117,7 @@ pub spec fn Presence.occupied_below(self, end: Int, from: Int, to: Int) -> [Int]
 pub fn Presence.new(traps: Size, days: Size) -> Presence {
   claim result.traps == traps and result.days == days
   claim every trap: Int, day: Int { not result.holds(trap, day) }
+  claim result.is_valid()
 
   Presence {
     traps,
@@ -95,6 +134,7 @@ pub fn Presence.new(traps: Size, days: Size) -> Presence {
 
 pub fn Presence.has(self, trap: Size, day: Size) -> Bool {
   require day < @days
+  claim if trap < @traps { result == @holds(trap, day) }
 
   @slot_traps.find(trap) is some(slot)
     and @column_days.find(day) is some(column)
@@ -104,8 +144,10 @@ pub fn Presence.has(self, trap: Size, day: Size) -> Bool {
 pub inline fn Presence.set(edit self, trap: Size, day: Size, is_present: Bool) {
   proved require trap < @traps, day < @days
   claim @traps == old @traps and @days == old @days
-  tested claim every t: Int, d: Int {
-    @holds(t, d) == if t == trap and d == day { is_present } else { (old self).holds(t, d) }
+  tested claim if (old self).is_valid() {
+    @is_valid() and every t: Int, d: Int {
+      @holds(t, d) == if t == trap and d == day { is_present } else { (old self).holds(t, d) }
+    }
   }
 
   if not is_present {
@@ -182,12 +224,13 @@ fn Presence.stretch_to(edit self, trap: Size) {
   start = if trap < first { max(trap - spare, 0) } else { first }
   end = if trap > last { min(trap + 1 + spare, @traps) } else { last + 1 }
 
-  if @stretch_start is none {
-    @grid.spread_slots(end - start, slot => @slot_traps.member(slot) - start)
+  new_slots = if @stretch_start is none {
+    List.filled_by(@grid.slots(), slot => @slot_traps.member(slot) - start)
   } else {
-    @grid.spread_slots(end - start, slot => first - start + slot)
+    List.filled_by(@grid.slots(), slot => first - start + slot)
   }
 
+  @grid.spread_slots(end - start, new_slots)
   @slot_traps = RankedSet.of_range(start, end)
   @stretch_start = start
 }
@@ -233,28 +276,49 @@ simd fn Presence.count_in_grid(self, trap: Size, from: Size, to: Size) -> Int {
 // Returns the earliest day in `from..to` on which any trap had the species.
 pub fn Presence.first_day(self, from: Size, to: Size) -> Int? {
   require from <= to <= @days
-  tested claim same as Presence.plain_first_day
-  tested claim if result is some(day) { from <= day < to and @is_anywhere(day) }
-  tested claim every day in from..(result else to) { not @is_anywhere(day) }
+  tested claim if @is_valid() { result == @plain_first_day(from, to) }
+  claim if @is_valid() and result is some(day) { from <= day < to and @is_anywhere(day) }
+  claim if @is_valid() {
+    every day in from..(result else to) { not @is_anywhere(day) }
+  }
 
   var mask = bits_from(from % 64)
   for n in from / 64..to / 64 {
+    invariant mask == bits_from(max(from - 64 * n, 0))
+    invariant every day in from..64 * n { not @is_marked(day) }
+
+    proof @scan_finds_first_day(from, to, n, mask)
     seen = @anywhere[n] & mask
     if seen != 0 { return 64 * n + seen.trailing_zeros() }
     mask = all_bits
   }
 
   if to % 64 == 0 { return none }
-  seen = @anywhere[to / 64] & mask & bits_below(to % 64)
+  mask &= bits_below(to % 64)
+  proof @scan_finds_first_day(from, to, to / 64, mask)
+  seen = @anywhere[to / 64] & mask
   if seen != 0 { to / 64 * 64 + seen.trailing_zeros() } else { none }
+}
+
+// A scan of word n stops on its first marked day in `from..to`, or at its end.
+proof fn Presence.scan_finds_first_day(self, from: Size, to: Size, n: Int, mask: u64) {
+  require from <= to <= @days, 0 <= n < @anywhere.size
+  require every bit in 0..64 { has_bit(mask, bit) == (from <= 64 * n + bit < to) }
+
+  spec seen = @anywhere[n] & mask
+  spec stop = 64 * n + seen.trailing_zeros()
+  claim if seen != 0 { from <= stop < to and @is_marked(stop) }
+  claim every day in max(from, 64 * n)..min(stop, to) { not @is_marked(day) }
 }
 
 // Writes the traps that had the species on any day in `from..to` at the start of `found`, in order,
 // and returns how many there are.
 pub fn Presence.list_occupied(self, from: Size, to: Size, edit found: [Int]) -> Size {
   require from <= to <= @days, found.size >= @traps
-  tested claim same as Presence.plain_list_occupied
-  tested claim result <= @traps and found[..result] == @occupied_below(@traps, from, to)
+  tested claim if @is_valid() {
+    result <= @traps and found[..result] == @occupied_below(@traps, from, to)
+  }
+
   tested claim every i in result..found.size { found[i] == (old found)[i] }
 
   columns = (@column_days.rank(from), @column_days.rank(to))

@@ -1,7 +1,7 @@
 // A bitset that can also say, with one popcount, how many of its members are below a number.
 
 import masks
-import ./bits { all_bits, bits_below, bits_from, is_set, only_bit }
+import ./bits { all_bits, bits_below, bits_between, is_set, only_bit }
 
 // A number of members. Unlike a Size it has no upper limit, which would cost a test in each query.
 pub type Rank = Int where 0 <= it
@@ -32,11 +32,9 @@ pub fn RankedSet.of_range(from: Size, to: Size) -> RankedSet {
   require from < to
 
   groups = List.filled_by(to.ceil_div(64), n => {
-    before = (64 * n).clamp(from, to) - from
-    if n < from / 64 { return Group { members: 0, before } }
-    from_start = if n == from / 64 { bits_from(from % 64) } else { all_bits }
-    to_end = if n == to / 64 { bits_below(to % 64) } else { all_bits }
-    Group { members: from_start & to_end, before }
+    low = (from - 64 * n).clamp(0, 64)
+    high = (to - 64 * n).clamp(0, 64)
+    Group { members: bits_between(low, high), before: (64 * n).clamp(from, to) - from }
   })
 
   RankedSet { groups, size: to - from }
@@ -75,7 +73,18 @@ pub fn RankedSet.add_whole_word(edit self, number: Size) { @add_to_group(number 
 fn RankedSet.add_to_group(edit self, n: Size, members: u64) {
   @groups.grow_to(n + 1, Group { members: 0, before: @size })
   added = (members & ~@groups[n].members).count_ones()
+  prove (@groups[n].members | members).count_ones() == @groups[n].members.count_ones() + added
   @groups[n].members |= members
-  for edit group in @groups[n + 1..] { group.before += added }
+  spec start = @groups
+  for later in n + 1..@groups.size {
+    invariant @groups.size == start.size
+    invariant every i in 0..start.size {
+      @groups[i].members == start[i].members
+        and @groups[i].before == start[i].before + if n < i < later { added } else { 0 }
+    }
+
+    @groups[later].before += added
+  }
+
   @size += added
 }

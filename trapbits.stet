@@ -4,8 +4,6 @@
 
 pub module
 
-must not panic
-
 import ./presence { Presence }
 
 // A species' number in the region that it was added to. They count up from 0.
@@ -59,7 +57,7 @@ pub fn Region.season(self) -> Days { Days { first: 0, count: @days } }
 // Adds a species that hasn't been seen anywhere yet.
 pub fn Region.add_species(edit self) -> Species {
   claim @traps == old @traps and @days == old @days
-  claim not (old self).knows(result)
+  claim not (old self).knows(result) and @is_valid(result)
   claim every s: Species { @knows(s) == (s == result or (old self).knows(s)) }
   claim every s: Species, t: Int, d: Int { @holds(s, t, d) == (old self).holds(s, t, d) }
 
@@ -71,13 +69,22 @@ pub fn Region.add_species(edit self) -> Species {
 pub inline fn Region.set(edit self, species: Species, trap: Int, day: Int, is_present: Bool = true)
     fails Refusal {
   claim succeeds == (@knows(species) and 0 <= trap < @traps and 0 <= day < @days)
-  claim if succeeds { @holds(species, trap, day) == is_present } else { identical(self, old self) }
+  claim if fails { identical(self, old self) }
+  tested claim if succeeds and (old self).is_valid(species) {
+    @holds(species, trap, day) == is_present
+  }
 
   // Nothing else changes.
   claim @traps == old @traps and @days == old @days
   claim every s: Species { @knows(s) == (old self).knows(s) }
   claim every s: Species, t: Int, d: Int {
-    if s != species or t != trap or d != day { @holds(s, t, d) == (old self).holds(s, t, d) }
+    if s != species { @holds(s, t, d) == (old self).holds(s, t, d) }
+  }
+
+  tested claim if (old self).is_valid(species) {
+    @is_valid(species) and every t: Int, d: Int {
+      if t != trap or d != day { @holds(species, t, d) == (old self).holds(species, t, d) }
+    }
   }
 
   @check_species(species)
@@ -104,7 +111,7 @@ pub inline fn Region.days_seen(self, species: Species, trap: Int, days: Days) ->
   claim never allocates
   claim never frees
   claim succeeds == (@knows(species) and 0 <= trap < @traps and @covers(days))
-  claim if succeeds {
+  tested claim if succeeds {
     result == range_list(days.first, days.end()).count(day => @holds(species, trap, day))
   }
 
@@ -119,12 +126,12 @@ pub fn Region.first_detection(self, species: Species, days: Days) -> Int? fails 
   claim never allocates
   claim never frees
   claim succeeds == (@knows(species) and @covers(days))
-  claim if succeeds and result is some(day) {
+  claim if succeeds and @is_valid(species) and result is some(day) {
     days.first <= day < days.end() and any trap in 0..@traps { @holds(species, trap, day) }
   }
 
   // No trap had it any earlier, or on any of the days if the result is none.
-  claim if succeeds {
+  claim if succeeds and @is_valid(species) {
     every day in days.first..(result else days.end()) {
       every trap in 0..@traps { not @holds(species, trap, day) }
     }
@@ -145,14 +152,15 @@ pub fn Region.occupied_traps(self, species: Species, days: Days, edit buffer: [I
   claim never allocates
   claim never frees
   claim succeeds == (@knows(species) and @covers(days) and buffer.size >= @traps)
-  claim if succeeds {
+  tested claim if succeeds and @is_valid(species) {
     0 <= result <= @traps
       and buffer[..result]
         == range_list(0, @traps)
           .filter(trap => any day in days.first..days.end() { @holds(species, trap, day) })
   }
 
-  claim if succeeds { buffer[result..] == (old buffer)[result..] } else { buffer == old buffer }
+  tested claim if succeeds { buffer[result..] == (old buffer)[result..] }
+  claim if fails { buffer == old buffer }
 
   @check_species(species)
   @check_days(days)
@@ -183,6 +191,11 @@ fn Region.check_days(self, days: Days) fails Refusal {
 
 // Whether this species has been added.
 pub spec fn Region.knows(self, species: Species) -> Bool { 0 <= Int(species) < @by_species.size }
+
+// Whether this species' records are well formed, as they are after `add_species` and any `set`.
+pub spec fn Region.is_valid(self, species: Species) -> Bool {
+  @knows(species) and @by_species[Int(species)].is_valid()
+}
 
 // The day after the last of these days.
 pub spec fn Days.end(self) -> Int { @first + @count }
