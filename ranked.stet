@@ -77,7 +77,6 @@ fn RankedSet.add_to_group(edit self, n: Size, members: u64) {
   @groups[n].members |= members
   spec start = @groups
   for later in n + 1..@groups.size {
-    invariant @groups.size == start.size
     invariant every i in 0..start.size {
       @groups[i].members == start[i].members
         and @groups[i].before == start[i].before + if n < i < later { added } else { 0 }
