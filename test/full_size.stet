@@ -6,16 +6,26 @@ import trapbits { Days, Region, Species, week_from }
 const traps = 5000
 const season_days = 3653
 
+// Each is a number of sightings, and whether they're recorded day by day or in no order.
+const surveys = [
+  (30, false),
+  (20_000, false),
+  (2_000_000, false),
+  (30, true),
+  (3000, true),
+  (2_000_000, true),
+]
+
 // `is_seen` has a list of days for each trap.
 data Survey { region: Region, species: Species, is_seen: List<List<Bool>> }
 
 // Makes this many sightings at random, and a tenth as many corrections.
-fn random_survey(edit rng: random.Rng, sightings: Int) -> Survey {
+fn random_survey(edit rng: random.Rng, sightings: Int, is_day_by_day: Bool) -> Survey {
   var region = Region.new(traps, season_days)
   var is_seen = List.filled(traps, List.filled(season_days, false))
   species = region.add_species()
   records = List.filled_by(sightings, _ => (rng.below(traps), rng.below(season_days)))
-  for (trap, day) in records {
+  for (trap, day) in if is_day_by_day { records.sorted_by(it => it.1) } else { records } {
     region.set(species, trap, day)
     is_seen[trap][day] = true
   }
@@ -53,8 +63,8 @@ fn Survey.check(self, days: Days) {
 
 fn main() {
   var rng = random.new(1)
-  for sightings in [30, 20_000, 2_000_000] {
-    survey = random_survey(edit rng, sightings)
+  for (sightings, is_day_by_day) in surveys {
+    survey = random_survey(edit rng, sightings, is_day_by_day)
     survey.check(survey.region.season())
     for week in 0..season_days / 7 { survey.check(week_from(7 * week)) }
     for _ in 0..10 {
