@@ -9,7 +9,6 @@
 
 part plain
 
-import hint
 import ./bits { all_bits, bits_below, bits_from, is_set, only_bit }
 import ./grid { Grid }
 import ./ranked { Rank, RankedSet }
@@ -153,19 +152,17 @@ pub inline fn Presence.set(edit self, trap: Size, day: Size, is_present: Bool) {
   if not is_present {
     @remove(trap, day)
   } else if day != @open.day or not @grid.try_add_to_last_band(trap - @open.first_trap, @open.bit) {
-    hint.cold_path()
     @add(trap, day)
   }
 }
 
-fn Presence.add(edit self, trap: Size, day: Size) {
+// This, `remove` and `count_in_grid` are `simd` to get the newer processors' bit instructions.
+simd fn Presence.add(edit self, trap: Size, day: Size) {
   proved require trap < @traps, day < @days
 
-  hint.no_inline()
   if @slot_traps.find(trap) is some(slot) and @column_days.find(day) is some(column) {
     @add_at(slot, column, day)
   } else {
-    hint.cold_path()
     @make_room_and_add(trap, day)
   }
 }
@@ -173,7 +170,6 @@ fn Presence.add(edit self, trap: Size, day: Size) {
 fn Presence.make_room_and_add(edit self, trap: Size, day: Size) {
   require trap < @traps, day < @days
 
-  hint.no_inline()
   if not @slot_traps.has(trap) { @make_slot(trap) }
   if not @column_days.has(day) { @make_column(day) }
   @add_at(@slot_traps.rank(trap), @column_days.rank(day), day)
@@ -189,10 +185,9 @@ inline fn Presence.add_at(edit self, slot: Rank, column: Rank, day: Size) {
   }
 }
 
-fn Presence.remove(edit self, trap: Size, day: Size) {
+simd fn Presence.remove(edit self, trap: Size, day: Size) {
   proved require day < @days
 
-  hint.no_inline()
   slot = @slot_traps.find(trap) else return
   column = @column_days.find(day) else return
   if not @grid.has(slot, column) { return }
@@ -264,12 +259,10 @@ pub inline fn Presence.count_days(self, trap: Size, from: Size, to: Size) -> Int
 
   // Only this test is inlined, which keeps a caller's loop over many traps small.
   if not @slot_traps.has(trap) { return 0 }
-  hint.cold_path()
   @count_in_grid(trap, from, to)
 }
 
 simd fn Presence.count_in_grid(self, trap: Size, from: Size, to: Size) -> Int {
-  hint.no_inline()
   @grid.count(@slot_traps.rank(trap), @column_days.rank(from), @column_days.rank(to))
 }
 

@@ -3,7 +3,6 @@
 // Usage: survey ROUNDS [ORDER]. The sightings are made up once, before the clock starts, so a run
 // of no rounds shows how much of the memory is theirs and not the package's.
 
-import hint
 import random
 import trapbits { Days, Region, Species, week_from }
 
@@ -21,7 +20,13 @@ data Sighting { species: u16, trap: u16, day: u16 }
 // day in `one_in`.
 data Habits { first_day: Int, days: Int, first_trap: Int, traps: Int, one_in: Int }
 
-data Survey { sightings: List<Sighting>, mistakes: List<Sighting>, misidentified: List<Sighting> }
+// The years are data, as a caller's would be, so that the compiler can't drop the checks on them.
+data Survey {
+  each_year: List<Days>,
+  sightings: List<Sighting>,
+  mistakes: List<Sighting>,
+  misidentified: List<Sighting>,
+}
 
 // Cuts the season into this many nearly equal parts, and returns part n.
 fn period(n: Int, parts: Int) -> Days {
@@ -61,8 +66,8 @@ fn random_survey(order: Order) -> Survey {
   var rng = random.new(1), sightings = List<Sighting>(), today = List<Sighting>()
   all_habits = List.filled_by(species_count, species => random_habits(edit rng, species))
   sightings.reserve(32_000_000)
-  for year in 0..years {
-    days = period(year, years)
+  each_year = List.filled_by(years, n => period(n, years))
+  for days in each_year {
     for day in 0..days.count {
       today.clear()
       for species, habits in all_habits {
@@ -81,7 +86,7 @@ fn random_survey(order: Order) -> Survey {
     if rng.below(100) == 0 { mistakes.push(sighting) }
   }
 
-  bad_year = period(4, years)
+  bad_year = each_year[4]
   misidentified =
     sightings.filter(it => it.species == 0 and 0 <= it.day - bad_year.first < bad_year.count)
   match order {
@@ -91,19 +96,14 @@ fn random_survey(order: Order) -> Survey {
     :shuffled => rng.shuffle(edit sightings)
   }
 
-  Survey { sightings, mistakes, misidentified }
+  Survey { each_year, sightings, mistakes, misidentified }
 }
 
-// These parts aren't inlined, so that the compiler can't drop the package's checks by knowing the
-// region's size and the years, as it couldn't for a caller that read them from a file.
-
 fn record(edit region: Region, sightings: [Sighting]) {
-  hint.no_inline()
   for it in sightings { region.set(Species(it.species), it.trap, it.day) }
 }
 
 fn take_back(edit region: Region, sightings: [Sighting]) {
-  hint.no_inline()
   for it in sightings {
     region.set(Species(it.species), it.trap, it.day, is_present: false)
   }
@@ -112,7 +112,6 @@ fn take_back(edit region: Region, sightings: [Sighting]) {
 // Each report returns a checksum of its answers.
 
 fn report_days_seen(region: Region, all_species: [Species], each_year: [Days]) -> Int {
-  hint.no_inline()
   var sum = 0
   for species in all_species {
     for trap in 0..region.traps {
@@ -125,7 +124,6 @@ fn report_days_seen(region: Region, all_species: [Species], each_year: [Days]) -
 }
 
 fn report_first_detections(region: Region, all_species: [Species]) -> Int {
-  hint.no_inline()
   var sum = 0
   for species in all_species {
     for parts in [years, 12 * years] {
@@ -139,7 +137,6 @@ fn report_first_detections(region: Region, all_species: [Species]) -> Int {
 }
 
 fn report_occupied_traps(region: Region, all_species: [Species]) -> Int {
-  hint.no_inline()
   var sum = 0, buffer = List.filled(region.traps, 0)
   for species in all_species {
     for week in 0..season_days / 7 {
@@ -171,7 +168,7 @@ fn run_round(survey: Survey, edit watch: Stopwatch) -> [Int; 3] {
   watch.lap("take back 1%")
   take_back(edit region, survey.misidentified)
   watch.lap("take back a year")
-  days_seen = report_days_seen(region, all_species, List.filled_by(years, n => period(n, years)))
+  days_seen = report_days_seen(region, all_species, survey.each_year)
   watch.lap("days_seen")
   first_detections = report_first_detections(region, all_species)
   watch.lap("first_detection")
