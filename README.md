@@ -49,32 +49,52 @@ The last five fail with a `Refusal` if a day is outside the season, a count of d
 trap or the species is unknown, or the buffer doesn't have room for all of the region's traps.
 
 ## Speed and memory
-bench/main.stet times these on 5,000 traps and ten years. Build it as you would the demo. On one
-core of a recent Xeon:
+A species only has bits for the days on which it was seen, and for the traps where it lives: up to
+a few hundred scattered ones, or else one stretch of trap numbers. So it pays to give neighboring
+traps nearby numbers. `set` allocates as those grow, and taking a sighting back frees nothing.
+
+bench/survey.stet times a ten-year survey of 5,000 traps and 300 species. Build it as you would the
+demo. On one core of a 2 GHz Xeon, its records take 21 MB, and its parts take:
+
+| Part | Time |
+|-|-:|
+| Record 29 million sightings, day by day | 96 ms |
+| Take back one in a hundred | 17 ms |
+| Take back a common species' whole year | 4 ms |
+| Count the days seen at each trap, in each year and in all ten | 55 ms |
+| Find the first detection in each year and month | 0.3 ms |
+| List the occupied traps in each week | 18 ms |
+
+Recording is quickest day by day, with each day's sightings in any order. Going backward or one trap
+at a time, it takes three or four times as long, and in no order at all about twenty. Once a species
+gets a new day that's earlier than one it has, its days take room 64 at a time, which in this survey
+is at least half as much memory again.
+
+bench/main.stet times single queries, on a species that's at all of those traps all year:
 
 | Query | By words | One day at a time |
 |-|-:|-:|
-| Days seen at a trap, in ten years | 0.1 µs | 8 µs |
-| First detection, late in the tenth year | 0.03 µs | 16,000 µs |
-| Traps occupied in a week | 4 µs | 24 µs |
-
-At that size a species takes up to 2.3 MB. The traps' bits for each 64 days are only allocated once
-the species is seen in those days, so `set` may allocate.
+| Days seen at a trap, in ten years | 0.2 µs | 20 µs |
+| First detection, late in the tenth year | 0.02 µs | 55,000 µs |
+| Traps occupied in a week | 3 µs | 90 µs |
 
 ## What's proved
-For any number of traps and days:
-- `days_seen` equals the count made one day at a time, wherever the range starts and ends.
-- `first_detection` returns the earliest day of the range on which any trap had the species, and
-  none only if there's no such day.
-- `occupied_traps` lists just the traps that had the species in the range, once each and in order,
-  and leaves the rest of the buffer alone.
-- `was_present` gives what was last set, or false if nothing was. `set` changes no other day, trap
-  or species, and `add_species` changes no record.
+For any number of traps and days, and any call that doesn't panic:
 - A call is refused in just the cases above, which include any day past the season's end. A refused
   call changes nothing.
+- `set` changes no other species. `add_species` changes no record, and its species starts with none.
 - The four queries never allocate or free memory.
-- Nothing in the package panics, short of running out of memory.
+- `first_detection` returns the earliest day of the range on which any trap had the species, and
+  none only if there's no such day, provided that the species' records are well formed. They start
+  that way. That `set` keeps them so is only tested.
 
-Which `Refusal` a call gives is only tested, and so are the ranges that `week_from` and `season`
-return. Tests also compare the queries with a set of sightings, and with a list of Bools at 5,000
-traps and ten years.
+These are only tested:
+- `days_seen` equals the count made one day at a time, wherever the range starts and ends.
+- `occupied_traps` lists just the traps that had the species in the range, once each and in order,
+  and leaves the rest of the buffer alone.
+- `was_present` gives what was last set, and `set` changes no other day or trap of its species.
+- Nothing in the package panics. Its indexes are checked as it runs.
+- Which `Refusal` a call gives, and the ranges that `week_from` and `season` return.
+
+The tests compare the queries with day-by-day loops, with a set of sightings, and with lists of Bools
+for generated surveys in several orders and at 5,000 traps and ten years.
