@@ -31,3 +31,38 @@ test "the queries agree with the day-by-day loops" (changes: Changes, a: Day, b:
     == presence.plain_list_occupied(from, to, edit plain_found)
   expect found == plain_found
 }
+
+// Checks the answers for a species that was seen once at each of these traps, on `day_at(trap)`.
+fn Presence.expect_seen_once_at(self, homes: [Int]) {
+  for trap in homes {
+    expect @has(trap, day_at(trap)) and @count_days(trap, 0, @days) == 1
+  }
+
+  var found = List.filled(@traps, -1)
+  for (from, to) in [(0, @days), (60, 67)] {
+    expected = homes.filter(trap => from <= day_at(trap) < to)
+    count = @list_occupied(from, to, edit found)
+    expect found[..count] == expected.sorted()
+    expect @first_day(from, to) == expected.map(day_at).min()
+  }
+}
+
+fn day_at(trap: Int) -> Size { trap % days }
+
+test "a wide region keeps 256 scattered traps, and makes a stretch of them at the next" {
+  // Below 8,160 traps the limit comes from the region's width.
+  (width, limit) = each((8159, 255), (8160, 256), (8192, 256), (20_000, 256))
+
+  // These are in no order. The one that's too many lies before, among or after the others.
+  var homes = List.filled_by(limit, i => 100 + 31 * (i * 101 % 256))
+  var presence = Presence.new(width, days)
+  for trap in homes { presence.set(trap, day_at(trap), true) }
+  expect presence.stretch_start is none and presence.grid.slots() == limit
+  presence.expect_seen_once_at(homes)
+
+  one_more = each(0, 4000, width - 1)
+  presence.set(one_more, day_at(one_more), true)
+  homes.push(one_more)
+  expect presence.stretch_start is not none
+  presence.expect_seen_once_at(homes)
+}
