@@ -21,6 +21,8 @@
 ## Other rules
 - A week is any seven days in a row. The caller picks its first day.
 - A range of no days is answered, with nothing found, if it starts in the season or right at its end.
+- If a call has several faults, its refusal names the first of these: an unknown species, an unknown
+  trap, a start before the season, a negative count, an end past the season's, a small buffer.
 - A day that was never recorded counts as absent, whether or not the trap was checked.
 - Recording a sighting twice, or taking back one that isn't there, changes nothing and isn't refused.
 - Species are numbered from 0 in the order they're added, so a `Species` from another region means

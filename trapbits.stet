@@ -13,7 +13,11 @@ pub type Species = distinct Int
 pub data Days { first: Int, count: Int }
 
 // Returns the seven days that begin with this one.
-pub fn week_from(first: Int) -> Days { Days { first, count: 7 } }
+pub fn week_from(first: Int) -> Days {
+  claim result.first == first and result.count == 7
+
+  Days { first, count: 7 }
+}
 
 // Why a call was refused. A call that's refused changes nothing.
 pub type Refusal =
@@ -46,17 +50,23 @@ pub type Region { pub readonly traps: Size, pub readonly days: Size, by_species:
 // Returns a region with this many traps, a season of this many days, and no species yet.
 pub fn Region.new(traps: Size, days: Size) -> Region {
   claim result.traps == traps and result.days == days
+  claim result.species_count() == 0
   claim every species: Species { not result.knows(species) }
 
   Region { traps, days, by_species: [] }
 }
 
 // Returns every day of the season.
-pub fn Region.season(self) -> Days { Days { first: 0, count: @days } }
+pub fn Region.season(self) -> Days {
+  claim result.first == 0 and result.count == @days
+
+  Days { first: 0, count: @days }
+}
 
 // Adds a species that hasn't been seen anywhere yet.
 pub fn Region.add_species(edit self) -> Species {
   claim @traps == old @traps and @days == old @days
+  claim Int(result) == (old self).species_count() and @species_count() == Int(result) + 1
   claim not (old self).knows(result) and @is_valid(result)
   claim every s: Species { @knows(s) == (s == result or (old self).knows(s)) }
   claim every s: Species, t: Int, d: Int { @holds(s, t, d) == (old self).holds(s, t, d) }
@@ -69,6 +79,10 @@ pub fn Region.add_species(edit self) -> Species {
 pub inline fn Region.set(edit self, species: Species, trap: Int, day: Int, is_present: Bool = true)
     fails Refusal {
   claim succeeds == (@knows(species) and 0 <= trap < @traps and 0 <= day < @days)
+  claim if fails refusal {
+    refusal == @refusal_at(species, trap, Days { first: day, count: 1 })
+  }
+
   claim if fails { identical(self, old self) }
   tested claim if succeeds and (old self).is_valid(species) {
     @holds(species, trap, day) == is_present
@@ -76,6 +90,7 @@ pub inline fn Region.set(edit self, species: Species, trap: Int, day: Int, is_pr
 
   // Nothing else changes.
   claim @traps == old @traps and @days == old @days
+  claim @species_count() == (old self).species_count()
   claim every s: Species { @knows(s) == (old self).knows(s) }
   claim every s: Species, t: Int, d: Int {
     if s != species { @holds(s, t, d) == (old self).holds(s, t, d) }
@@ -98,6 +113,10 @@ pub fn Region.was_present(self, species: Species, trap: Int, day: Int) -> Bool f
   claim never allocates
   claim never frees
   claim succeeds == (@knows(species) and 0 <= trap < @traps and 0 <= day < @days)
+  claim if fails refusal {
+    refusal == @refusal_at(species, trap, Days { first: day, count: 1 })
+  }
+
   claim if succeeds { result == @holds(species, trap, day) }
 
   @check_species(species)
@@ -111,6 +130,7 @@ pub inline fn Region.days_seen(self, species: Species, trap: Int, days: Days) ->
   claim never allocates
   claim never frees
   claim succeeds == (@knows(species) and 0 <= trap < @traps and @covers(days))
+  claim if fails refusal { refusal == @refusal_at(species, trap, days) }
   tested claim if succeeds {
     result == range_list(days.first, days.end()).count(day => @holds(species, trap, day))
   }
@@ -126,6 +146,7 @@ pub fn Region.first_detection(self, species: Species, days: Days) -> Int? fails 
   claim never allocates
   claim never frees
   claim succeeds == (@knows(species) and @covers(days))
+  claim if fails refusal { refusal == @refusal(species, days) }
   claim if succeeds and @is_valid(species) and result is some(day) {
     days.first <= day < days.end() and any trap in 0..@traps { @holds(species, trap, day) }
   }
@@ -152,6 +173,7 @@ pub fn Region.occupied_traps(self, species: Species, days: Days, edit buffer: [I
   claim never allocates
   claim never frees
   claim succeeds == (@knows(species) and @covers(days) and buffer.size >= @traps)
+  claim if fails refusal { refusal == (@refusal(species, days) else :small_buffer) }
   tested claim if succeeds and @is_valid(species) {
     0 <= result <= @traps
       and buffer[..result]
@@ -189,8 +211,11 @@ fn Region.check_days(self, days: Days) fails Refusal {
 
 // The claims above are written in these terms, which are never compiled.
 
+// How many species have been added.
+pub spec fn Region.species_count(self) -> Int { @by_species.size }
+
 // Whether this species has been added.
-pub spec fn Region.knows(self, species: Species) -> Bool { 0 <= Int(species) < @by_species.size }
+pub spec fn Region.knows(self, species: Species) -> Bool { 0 <= Int(species) < @species_count() }
 
 // Whether this species' records are well formed, as they are after `add_species` and any `set`.
 pub spec fn Region.is_valid(self, species: Species) -> Bool {
@@ -202,6 +227,20 @@ pub spec fn Days.end(self) -> Int { @first + @count }
 
 // Whether these days lie inside the season.
 pub spec fn Region.covers(self, days: Days) -> Bool { 0 <= days.first <= days.end() <= @days }
+
+// The first thing that's wrong with a call about this species and these days.
+pub spec fn Region.refusal(self, species: Species, days: Days) -> Refusal? {
+  if not @knows(species) { return :unknown_species }
+  if days.first < 0 { return :before_season }
+  if days.end() < days.first { return :negative_count }
+  if days.end() > @days { return :past_season_end }
+  none
+}
+
+// The same for a call that names a trap too.
+pub spec fn Region.refusal_at(self, species: Species, trap: Int, days: Days) -> Refusal? {
+  if @knows(species) and not 0 <= trap < @traps { :unknown_trap } else { @refusal(species, days) }
+}
 
 // Whether the region has a record of this species in this trap on this day.
 pub spec fn Region.holds(self, species: Species, trap: Int, day: Int) -> Bool {

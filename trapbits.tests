@@ -195,3 +195,21 @@ test "a day stays detected while one trap has it, however far that is from the o
   region.set(moth, kept, day: 5, is_present: false)
   expect region.first_detection(moth, region.season()) is none
 }
+
+test "a call with several faults is refused for the first" {
+  var region = Region.new(traps: 1, days: 100), no_room = List<Int>()
+  moth = region.add_species()
+  expect region.days_seen(Species(1), 1, Days { first: -1, count: -1 }) fails :unknown_species
+  expect region.days_seen(moth, 1, Days { first: -1, count: -1 }) fails :unknown_trap
+  expect region.days_seen(moth, 0, Days { first: -1, count: -1 }) fails :before_season
+  expect region.days_seen(moth, 0, Days { first: 200, count: -1 }) fails :negative_count
+  expect region.occupied_traps(moth, week_from(99), edit no_room) fails :past_season_end
+}
+
+test "species are numbered from 0 in the order that they're added" {
+  var region = Region.new(traps: 1, days: 1)
+  for number in 0..3 {
+    expect region.add_species() == Species(number)
+    region.set(Species(number), 0, 0)
+  }
+}
