@@ -1,5 +1,7 @@
 // Single bits and masks of a word. Bit 0 is the lowest.
 
+part proofs/bits
+
 import masks
 
 pub type Bit = Int where 0 <= it < 64
@@ -20,6 +22,7 @@ pub fn bits_through(bit: Bit) -> u64 { all_bits >> (63 - bit) }
 pub fn bits_between(low: Size, high: Size) -> u64 {
   require low <= high <= 64
   claim result.count_ones() == high - low by bits
+  claim every bit in 0..64 { has_bit(result, bit) == (low <= bit < high) }
 
   if low == high { 0 } else { bits_from(low) & bits_through(high - 1) }
 }

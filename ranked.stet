@@ -1,7 +1,12 @@
 // A bitset that can also say, with one popcount, how many of its members are below a number.
 
+part proofs/ranked
+
 import masks
-import ./bits { all_bits, bits_below, bits_between, is_set, only_bit }
+import ./bits {
+  all_bits, bits_below, bits_between, first_bit_is_next, is_set, masked_popcount_counts_bits,
+  one_more_bit, ones_below, only_bit, popcount_counts_bits,
+}
 
 // A number of members. Unlike a Size it has no upper limit, which would cost a test in each query.
 pub type Rank = Int where 0 <= it
@@ -25,11 +30,31 @@ spec fn before_group(groups: [Group], size: Int, n: Int) -> Int {
   if 0 <= n < groups.size { groups[n].before } else { size }
 }
 
-pub fn RankedSet.new() -> RankedSet { RankedSet { groups: [], size: 0 } }
+// Whether this number is a member.
+pub spec fn RankedSet.holds(self, number: Int) -> Bool {
+  opaque
+
+  0 <= number < 64 * @groups.size and has_bit(@groups[number / 64].members, number % 64)
+}
+
+// How many members are less than this number.
+pub spec fn RankedSet.below(self, number: Int) -> Int {
+  opaque
+
+  range_list(0, number).count(it => @holds(it))
+}
+
+pub fn RankedSet.new() -> RankedSet {
+  claim result.size == 0 and every number: Int { not result.holds(number) }
+
+  RankedSet { groups: [], size: 0 }
+}
 
 // Returns the set of the numbers in `from..to`.
 pub fn RankedSet.of_range(from: Size, to: Size) -> RankedSet {
   require from < to
+  claim result.size == to - from
+  claim every number: Int { result.holds(number) == (from <= number < to) }
 
   groups = List.filled_by(to.ceil_div(64), n => {
     low = (from - 64 * n).clamp(0, 64)
@@ -41,36 +66,79 @@ pub fn RankedSet.of_range(from: Size, to: Size) -> RankedSet {
 }
 
 pub fn RankedSet.has(self, number: Size) -> Bool {
+  claim result == @holds(number)
+
   @groups.get(number / 64) is some(group) and is_set(group.members, number % 64)
 }
 
 // Returns how many members are less than this number.
 pub fn RankedSet.rank(self, number: Size) -> Rank {
+  claim result == @below(number)
+
+  proof if number / 64 < @groups.size {
+    @rank_in_group(number / 64, number % 64)
+    masked_popcount_counts_bits(@groups[number / 64].members, number % 64)
+  } else {
+    @rank_past_groups(number)
+  }
+
   group = @groups.get(number / 64) else return @size
   group.before + (group.members & bits_below(number % 64)).count_ones()
 }
 
 // Returns this number's rank if it's a member.
 pub inline fn RankedSet.find(self, number: Size) -> Rank? {
+  claim (result is not none) == @holds(number)
+  claim if result is some(rank) { rank == @below(number) }
+
   if @has(number) { @rank(number) } else { none }
 }
 
 // Returns the member that has this rank.
 pub fn RankedSet.member(self, rank: Rank) -> Size {
   require rank < @size
+  claim @holds(result) and @below(result) == rank
 
   n = @groups.partition_point(group => group.before <= rank) - 1
   var members = @groups[n].members
-  for _ in @groups[n].before..rank { members = masks.clear_first_set_bit(members) }
+  spec all = members
+  spec var from = 0
+  proof popcount_counts_bits(all)
+  for skipped in @groups[n].before..rank {
+    invariant 0 <= from <= 64 and ones_below(all, from) == skipped - @groups[n].before
+    invariant every bit in 0..64 { has_bit(members, bit) == (from <= bit and has_bit(all, bit)) }
+
+    proof first_bit_is_next(all, members, from)
+    spec from = masks.first_set_bit(members) + 1
+    members = masks.clear_first_set_bit(members)
+  }
+
+  proof first_bit_is_next(all, members, from)
+  proof @rank_in_group(n, masks.first_set_bit(members))
   64 * n + masks.first_set_bit(members)
 }
 
-pub fn RankedSet.add(edit self, number: Size) { @add_to_group(number / 64, only_bit(number % 64)) }
+pub fn RankedSet.add(edit self, number: Size) {
+  claim every n: Int { @holds(n) == (n == number or (old self).holds(n)) }
+
+  @add_to_group(number / 64, only_bit(number % 64))
+}
 
 // Adds this number and the 63 others that share its word.
-pub fn RankedSet.add_whole_word(edit self, number: Size) { @add_to_group(number / 64, all_bits) }
+pub fn RankedSet.add_whole_word(edit self, number: Size) {
+  spec first = number / 64 * 64
+  claim every n: Int {
+    @holds(n) == (first <= n < first + 64 or (old self).holds(n))
+  }
+
+  @add_to_group(number / 64, all_bits)
+}
 
 fn RankedSet.add_to_group(edit self, n: Size, members: u64) {
+  claim every number: Int {
+    @holds(number) == ((old self).holds(number) or has_bit(members, number - 64 * n))
+  }
+
   @groups.grow_to(n + 1, Group { members: 0, before: @size })
   added = (members & ~@groups[n].members).count_ones()
   prove (@groups[n].members | members).count_ones() == @groups[n].members.count_ones() + added

@@ -1,0 +1,55 @@
+// Lemmas about the bits of a word.
+
+part of bits
+
+// The number of bits that are set below this one.
+pub spec fn ones_below(word: u64, end: Int) -> Int {
+  opaque
+
+  range_list(0, end).count(bit => has_bit(word, bit))
+}
+
+pub proof fn one_more_bit(word: u64, bit: Int) {
+  require 0 <= bit
+  claim ones_below(word, bit + 1) == ones_below(word, bit) + Int(has_bit(word, bit))
+}
+
+pub proof fn popcount_counts_bits(word: u64) {
+  claim ones_below(word, 0) == 0 and ones_below(word, 64) == word.count_ones()
+}
+
+pub proof fn masked_popcount_counts_bits(word: u64, end: Bit) {
+  claim (word & bits_below(end)).count_ones() == ones_below(word, end)
+
+  spec low = word & bits_below(end)
+  popcount_counts_bits(low)
+  popcount_counts_bits(word)
+  prove every bit in 0..64 { has_bit(low, bit) == (bit < end and has_bit(word, bit)) }
+  prove every n in 0..65 { ones_below(low, n) == ones_below(word, min(n, end)) } by {
+    if n > 0 {
+      one_more_bit(low, n - 1)
+      one_more_bit(word, n - 1)
+    }
+  }
+}
+
+// The lowest bit that's set, of those that are left after `from`, comes next.
+pub proof fn first_bit_is_next(word: u64, left: u64, from: Int) {
+  require 0 <= from <= 64
+  require every bit in 0..64 { has_bit(left, bit) == (from <= bit and has_bit(word, bit)) }
+
+  spec first = masks.first_set_bit(left)
+  claim from <= first and ones_below(word, first) == ones_below(word, from)
+  claim if ones_below(word, from) < word.count_ones() {
+    first < 64
+      and has_bit(word, first)
+      and ones_below(word, first + 1) == ones_below(word, from) + 1
+  }
+
+  popcount_counts_bits(word)
+  one_more_bit(word, first)
+  prove from <= first
+  prove every n in from..first + 1 { ones_below(word, n) == ones_below(word, from) } by {
+    if n > 0 { one_more_bit(word, n - 1) }
+  }
+}

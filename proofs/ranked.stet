@@ -1,0 +1,114 @@
+// Lemmas about a RankedSet's ranks.
+
+part of ranked
+
+pub proof fn RankedSet.one_more_number(self, number: Int) {
+  require 0 <= number
+  claim @below(number + 1) == @below(number) + Int(@holds(number))
+}
+
+pub proof fn RankedSet.none_below_zero(self, number: Int) {
+  require number <= 0
+  claim @below(number) == 0
+}
+
+pub proof fn RankedSet.ranks_are_in_order(self, low: Int, high: Int) {
+  about @below(low), @below(high)
+
+  decreases high - low
+
+  claim if low <= high { @below(low) <= @below(high) }
+  claim if low < high and @holds(low) { @below(low) < @below(high) }
+
+  if low < high {
+    @ranks_are_in_order(low, high - 1)
+    if high > 0 {
+      @one_more_number(high - 1)
+    } else {
+      @none_below_zero(high)
+      @none_below_zero(low)
+    }
+  }
+}
+
+// A group's `before` and a popcount give the rank of each of its numbers.
+proof fn RankedSet.rank_in_group(self, n: Int, bit: Int) {
+  require 0 <= n < @groups.size, 0 <= bit <= 64
+  decreases (n, bit)
+  claim @below(64 * n + bit) == @groups[n].before + ones_below(@groups[n].members, bit)
+
+  popcount_counts_bits(@groups[n].members)
+  if bit > 0 {
+    @rank_in_group(n, bit - 1)
+    @one_more_number(64 * n + bit - 1)
+    one_more_bit(@groups[n].members, bit - 1)
+  } else if n > 0 {
+    @rank_in_group(n - 1, 64)
+    popcount_counts_bits(@groups[n - 1].members)
+  } else {
+    @none_below_zero(0)
+  }
+}
+
+proof fn RankedSet.rank_past_groups(self, number: Int) {
+  require 64 * @groups.size <= number
+  decreases number
+  claim @below(number) == @size
+
+  if number > 64 * @groups.size {
+    @rank_past_groups(number - 1)
+    @one_more_number(number - 1)
+  } else if number > 0 {
+    @rank_in_group(@groups.size - 1, 64)
+    popcount_counts_bits(@groups[@groups.size - 1].members)
+  } else {
+    @none_below_zero(0)
+  }
+}
+
+pub proof fn RankedSet.rank_is_within_size(self, number: Int) {
+  about @below(number)
+  claim 0 <= @below(number) <= @size
+  claim if @holds(number) { 0 <= number and @below(number) < @size }
+
+  @rank_past_groups(max(number + 1, 64 * @groups.size))
+  @none_below_zero(min(number, 0))
+}
+
+// Whether this set is `before` with the numbers in `from..to` added, all of which are new.
+pub spec fn RankedSet.is_with_range(self, before: RankedSet, from: Int, to: Int) -> Bool {
+  every number: Int {
+    @holds(number) == (before.holds(number) or from <= number < to)
+  } and every number in from..to { not before.holds(number) }
+}
+
+// Adding a range raises each rank by the part of it that's below.
+pub proof fn RankedSet.range_raises_rank(self, before: RankedSet, from: Int, to: Int, number: Int) {
+  require 0 <= from <= to, @is_with_range(before, from, to), number <= Int.max_value()
+  decreases number
+  claim @below(number) == before.below(number) + number.clamp(from, to) - from
+
+  if number > 0 {
+    @range_raises_rank(before, from, to, number - 1)
+    @one_more_number(number - 1)
+    before.one_more_number(number - 1)
+  } else {
+    @none_below_zero(number)
+    before.none_below_zero(number)
+  }
+}
+
+pub proof fn RankedSet.range_raises_ranks(self, before: RankedSet, from: Size, to: Size) {
+  require from <= to, @is_with_range(before, from, to)
+  claim @size == before.size + to - from
+  claim every number: Int {
+    @below(number) == before.below(number) + number.clamp(from, to) - from
+  } by {
+    @range_raises_rank(before, from, to, number)
+  }
+
+  spec end = max(to, 64 * max(@groups.size, before.groups.size))
+  @range_raises_rank(before, from, to, end)
+  @rank_past_groups(end)
+  before.rank_past_groups(end)
+}
