@@ -13,7 +13,11 @@ pub type Grid { earlier: List<List<u64>>, last: List<u64> }
   claim every band in @earlier { band.size == @last.size }
 
 // Returns a grid of 64 columns and no slots.
-pub fn Grid.new() -> Grid { Grid { earlier: [], last: [] } }
+pub fn Grid.new() -> Grid {
+  claim result.slots() == 0 and result.columns() == 64
+
+  Grid { earlier: [], last: [] }
+}
 
 pub fn Grid.slots(self) -> Size { @last.size }
 
@@ -26,28 +30,57 @@ fn Grid.band(self, n: Int) -> edit [u64] {
 }
 
 // Whether this slot has a bit in this column.
-pub spec fn Grid.holds(self, slot: Rank, column: Rank) -> Bool {
-  slot < @slots() and is_set(@band(column / 64)[slot], column % 64)
+pub spec fn Grid.holds(self, slot: Int, column: Int) -> Bool {
+  opaque
+
+  0 <= slot < @slots()
+    and 0 <= column < @columns()
+    and has_bit(@band(column / 64)[slot], column % 64)
+}
+
+pub spec fn Grid.has_shape_of(self, other: Grid) -> Bool {
+  @slots() == other.slots() and @columns() == other.columns()
 }
 
 pub fn Grid.has(self, slot: Rank, column: Rank) -> Bool {
+  proved require slot < @slots(), column < @columns()
   claim result == @holds(slot, column)
 
   is_set(@band(column / 64)[slot], column % 64)
 }
 
 pub fn Grid.add(edit self, slot: Rank, column: Rank) {
+  proved require slot < @slots(), column < @columns()
+  claim @has_shape_of(old self)
+  claim every s: Int, c: Int {
+    @holds(s, c) == (s == slot and c == column or (old self).holds(s, c))
+  }
+
   @band(column / 64)[slot] |= only_bit(column % 64)
 }
 
 // Sets these bits of a slot's word in the last band, or returns false if there's no such slot.
 pub inline fn Grid.try_add_to_last_band(edit self, slot: Int, bits: u64) -> Bool {
+  claim result == (0 <= slot < @slots()) and @has_shape_of(old self)
+  claim if not result { identical(self, old self) }
+  claim if result {
+    every s: Int, c: Int {
+      @holds(s, c) == (s == slot and has_bit(bits, c - (@columns() - 64)) or (old self).holds(s, c))
+    }
+  }
+
   if not 0 <= slot < @last.size { return false }
   @last[slot] |= bits
   true
 }
 
 pub fn Grid.remove(edit self, slot: Rank, column: Rank) {
+  proved require slot < @slots(), column < @columns()
+  claim @has_shape_of(old self)
+  claim every s: Int, c: Int {
+    @holds(s, c) == ((s != slot or c != column) and (old self).holds(s, c))
+  }
+
   @band(column / 64)[slot] &= ~only_bit(column % 64)
 }
 
@@ -57,9 +90,12 @@ pub fn Grid.remove(edit self, slot: Rank, column: Rank) {
 // Otherwise the search widens from `near`, so emptying a column costs little in any order.
 pub simd fn Grid.is_in_use(self, column: Rank, near: Rank) -> Bool {
   require near < @slots()
+  proved require column < @columns()
+  claim result == any slot in 0..@slots() { @holds(slot, column) }
 
   band = @band(column / 64)
   bit = column % 64
+  prove every slot in 0..band.size { @holds(slot, column) == has_bit(band[slot], bit) }
   if band.size >= 64 and is_set(union(band[..64]), bit) { return true }
 
   var reach: Size = 16
@@ -71,13 +107,35 @@ pub simd fn Grid.is_in_use(self, column: Rank, near: Rank) -> Bool {
 }
 
 inline fn union(words: [u64]) -> u64 {
+  claim every bit in 0..64 {
+    has_bit(result, bit) == any word in words { has_bit(word, bit) }
+  }
+
   var all: u64 = 0
-  for word in words { all |= word }
+  for at, word in words {
+    invariant every bit in 0..64 {
+      has_bit(all, bit) == any i in 0..at { has_bit(words[i], bit) }
+    }
+
+    all |= word
+  }
+
   all
 }
 
 // Makes 64 empty columns in front of band n, or at the end if n is the number of bands.
 pub fn Grid.insert_band(edit self, n: Size) {
+  proved require 64 * n <= @columns()
+  claim @slots() == (old self).slots() and @columns() == (old self).columns() + 64
+  claim every s: Int, c: Int {
+    @holds(s, c)
+      == if c < 64 * n {
+        (old self).holds(s, c)
+      } else {
+        c >= 64 * n + 64 and (old self).holds(s, c - 64)
+      }
+  }
+
   empty = List.filled(@last.size, u64(0))
   if n <= @earlier.size {
     @earlier.insert(n, empty)
@@ -88,6 +146,13 @@ pub fn Grid.insert_band(edit self, n: Size) {
 
 // Makes an empty slot in front of this one.
 pub fn Grid.insert_slot(edit self, slot: Rank) {
+  proved require slot <= @slots()
+  claim @slots() == (old self).slots() + 1 and @columns() == (old self).columns()
+  claim every s: Int, c: Int {
+    @holds(s, c)
+      == if s < slot { (old self).holds(s, c) } else { s > slot and (old self).holds(s - 1, c) }
+  }
+
   for edit band in @earlier { band.insert(slot, 0) }
   @last.insert(slot, 0)
 }
@@ -99,13 +164,35 @@ pub fn Grid.slots_to_spare(self) -> Size {
   if @last.size <= 1024 / bands { 0 } else { min(@last.size * bands / 8, @last.size) }
 }
 
+// Whether these are in ascending order with no repeats, and all in `0..end`.
+pub spec fn are_places(places: [Int], end: Int) -> Bool {
+  every j in 0..places.size {
+    0 <= places[j] < end and every i in 0..j { places[i] < places[j] }
+  }
+}
+
 // Changes the number of slots, and moves each old one to where `new_slots` says.
 pub fn Grid.spread_slots(edit self, slots: Size, new_slots: [Int]) {
+  proved require new_slots.size == @slots(), are_places(new_slots, slots)
+  claim @slots() == slots and @columns() == (old self).columns()
+  claim every from, to in new_slots {
+    every c: Int { @holds(to, c) == (old self).holds(from, c) }
+  }
+
+  claim every s: Int, c: Int {
+    if @holds(s, c) { new_slots.has(s) }
+  }
+
   for edit band in @earlier { band = spread(band, slots, new_slots) }
   @last = spread(@last, slots, new_slots)
 }
 
 fn spread(band: [u64], slots: Size, new_slots: [Int]) -> List<u64> {
+  proved require new_slots.size == band.size, are_places(new_slots, slots)
+  claim result.size == slots
+  claim every from, to in new_slots { result[to] == band[from] }
+  claim every slot, word in result { word == 0 or new_slots.has(slot) }
+
   var wider = List.filled(slots, u64(0))
   for slot, word in band { wider[new_slots[slot]] = word }
   wider
@@ -113,10 +200,33 @@ fn spread(band: [u64], slots: Size, new_slots: [Int]) -> List<u64> {
 
 // Changes the number of bands, and moves each old column to where `new_columns` says.
 pub fn Grid.spread_columns(edit self, bands: Size, new_columns: [Rank]) {
+  proved require 0 < bands, new_columns.size <= @columns(), are_places(new_columns, 64 * bands)
+  claim @slots() == (old self).slots() and @columns() == 64 * bands
+  claim every from, to in new_columns {
+    every s: Int { @holds(s, to) == (old self).holds(s, from) }
+  }
+
+  claim every s: Int, c: Int {
+    if @holds(s, c) { new_columns.has(c) }
+  }
+
   empty = List.filled(@last.size, u64(0))
   var longer = Grid { earlier: List.filled(bands - 1, empty), last: empty }
   for from, to in new_columns {
+    invariant longer.slots() == @slots() and longer.columns() == 64 * bands
+    invariant every i in 0..from {
+      every s: Int { longer.holds(s, new_columns[i]) == @holds(s, i) }
+    }
+
+    invariant every s: Int, c: Int {
+      if longer.holds(s, c) { new_columns[..from].has(c) }
+    }
+
+    spec before = longer
     copy_bit(@band(from / 64), from % 64, edit longer.band(to / 64), to % 64)
+    prove every s: Int, c: Int {
+      longer.holds(s, c) == (before.holds(s, c) or c == to and @holds(s, from))
+    }
   }
 
   self = longer
@@ -124,6 +234,12 @@ pub fn Grid.spread_columns(edit self, bands: Size, new_columns: [Rank]) {
 
 simd fn copy_bit(from: [u64], from_bit: Bit, edit to: [u64], to_bit: Bit) {
   require from.size == to.size
+  claim every slot in 0..to.size {
+    every bit in 0..64 {
+      has_bit(to[slot], bit)
+        == (has_bit((old to)[slot], bit) or bit == to_bit and has_bit(from[slot], from_bit))
+    }
+  }
 
   for slot, word in from { to[slot] |= ((word >> from_bit) & 1) <<% to_bit }
 }

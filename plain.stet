@@ -4,6 +4,7 @@ part of presence
 
 fn Presence.plain_count_days(self, trap: Size, from: Size, to: Size) -> Int {
   require from <= to <= @days
+  proved require @is_valid()
 
   var count = 0
   for day in from..to {
@@ -15,6 +16,9 @@ fn Presence.plain_count_days(self, trap: Size, from: Size, to: Size) -> Int {
 
 fn Presence.plain_first_day(self, from: Size, to: Size) -> Int? {
   require from <= to <= @days
+  proved require @is_valid()
+  claim if result is some(day) { from <= day < to and @is_anywhere(day) }
+  claim every day in from..(result else to) { not @is_anywhere(day) }
 
   for day in from..to {
     if @plain_is_anywhere(day) { return day }
@@ -25,6 +29,7 @@ fn Presence.plain_first_day(self, from: Size, to: Size) -> Int? {
 
 fn Presence.plain_list_occupied(self, from: Size, to: Size, edit found: [Int]) -> Size {
   require from <= to <= @days, found.size >= @traps
+  proved require @is_valid()
   claim result <= @traps and found[..result] == @occupied_below(@traps, from, to)
   claim every i in result..found.size { found[i] == (old found)[i] }
 
@@ -41,6 +46,7 @@ fn Presence.plain_list_occupied(self, from: Size, to: Size, edit found: [Int]) -
 
 fn Presence.plain_is_occupied(self, trap: Size, from: Size, to: Size) -> Bool {
   require trap < @traps, from <= to <= @days
+  proved require @is_valid()
   claim result == @is_occupied(trap, from, to)
 
   for day in from..to {
@@ -52,6 +58,7 @@ fn Presence.plain_is_occupied(self, trap: Size, from: Size, to: Size) -> Bool {
 
 fn Presence.plain_is_anywhere(self, day: Size) -> Bool {
   require day < @days
+  proved require @is_valid()
   claim result == @is_anywhere(day)
 
   for trap in 0..@traps {

@@ -7,7 +7,7 @@
 //
 // Traps and days are taken to be in range here. trapbits.stet refuses those that aren't.
 
-part plain
+part plain, proofs/presence
 
 import ./bits { all_bits, bits_below, bits_from, is_set, only_bit }
 import ./grid { Grid }
@@ -41,30 +41,29 @@ pub type Presence {
   open: OpenDay,
 } where anywhere.size == (days + 63) / 64
 
-// Whether the fields agree with each other, as they do after `new` and any calls of `set`.
-//
-// This belongs in claims on the type once it's proved. As `tested` claims there, it would stop the
-// proofs of any code that holds a Presence, including a caller's.
+// Whether the fields agree with each other. The steps of `set` break this for a while, so it's a
+// claim on the Region that holds a Presence, and not on the Presence itself.
 pub spec fn Presence.is_valid(self) -> Bool {
-  @are_slots_valid() and @are_columns_valid() and @is_anywhere_valid() and @is_open_day_valid()
+  @is_laid_out() and @is_anywhere_valid() and @is_open_day_valid()
 }
 
+spec fn Presence.is_laid_out(self) -> Bool { @are_slots_valid() and @are_columns_valid() }
+
 spec fn Presence.are_slots_valid(self) -> Bool {
-  @grid.slots() == @slot_traps.size == @slot_traps.rank(@traps)
+  @grid.slots() == @slot_traps.size == @slot_traps.below(@traps)
     and if @stretch_start is some(start) {
-      0 < @grid.slots() <= @traps - start
-        and @slot_traps.rank(start) == 0
-        and @slot_traps.rank(start + @grid.slots()) == @grid.slots()
+      @grid.slots() > 0 and @slot_traps.is_range(start, start + @grid.slots())
     }
 }
 
 spec fn Presence.are_columns_valid(self) -> Bool {
-  if @is_in_order {
-    return @grid.columns() == max(@column_days.size.round_up(64), 64)
+  if not @is_in_order {
+    return @grid.columns() == @column_days.size and @column_days.has_whole_words()
   }
 
-  @grid.columns() == @column_days.size
-    and every n in 0..@anywhere.size { @column_days.rank(64 * n) % 64 == 0 }
+  @grid.columns() - 64 <= @column_days.size <= @grid.columns() and every slot: Int, column: Int {
+    if @grid.holds(slot, column) { column < @column_days.size }
+  }
 }
 
 spec fn Presence.is_anywhere_valid(self) -> Bool {
@@ -77,20 +76,46 @@ spec fn Presence.is_marked(self, day: Int) -> Bool {
 }
 
 spec fn Presence.is_open_day_valid(self) -> Bool {
+  column = @column_days.below(@open.day)
   @open.day == no_day
     or @is_marked(@open.day)
+      and @column_days.holds(@open.day)
       and @stretch_start == @open.first_trap
-      and @grid.is_in_last_band(@column_days.rank(@open.day))
-      and @open.bit == only_bit(@column_days.rank(@open.day) % 64)
+      and @grid.columns() - 64 <= column
+      and @open.bit == only_bit(column % 64)
 }
 
 // Whether this trap had the species on this day.
 pub spec fn Presence.holds(self, trap: Int, day: Int) -> Bool {
+  opaque
+
   0 <= trap < @traps
     and 0 <= day < @days
-    and @slot_traps.has(trap)
-    and @column_days.has(day)
-    and @grid.holds(@slot_traps.rank(trap), @column_days.rank(day))
+    and @slot_traps.holds(trap)
+    and @column_days.holds(day)
+    and @grid.holds(@slot_traps.below(trap), @column_days.below(day))
+}
+
+// Whether this is `before` with one trap's record of one day set, and no other changed.
+pub spec fn Presence.is_after_set(
+  self,
+  before: Presence,
+  trap: Int,
+  day: Int,
+  is_present: Bool,
+) -> Bool {
+  @traps == before.traps and @days == before.days and every t: Int, d: Int {
+    @holds(t, d) == if t == trap and d == day { is_present } else { before.holds(t, d) }
+  }
+}
+
+// Whether this has the same records as `before`, though perhaps in other slots and columns.
+spec fn Presence.is_rearranged(self, before: Presence) -> Bool {
+  @traps == before.traps
+    and @days == before.days
+    and @anywhere == before.anywhere
+    and @is_laid_out()
+    and every t: Int, d: Int { @holds(t, d) == before.holds(t, d) }
 }
 
 // The number of days in `from..to` on which this trap had the species.
@@ -133,7 +158,8 @@ pub fn Presence.new(traps: Size, days: Size) -> Presence {
 
 pub fn Presence.has(self, trap: Size, day: Size) -> Bool {
   require day < @days
-  claim if trap < @traps { result == @holds(trap, day) }
+  proved require @is_valid()
+  claim result == @holds(trap, day)
 
   @slot_traps.find(trap) is some(slot)
     and @column_days.find(day) is some(column)
@@ -141,13 +167,9 @@ pub fn Presence.has(self, trap: Size, day: Size) -> Bool {
 }
 
 pub inline fn Presence.set(edit self, trap: Size, day: Size, is_present: Bool) {
-  proved require trap < @traps, day < @days
-  claim @traps == old @traps and @days == old @days
-  tested claim if (old self).is_valid() {
-    @is_valid() and every t: Int, d: Int {
-      @holds(t, d) == if t == trap and d == day { is_present } else { (old self).holds(t, d) }
-    }
-  }
+  proved require trap < @traps, day < @days, @is_valid()
+  claim @is_after_set(old self, trap, day, is_present)
+  claim @is_valid()
 
   if not is_present {
     @remove(trap, day)
@@ -158,10 +180,12 @@ pub inline fn Presence.set(edit self, trap: Size, day: Size, is_present: Bool) {
 
 // This, `remove` and `count_in_grid` are `simd` to get the newer processors' bit instructions.
 simd fn Presence.add(edit self, trap: Size, day: Size) {
-  proved require trap < @traps, day < @days
+  proved require trap < @traps, day < @days, @is_valid()
+  claim @is_after_set(old self, trap, day, true)
+  claim @is_valid()
 
   if @slot_traps.find(trap) is some(slot) and @column_days.find(day) is some(column) {
-    @add_at(slot, column, day)
+    @add_at(slot, column, proof_only(trap), day)
   } else {
     @make_room_and_add(trap, day)
   }
@@ -169,13 +193,22 @@ simd fn Presence.add(edit self, trap: Size, day: Size) {
 
 fn Presence.make_room_and_add(edit self, trap: Size, day: Size) {
   require trap < @traps, day < @days
+  proved require @is_valid()
+  claim @is_after_set(old self, trap, day, true)
+  claim @is_valid()
 
   if not @slot_traps.has(trap) { @make_slot(trap) }
   if not @column_days.has(day) { @make_column(day) }
-  @add_at(@slot_traps.rank(trap), @column_days.rank(day), day)
+  @add_at(@slot_traps.rank(trap), @column_days.rank(day), proof_only(trap), day)
 }
 
-inline fn Presence.add_at(edit self, slot: Rank, column: Rank, day: Size) {
+inline fn Presence.add_at(edit self, slot: Rank, column: Rank, trap: ProofOnly<Size>, day: Size) {
+  proved require trap < @traps, day < @days, @is_laid_out(), @is_anywhere_valid()
+  proved require @slot_traps.holds(trap), slot == @slot_traps.below(trap)
+  proved require @column_days.holds(day), column == @column_days.below(day)
+  claim @is_after_set(old self, trap, day, true)
+  claim @is_valid()
+
   @grid.add(slot, column)
   @anywhere[day / 64] |= only_bit(day % 64)
   if @grid.is_in_last_band(column) and @stretch_start is some(first_trap) {
@@ -186,12 +219,20 @@ inline fn Presence.add_at(edit self, slot: Rank, column: Rank, day: Size) {
 }
 
 simd fn Presence.remove(edit self, trap: Size, day: Size) {
-  proved require day < @days
+  proved require trap < @traps, day < @days, @is_valid()
+  claim @is_after_set(old self, trap, day, false)
+  claim @is_valid()
 
   slot = @slot_traps.find(trap) else return
   column = @column_days.find(day) else return
   if not @grid.has(slot, column) { return }
   @grid.remove(slot, column)
+  prove @is_after_set(old self, trap, day, false)
+  prove every d: Int {
+    if d != day { @is_anywhere(d) == (old self).is_anywhere(d) }
+  }
+
+  proof @column_shows_day(day)
   if not @grid.is_in_use(column, near: slot) {
     @anywhere[day / 64] &= ~only_bit(day % 64)
     @open.day = no_day
@@ -200,10 +241,13 @@ simd fn Presence.remove(edit self, trap: Size, day: Size) {
 
 fn Presence.make_slot(edit self, trap: Size) {
   require trap < @traps
+  proved require @is_laid_out(), not @slot_traps.holds(trap)
+  claim @is_rearranged(old self) and @slot_traps.holds(trap)
 
   if @stretch_start is none and @grid.slots() < min(1 + @traps / 32, most_scattered) {
     @grid.insert_slot(@slot_traps.rank(trap))
     @slot_traps.add(trap)
+    proof @slot_traps.range_raises_ranks((old self).slot_traps, trap, trap + 1)
   } else {
     @stretch_to(trap)
   }
@@ -212,6 +256,8 @@ fn Presence.make_slot(edit self, trap: Size) {
 // Gives a slot to this trap, and to each that lies between it and those that have one.
 fn Presence.stretch_to(edit self, trap: Size) {
   require trap < @traps
+  proved require @is_laid_out(), @grid.slots() > 0
+  claim @is_rearranged(old self) and @slot_traps.holds(trap)
 
   spare = @grid.slots_to_spare()
   first = @slot_traps.member(0)
@@ -231,29 +277,96 @@ fn Presence.stretch_to(edit self, trap: Size) {
 }
 
 fn Presence.make_column(edit self, day: Size) {
+  proved require @is_laid_out(), not @column_days.holds(day)
+  claim @is_rearranged(old self) and @column_days.holds(day)
+  claim identical(@slot_traps, old @slot_traps)
+
   if @is_in_order and @column_days.rank(day) == @column_days.size {
     if @column_days.size == @grid.columns() { @grid.insert_band(@column_days.size / 64) }
     @column_days.add(day)
+    proof @column_days.range_raises_ranks((old self).column_days, day, day + 1)
     return
   }
 
   if @is_in_order { @give_days_whole_words() }
-  if not @column_days.has(day) {
-    @grid.insert_band(@column_days.rank(day) / 64)
-    @column_days.add_whole_word(day)
+  if not @column_days.has(day) { @make_band(day) }
+}
+
+// Gives a column to this day, and to the 63 others that share its word.
+inline fn Presence.make_band(edit self, day: Size) {
+  proved require @is_laid_out(), not @is_in_order, not @column_days.holds(day)
+  claim @is_rearranged(old self) and @column_days.holds(day)
+
+  spec first = day / 64 * 64
+  proof @column_days.whole_words_align_ranks(day)
+  proof @column_days.whole_words_align_ranks(first)
+  @grid.insert_band(@column_days.rank(day) / 64)
+  @column_days.add_whole_word(day)
+  proof @column_days.range_raises_ranks((old self).column_days, first, first + 64)
+  prove @column_days.has_whole_words()
+  prove @is_laid_out()
+  spec start = (old self).column_days.below(day)
+  prove every d in first..first + 64 { @column_days.below(d) == start + d - first } by {
+    (old self).column_days.whole_words_align_ranks(d)
+  }
+
+  prove every s: Int, c: Int {
+    if start <= c < start + 64 { not @grid.holds(s, c) }
+  }
+
+  prove every t: Int, d: Int {
+    if first <= d < first + 64 { not @holds(t, d) and not (old self).holds(t, d) }
+  }
+
+  prove every t: Int, d: Int {
+    if d < first { @holds(t, d) == (old self).holds(t, d) }
+  }
+
+  prove every t: Int, d: Int {
+    if d >= first + 64 { @holds(t, d) == (old self).holds(t, d) }
   }
 }
 
 fn Presence.give_days_whole_words(edit self) {
+  proved require @is_laid_out(), @is_in_order, @column_days.size > 0
+  claim @is_rearranged(old self) and not @is_in_order
+
   days = List.filled_by(@column_days.size, column => @column_days.member(column))
-  for day in days { @column_days.add_whole_word(day) }
-  @grid.spread_columns(@column_days.size / 64, days.map(day => @column_days.rank(day)))
+  prove every d: Int {
+    if @column_days.holds(d) { days[@column_days.below(d)] == d }
+  }
+
+  for at, day in days {
+    invariant every d: Int {
+      @column_days.holds(d)
+        == ((old self).column_days.holds(d) or 0 <= d and any i in 0..at { days[i] / 64 == d / 64 })
+    }
+
+    @column_days.add_whole_word(day)
+  }
+
+  prove @column_days.has_whole_words()
+  proof @column_days.whole_words_align_size()
+  columns = days.map(day => @column_days.rank(day))
+  @grid.spread_columns(@column_days.size / 64, columns)
   @is_in_order = false
+  prove @is_laid_out()
+  prove every t: Int, d: Int {
+    if (old self).column_days.holds(d) { @holds(t, d) == (old self).holds(t, d) }
+  }
+
+  prove every s: Int, d: Int {
+    if @column_days.holds(d) and @grid.holds(s, @column_days.below(d)) {
+      (old self).column_days.holds(d)
+    }
+  } by {
+    if columns.find(@column_days.below(d)) is some(i) { prove days[i] == d }
+  }
 }
 
 // Counts the days in `from..to` on which this trap had the species.
 pub inline fn Presence.count_days(self, trap: Size, from: Size, to: Size) -> Int {
-  proved require from <= to <= @days
+  proved require from <= to <= @days, @is_valid()
   tested claim same as Presence.plain_count_days
   tested claim result == @days_held(trap, from, to)
 
@@ -269,11 +382,10 @@ simd fn Presence.count_in_grid(self, trap: Size, from: Size, to: Size) -> Int {
 // Returns the earliest day in `from..to` on which any trap had the species.
 pub fn Presence.first_day(self, from: Size, to: Size) -> Int? {
   require from <= to <= @days
-  tested claim if @is_valid() { result == @plain_first_day(from, to) }
-  claim if @is_valid() and result is some(day) { from <= day < to and @is_anywhere(day) }
-  claim if @is_valid() {
-    every day in from..(result else to) { not @is_anywhere(day) }
-  }
+  proved require @is_valid()
+  claim same as Presence.plain_first_day
+  claim if result is some(day) { from <= day < to and @is_anywhere(day) }
+  claim every day in from..(result else to) { not @is_anywhere(day) }
 
   var mask = bits_from(from % 64)
   for n in from / 64..to / 64 {
@@ -308,10 +420,8 @@ proof fn Presence.scan_finds_first_day(self, from: Size, to: Size, n: Int, mask:
 // and returns how many there are.
 pub fn Presence.list_occupied(self, from: Size, to: Size, edit found: [Int]) -> Size {
   require from <= to <= @days, found.size >= @traps
-  tested claim if @is_valid() {
-    result <= @traps and found[..result] == @occupied_below(@traps, from, to)
-  }
-
+  proved require @is_valid()
+  tested claim result <= @traps and found[..result] == @occupied_below(@traps, from, to)
   tested claim every i in result..found.size { found[i] == (old found)[i] }
 
   columns = (@column_days.rank(from), @column_days.rank(to))

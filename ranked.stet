@@ -44,6 +44,21 @@ pub spec fn RankedSet.below(self, number: Int) -> Int {
   range_list(0, number).count(it => @holds(it))
 }
 
+// Whether the members are just the numbers in `from..to`.
+pub spec fn RankedSet.is_range(self, from: Int, to: Int) -> Bool {
+  every number: Int {
+    @holds(number) == (from <= number < to)
+      and @below(number) == number.clamp(from, max(from, to)) - from
+  }
+}
+
+// Whether each word has all of its 64 numbers or none of them.
+pub spec fn RankedSet.has_whole_words(self) -> Bool {
+  every a: Size, b: Size {
+    if a / 64 == b / 64 { @holds(a) == @holds(b) }
+  }
+}
+
 pub fn RankedSet.new() -> RankedSet {
   claim result.size == 0 and every number: Int { not result.holds(number) }
 
@@ -53,8 +68,7 @@ pub fn RankedSet.new() -> RankedSet {
 // Returns the set of the numbers in `from..to`.
 pub fn RankedSet.of_range(from: Size, to: Size) -> RankedSet {
   require from < to
-  claim result.size == to - from
-  claim every number: Int { result.holds(number) == (from <= number < to) }
+  claim result.size == to - from and result.is_range(from, to)
 
   groups = List.filled_by(to.ceil_div(64), n => {
     low = (from - 64 * n).clamp(0, 64)
@@ -62,7 +76,9 @@ pub fn RankedSet.of_range(from: Size, to: Size) -> RankedSet {
     Group { members: bits_between(low, high), before: (64 * n).clamp(from, to) - from }
   })
 
-  RankedSet { groups, size: to - from }
+  set = RankedSet { groups, size: to - from }
+  proof set.range_raises_ranks(RankedSet.new(), from, to)
+  set
 }
 
 pub fn RankedSet.has(self, number: Size) -> Bool {

@@ -44,7 +44,7 @@ Refusal is Shown {
 // One season's records for all the traps of a region. A season may run for years.
 pub type Region { pub readonly traps: Size, pub readonly days: Size, by_species: List<Presence> }
   claim every each_species in @by_species {
-    each_species.traps == @traps and each_species.days == @days
+    each_species.traps == @traps and each_species.days == @days and each_species.is_valid()
   }
 
 // Returns a region with this many traps, a season of this many days, and no species yet.
@@ -67,7 +67,7 @@ pub fn Region.season(self) -> Days {
 pub fn Region.add_species(edit self) -> Species {
   claim @traps == old @traps and @days == old @days
   claim Int(result) == (old self).species_count() and @species_count() == Int(result) + 1
-  claim not (old self).knows(result) and @is_valid(result)
+  claim not (old self).knows(result)
   claim every s: Species { @knows(s) == (s == result or (old self).knows(s)) }
   claim every s: Species, t: Int, d: Int { @holds(s, t, d) == (old self).holds(s, t, d) }
 
@@ -84,22 +84,14 @@ pub inline fn Region.set(edit self, species: Species, trap: Int, day: Int, is_pr
   }
 
   claim if fails { identical(self, old self) }
-  tested claim if succeeds and (old self).is_valid(species) {
-    @holds(species, trap, day) == is_present
-  }
+  claim if succeeds { @holds(species, trap, day) == is_present }
 
   // Nothing else changes.
   claim @traps == old @traps and @days == old @days
   claim @species_count() == (old self).species_count()
   claim every s: Species { @knows(s) == (old self).knows(s) }
   claim every s: Species, t: Int, d: Int {
-    if s != species { @holds(s, t, d) == (old self).holds(s, t, d) }
-  }
-
-  tested claim if (old self).is_valid(species) {
-    @is_valid(species) and every t: Int, d: Int {
-      if t != trap or d != day { @holds(species, t, d) == (old self).holds(species, t, d) }
-    }
+    if s != species or t != trap or d != day { @holds(s, t, d) == (old self).holds(s, t, d) }
   }
 
   @check_species(species)
@@ -147,12 +139,12 @@ pub fn Region.first_detection(self, species: Species, days: Days) -> Int? fails 
   claim never frees
   claim succeeds == (@knows(species) and @covers(days))
   claim if fails refusal { refusal == @refusal(species, days) }
-  claim if succeeds and @is_valid(species) and result is some(day) {
+  claim if succeeds and result is some(day) {
     days.first <= day < days.end() and any trap in 0..@traps { @holds(species, trap, day) }
   }
 
   // No trap had it any earlier, or on any of the days if the result is none.
-  claim if succeeds and @is_valid(species) {
+  claim if succeeds {
     every day in days.first..(result else days.end()) {
       every trap in 0..@traps { not @holds(species, trap, day) }
     }
@@ -174,7 +166,7 @@ pub fn Region.occupied_traps(self, species: Species, days: Days, edit buffer: [I
   claim never frees
   claim succeeds == (@knows(species) and @covers(days) and buffer.size >= @traps)
   claim if fails refusal { refusal == (@refusal(species, days) else :small_buffer) }
-  tested claim if succeeds and @is_valid(species) {
+  tested claim if succeeds {
     0 <= result <= @traps
       and buffer[..result]
         == range_list(0, @traps)
@@ -216,11 +208,6 @@ pub spec fn Region.species_count(self) -> Int { @by_species.size }
 
 // Whether this species has been added.
 pub spec fn Region.knows(self, species: Species) -> Bool { 0 <= Int(species) < @species_count() }
-
-// Whether this species' records are well formed, as they are after `add_species` and any `set`.
-pub spec fn Region.is_valid(self, species: Species) -> Bool {
-  @knows(species) and @by_species[Int(species)].is_valid()
-}
 
 // The day after the last of these days.
 pub spec fn Days.end(self) -> Int { @first + @count }

@@ -112,3 +112,50 @@ pub proof fn RankedSet.range_raises_ranks(self, before: RankedSet, from: Size, t
   @rank_past_groups(end)
   before.rank_past_groups(end)
 }
+
+pub proof fn RankedSet.whole_words_align_ranks(self, number: Int) {
+  require 0 <= number <= Int.max_value(), @has_whole_words()
+  decreases number
+  claim @below(number) % 64 == if @holds(number) { number % 64 } else { 0 }
+  claim if not @holds(number) { @below(number) == @below(number / 64 * 64) }
+
+  if number > 0 {
+    @whole_words_align_ranks(number - 1)
+    @one_more_number(number - 1)
+  } else {
+    @none_below_zero(0)
+  }
+}
+
+pub proof fn RankedSet.whole_words_align_size(self) {
+  require @has_whole_words()
+  claim @size % 64 == 0
+
+  @whole_words_align_ranks(64 * @groups.size)
+  @rank_past_groups(64 * @groups.size)
+}
+
+// The member below `end` that has this rank.
+pub spec fn RankedSet.ranked(self, rank: Int, end: Int) -> Int {
+  opaque
+
+  decreases end
+
+  if end <= 0 or @below(end - 1) <= rank { end - 1 } else { @ranked(rank, end - 1) }
+}
+
+pub proof fn RankedSet.rank_has_member(self, rank: Int, end: Int) {
+  require 0 <= rank < @below(end)
+  decreases end
+
+  spec member = @ranked(rank, end)
+  claim 0 <= member < end and @holds(member) and @below(member) == rank
+
+  if end <= 0 {
+    @none_below_zero(end)
+  } else if @below(end - 1) <= rank {
+    @one_more_number(end - 1)
+  } else {
+    @rank_has_member(rank, end - 1)
+  }
+}
