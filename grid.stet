@@ -3,8 +3,13 @@
 // A slot's 64 columns in a row are one word, with the first in the lowest bit. A band has that word
 // for every slot, side by side, so that one day's records are close together in memory.
 
+part proofs/grid
+
 import masks
-import ./bits { Bit, all_bits, bits_from, bits_through, is_set, only_bit, write_bit_numbers }
+import ./bits {
+  Bit, all_bits, bits_from, bits_through, is_set, one_more_bit, ones_below, only_bit,
+  popcount_counts_bits, write_bit_numbers,
+}
 import ./ranked { Rank }
 
 // Band n has the columns from 64 * n to 64 * n + 63. The last band is the one that's usually being
@@ -244,19 +249,34 @@ simd fn copy_bit(from: [u64], from_bit: Bit, edit to: [u64], to_bit: Bit) {
   for slot, word in from { to[slot] |= ((word >> from_bit) & 1) <<% to_bit }
 }
 
+// The number of columns in `from..to` in which this slot has a bit.
+pub spec fn Grid.columns_held(self, slot: Int, from: Int, to: Int) -> Int {
+  range_list(from, to).count(column => @holds(slot, column))
+}
+
 // Counts this slot's bits in the columns `from..to`.
 pub fn Grid.count(self, slot: Rank, from: Rank, to: Rank) -> Int {
+  proved require slot < @slots(), to <= @columns()
+  claim result == @columns_held(slot, from, to)
+
   if from >= to { return 0 }
 
   end = to - 1
   var count = 0, n = from / 64
   var word = @band(n)[slot] & bits_from(from % 64)
   while n != end / 64 {
+    invariant from / 64 <= n <= end / 64 and count == @columns_held(slot, from, 64 * n)
+    invariant every bit in 0..64 {
+      has_bit(word, bit) == (from <= 64 * n + bit and @holds(slot, 64 * n + bit))
+    }
+
+    proof @popcount_adds_columns(slot, from, to, n, word)
     count += word.count_ones()
     n += 1
     word = @band(n)[slot]
   }
 
+  proof @popcount_adds_columns(slot, from, to, n, word & bits_through(end % 64))
   count + (word & bits_through(end % 64)).count_ones()
 }
 

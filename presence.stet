@@ -367,8 +367,13 @@ fn Presence.give_days_whole_words(edit self) {
 // Counts the days in `from..to` on which this trap had the species.
 pub inline fn Presence.count_days(self, trap: Size, from: Size, to: Size) -> Int {
   proved require from <= to <= @days, @is_valid()
-  tested claim same as Presence.plain_count_days
-  tested claim result == @days_held(trap, from, to)
+  claim same as Presence.plain_count_days
+  claim result == @days_held(trap, from, to)
+
+  // At each day, this is what the day-by-day loop has counted so far.
+  prove every day in from..to + 1 {
+    Presence.plain_count_days.after(day - from).count == @days_held(trap, from, day)
+  }
 
   // Only this test is inlined, which keeps a caller's loop over many traps small.
   if not @slot_traps.has(trap) { return 0 }
@@ -376,6 +381,10 @@ pub inline fn Presence.count_days(self, trap: Size, from: Size, to: Size) -> Int
 }
 
 simd fn Presence.count_in_grid(self, trap: Size, from: Size, to: Size) -> Int {
+  proved require from <= to <= @days, @is_valid(), @slot_traps.holds(trap)
+  claim result == @days_held(trap, from, to)
+
+  proof @columns_count_days(trap, from, to)
   @grid.count(@slot_traps.rank(trap), @column_days.rank(from), @column_days.rank(to))
 }
 

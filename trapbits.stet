@@ -123,7 +123,7 @@ pub inline fn Region.days_seen(self, species: Species, trap: Int, days: Days) ->
   claim never frees
   claim succeeds == (@knows(species) and 0 <= trap < @traps and @covers(days))
   claim if fails refusal { refusal == @refusal_at(species, trap, days) }
-  tested claim if succeeds {
+  claim if succeeds {
     result == range_list(days.first, days.end()).count(day => @holds(species, trap, day))
   }
 

@@ -16,3 +16,16 @@ proof fn Presence.column_shows_day(self, day: Size) {
     prove @holds(@slot_traps.ranked(slot, @traps), day)
   }
 }
+
+// A trap's days in a range are its slot's bits in those days' columns.
+proof fn Presence.columns_count_days(self, trap: Size, from: Size, to: Size) {
+  require @is_laid_out(), from <= to <= @days, @slot_traps.holds(trap)
+  decreases to
+  claim @days_held(trap, from, to)
+    == @grid.columns_held(@slot_traps.below(trap), @column_days.below(from), @column_days.below(to))
+
+  if from < to {
+    @columns_count_days(trap, from, to - 1)
+    @column_days.one_more_number(to - 1)
+  }
+}
