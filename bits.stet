@@ -40,13 +40,30 @@ const bit_numbers: List<[u8; 8]> = List.filled_by(256, byte => {
   numbers
 })
 
+// Whether this bit is set, and has n that are set below it.
+pub spec fn is_nth_bit(word: u64, n: Int, bit: Int) -> Bool {
+  has_bit(word, bit) and ones_below(word, bit) == n
+}
+
 // Writes `offset + bit` for each bit that's set in `word`, in order from `out[start]` on, and
 // returns where they end. The rest of `out` is left as it was.
 pub inline fn write_bit_numbers(word: u64, offset: Size, edit out: [Int], start: Size) -> Size {
+  claim result == start + word.count_ones()
+  claim every i in start..result { is_nth_bit(word, i - start, out[i] - offset) }
+  claim every i in 0..out.size { start <= i < result or out[i] == (old out)[i] }
+
+  proof popcount_counts_bits(word)
   end = start + word.count_ones()
   if end - start < 8 or end + 8 > out.size {
     var left = word
-    for edit number in out[start..end] {
+    spec var from = 0
+    for n, edit number in out[start..end] {
+      invariant 0 <= from <= 64 and ones_below(word, from) == n
+      invariant every bit in 0..64 { has_bit(left, bit) == (from <= bit and has_bit(word, bit)) }
+      invariant every i in start..start + n { is_nth_bit(word, i - start, out[i] - offset) }
+
+      proof first_bit_is_next(word, left, from)
+      spec from = masks.first_set_bit(left) + 1
       number = offset + masks.first_set_bit(left)
       left = masks.clear_first_set_bit(left)
     }
@@ -59,7 +76,12 @@ pub inline fn write_bit_numbers(word: u64, offset: Size, edit out: [Int], start:
   var kept = [0; 8], at = start
   for k in 0..8 { kept[k] = out[end + k] }
   for n in 0..8 {
+    invariant at == start + ones_below(word, 8 * n) and start <= at <= end
+    invariant every i in start..at { is_nth_bit(word, i - start, out[i] - offset) }
+    invariant every i in 0..out.size { start <= i < end + 8 or out[i] == (old out)[i] }
+
     byte = u8.wrap(word >> (8 * n))
+    proof byte_adds_bits(word, n, byte)
     numbers = bit_numbers[byte]
     edit eight = out[at..at + 8]
     for k in 0..8 { eight[k] = offset + 8 * n + Int(numbers[k]) }

@@ -53,3 +53,49 @@ pub proof fn first_bit_is_next(word: u64, left: u64, from: Int) {
     if n > 0 { one_more_bit(word, n - 1) }
   }
 }
+
+// A byte's row of the table starts with the numbers of its bits.
+proof fn row_lists_bits(byte: u8, k: Int) {
+  require 0 <= k < byte.count_ones()
+
+  spec bit = bit_numbers[byte][k]
+  claim is_nth_bit(byte, k, bit)
+
+  prove bit < 8 and has_bit(byte, bit) and (u64(byte) & bits_below(bit)).count_ones() == k by {
+    cases byte
+  }
+
+  masked_popcount_counts_bits(byte, bit)
+}
+
+// The table's row for a word's nth byte lists the bits that come next.
+proof fn byte_adds_bits(word: u64, n: Int, byte: u8) {
+  require 0 <= n < 8, byte == u8.wrap(word >> (8 * n))
+
+  spec before = ones_below(word, 8 * n)
+  claim ones_below(word, 8 * n + 8) == before + byte.count_ones() <= word.count_ones()
+  claim every k in 0..byte.count_ones() {
+    is_nth_bit(word, before + k, 8 * n + bit_numbers[byte][k])
+  }
+
+  prove every k in 0..byte.count_ones() { is_nth_bit(byte, k, bit_numbers[byte][k]) } by {
+    row_lists_bits(byte, k)
+  }
+
+  popcount_counts_bits(byte)
+  masked_popcount_counts_bits(byte, 8)
+  prove u64(byte) & bits_below(8) == byte
+  prove ones_below(byte, 8) == byte.count_ones()
+  prove every bit in 0..8 { has_bit(byte, bit) == has_bit(word, 8 * n + bit) }
+  prove every bits in 0..9 {
+    ones_below(word, 8 * n + bits) == before + ones_below(byte, bits)
+  } by {
+    if bits > 0 {
+      one_more_bit(byte, bits - 1)
+      one_more_bit(word, 8 * n + bits - 1)
+    }
+  }
+
+  popcount_counts_bits(word)
+  if n < 7 { masked_popcount_counts_bits(word, 8 * n + 8) }
+}
