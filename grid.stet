@@ -7,7 +7,7 @@ part proofs/grid
 
 import masks
 import ./bits {
-  Bit, all_bits, bits_from, bits_through, is_set, one_more_bit, ones_below, only_bit,
+  Bit, all_bits, bits_from, bits_through, is_nth_bit, is_set, one_more_bit, ones_below, only_bit,
   popcount_counts_bits, write_bit_numbers,
 }
 import ./ranked { Rank }
@@ -280,6 +280,25 @@ pub fn Grid.count(self, slot: Rank, from: Rank, to: Rank) -> Int {
   count + (word & bits_through(end % 64)).count_ones()
 }
 
+// Whether this slot has a bit in the columns `from..to`.
+pub spec fn Grid.is_occupied(self, slot: Int, from: Int, to: Int) -> Bool {
+  opaque
+
+  any column in from..to { @holds(slot, column) }
+}
+
+// The number of slots below `end` that have a bit in the columns `from..to`.
+pub spec fn Grid.occupied_below(self, end: Int, from: Int, to: Int) -> Int {
+  opaque
+
+  range_list(0, end).count(slot => @is_occupied(slot, from, to))
+}
+
+// Whether this slot has a bit in the columns `from..to`, and so do n of the slots below it.
+pub spec fn Grid.is_nth_occupied(self, n: Int, slot: Int, from: Int, to: Int) -> Bool {
+  0 <= slot < @slots() and @is_occupied(slot, from, to) and @occupied_below(slot, from, to) == n
+}
+
 // Writes the slots that have a bit in the columns `from..to` at the start of `found`, in order and
 // with `offset` added to each, and returns how many there are.
 pub simd fn Grid.list_occupied(
@@ -289,11 +308,22 @@ pub simd fn Grid.list_occupied(
   offset: Size,
   edit found: [Int],
 ) -> Size {
+  proved require to <= @columns(), @slots() <= found.size, offset + @slots() <= Size.largest()
+  claim result == @occupied_below(@slots(), from, to) <= @slots()
+  claim every n in 0..result { @is_nth_occupied(n, found[n] - offset, from, to) }
+  claim every i in result..found.size { found[i] == (old found)[i] }
+
   if from >= to { return 0 }
 
   var count: Size = 0
   for first in 0..@last.size by 64 {
-    count = write_bit_numbers(@occupied(first, from, to), offset + first, edit found, count)
+    invariant count == @occupied_below(min(first, @slots()), from, to) <= min(first, @slots())
+    invariant every n in 0..count { @is_nth_occupied(n, found[n] - offset, from, to) }
+    invariant every i in count..found.size { found[i] == (old found)[i] }
+
+    slots = @occupied(first, from, to)
+    proof @word_adds_slots(slots, first, from, to)
+    count = write_bit_numbers(slots, offset + first, edit found, count)
   }
 
   count
@@ -302,30 +332,57 @@ pub simd fn Grid.list_occupied(
 // Looks at the 64 slots from `first` on, and returns a bit for each, which is set if that slot has
 // a bit in the columns `from..to`.
 inline fn Grid.occupied(self, first: Size, from: Rank, to: Rank) -> u64 {
+  proved require first < @slots(), from < to <= @columns()
+  claim every k in 0..64 { has_bit(result, k) == @is_occupied(first + k, from, to) }
+
   end = to - 1
   var slots: u64 = 0, mask = bits_from(from % 64)
-  for band in @earlier[from / 64..end / 64] {
+  for done, band in @earlier[from / 64..end / 64] {
+    spec n = from / 64 + done
+
+    invariant mask == bits_from(max(from - 64 * n, 0))
+    invariant every k in 0..64 { has_bit(slots, k) == @is_occupied(first + k, from, 64 * n) }
+
+    proof @one_more_band(first, from, to, n, mask)
     slots |= overlapping(band, first, mask)
     mask = all_bits
   }
 
+  proof @one_more_band(first, from, to, end / 64, mask & bits_through(end % 64))
   slots | overlapping(@band(end / 64), first, mask & bits_through(end % 64))
+}
+
+// Whether the band has this slot, and its word has a bit of `mask`.
+spec fn overlaps(band: [u64], slot: Int, mask: u64) -> Bool {
+  0 <= slot < band.size and band[slot] & mask != 0
 }
 
 // Returns a bit for each of the 64 words from `first` on, which is set if that word is there and
 // has a bit of `mask`.
 inline fn overlapping(band: [u64], first: Size, mask: u64) -> u64 {
   require first < band.size
+  claim every k in 0..64 { has_bit(result, k) == overlaps(band, first + k, mask) }
 
   var found: u64 = 0
   if band.size < 64 {
-    for k, word in band[first..] { found |= u64(word & mask != 0) << k }
+    for k, word in band[first..] {
+      invariant every j in 0..64 {
+        has_bit(found, j) == (j < k and overlaps(band, first + j, mask))
+      }
+
+      found |= u64(word & mask != 0) << k
+    }
+
     return found
   }
 
   // Near the end this starts early, so that it's always the same few vector instructions.
   start = min(first, band.size - 64)
   for n in 0..4 {
+    invariant every j in 0..64 {
+      has_bit(found, j) == (j < 16 * n and overlaps(band, start + j, mask))
+    }
+
     found |= u64(masks.bitmask_x16(k => band[start + 16 * n + k] & mask != 0)) << (16 * n)
   }
 

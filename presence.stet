@@ -430,8 +430,9 @@ proof fn Presence.scan_finds_first_day(self, from: Size, to: Size, n: Int, mask:
 pub fn Presence.list_occupied(self, from: Size, to: Size, edit found: [Int]) -> Size {
   require from <= to <= @days, found.size >= @traps
   proved require @is_valid()
-  tested claim result <= @traps and found[..result] == @occupied_below(@traps, from, to)
-  tested claim every i in result..found.size { found[i] == (old found)[i] }
+  claim same as Presence.plain_list_occupied
+  claim result <= @traps and found[..result] == @occupied_below(@traps, from, to)
+  claim every i in result..found.size { found[i] == (old found)[i] }
 
   columns = (@column_days.rank(from), @column_days.rank(to))
   count = @grid.list_occupied(columns.0, columns.1, offset: @stretch_start else 0, edit found)
@@ -439,5 +440,11 @@ pub fn Presence.list_occupied(self, from: Size, to: Size, edit found: [Int]) -> 
     for edit slot in found[..count] { slot = @slot_traps.member(slot) }
   }
 
+  prove every n in 0..count {
+    @slot_traps.holds(found[n])
+      and @grid.is_nth_occupied(n, @slot_traps.below(found[n]), columns.0, columns.1)
+  }
+
+  proof @slots_list_traps(@traps, from, to)
   count
 }

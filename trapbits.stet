@@ -166,14 +166,14 @@ pub fn Region.occupied_traps(self, species: Species, days: Days, edit buffer: [I
   claim never frees
   claim succeeds == (@knows(species) and @covers(days) and buffer.size >= @traps)
   claim if fails refusal { refusal == (@refusal(species, days) else :small_buffer) }
-  tested claim if succeeds {
+  claim if succeeds {
     0 <= result <= @traps
       and buffer[..result]
         == range_list(0, @traps)
           .filter(trap => any day in days.first..days.end() { @holds(species, trap, day) })
   }
 
-  tested claim if succeeds { buffer[result..] == (old buffer)[result..] }
+  claim if succeeds { buffer[result..] == (old buffer)[result..] }
   claim if fails { buffer == old buffer }
 
   @check_species(species)
