@@ -48,6 +48,7 @@ pub spec fn is_nth_bit(word: u64, n: Int, bit: Int) -> Bool {
 // Writes `offset + bit` for each bit that's set in `word`, in order from `out[start]` on, and
 // returns where they end. The rest of `out` is left as it was.
 pub inline fn write_bit_numbers(word: u64, offset: Size, edit out: [Int], start: Size) -> Size {
+  proved require start + word.count_ones() <= out.size
   claim result == start + word.count_ones()
   claim every i in start..result { is_nth_bit(word, i - start, out[i] - offset) }
   claim every i in 0..out.size { start <= i < result or out[i] == (old out)[i] }

@@ -156,6 +156,7 @@ fn RankedSet.add_to_group(edit self, n: Size, members: u64) {
   }
 
   @groups.grow_to(n + 1, Group { members: 0, before: @size })
+  proof @counts_are_bounded()
   added = (members & ~@groups[n].members).count_ones()
   prove (@groups[n].members | members).count_ones() == @groups[n].members.count_ones() + added
   @groups[n].members |= members

@@ -4,6 +4,9 @@
 
 pub module
 
+must not panic
+must terminate
+
 import ./presence { Presence }
 
 // A species' number in the region that it was added to. They count up from 0.

@@ -66,6 +66,11 @@ proof fn RankedSet.rank_past_groups(self, number: Int) {
   }
 }
 
+// The counts are far from overflowing, since each group adds 64 at most.
+proof fn RankedSet.counts_are_bounded(self) {
+  claim every n in 0..@groups.size + 1 { before_group(@groups, @size, n) <= 64 * n }
+}
+
 pub proof fn RankedSet.rank_is_within_size(self, number: Int) {
   about @below(number)
   claim 0 <= @below(number) <= @size
