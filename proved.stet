@@ -1,0 +1,70 @@
+// Rules about several calls, as a caller sees them. Each function makes the real public calls on
+// any region at all, and is proved to return true.
+
+must not panic
+
+import ./trapbits { Days, Region, Species }
+
+// A sighting is never lost, whatever is recorded after it for another species, trap or day.
+pub fn keeps_a_sighting(
+  edit region: Region,
+  species: Species,
+  trap: Int,
+  day: Int,
+  later: [(Species, Int, Int, Bool)],
+) -> Bool {
+  claim succeeds
+    == ((old region).knows(species) and 0 <= trap < old region.traps and 0 <= day < old region.days)
+  claim if succeeds { result }
+
+  region.set(species, trap, day)
+  _ = region.add_species()
+  for (s, t, d, is_present) in later {
+    invariant region.holds(species, trap, day)
+
+    if s != species or t != trap or d != day {
+      region.set(s, t, d, is_present) catch _ {}
+    }
+  }
+
+  region.was_present(species, trap, day)
+    and region.days_seen(species, trap, Days { first: day, count: 1 }) == 1
+    and region.first_detection(species, region.season()) is some(first)
+    and first <= day
+}
+
+// A first detection is never made up, as it would be if it outlived the sighting that's taken back.
+pub fn detects_only_sightings(region: Region, species: Species, days: Days) -> Bool {
+  claim if succeeds { result }
+
+  day = region.first_detection(species, days) else return true
+  for trap in 0..region.traps {
+    if region.was_present(species, trap, day) { return true }
+  }
+
+  false
+}
+
+// A trap is never left off the list if it had the species on one of the days, nor put on it if not.
+pub fn lists_a_trap_if_seen(region: Region, species: Species, trap: Int, days: Days) -> Bool {
+  claim if succeeds { result }
+
+  var buffer = List.filled(region.traps, 0)
+  count = region.occupied_traps(species, days, edit buffer)
+  seen = region.days_seen(species, trap, days)
+  spec each_day = range_list(days.first, days.end())
+  proof count_range(each_day, day => region.holds(species, trap, day))
+  prove every day in days.first..days.end() { each_day[day - days.first] == day }
+  prove (seen > 0) == any day in days.first..days.end() { region.holds(species, trap, day) }
+  prove range_list(0, region.traps)[trap] == trap
+  buffer[..count].has(trap) == (seen > 0)
+}
+
+// No day is dropped or counted twice where one report ends and the next begins.
+pub fn counts_add_up(region: Region, species: Species, trap: Int, cut: Size) -> Bool {
+  claim if succeeds { result }
+
+  region.days_seen(species, trap, region.season())
+    == region.days_seen(species, trap, Days { first: 0, count: cut })
+      + region.days_seen(species, trap, Days { first: cut, count: region.days - cut })
+}
