@@ -55,6 +55,9 @@ pub inline fn write_bit_numbers(word: u64, offset: Size, edit out: [Int], start:
 
   proof popcount_counts_bits(word)
   end = start + word.count_ones()
+
+  // The package's own proof finds this unaided, but a caller's needs it.
+  prove end <= out.size
   if end - start < 8 or end + 8 > out.size {
     var left = word
     spec var from = 0

@@ -24,9 +24,11 @@ pub fn Grid.new() -> Grid {
   Grid { earlier: [], last: [] }
 }
 
-pub fn Grid.slots(self) -> Size { @last.size }
+pub spec fn Grid.slots(self) -> Size { @last.size }
 
-pub fn Grid.columns(self) -> Int { 64 * @earlier.size + 64 }
+pub spec fn Grid.columns(self) -> Int { 64 * @earlier.size + 64 }
+
+pub fn Grid.has_column(self, column: Rank) -> Bool { column / 64 <= @earlier.size }
 
 pub fn Grid.is_in_last_band(self, column: Rank) -> Bool { column / 64 >= @earlier.size }
 
@@ -38,9 +40,8 @@ fn Grid.band(self, n: Int) -> edit [u64] {
 pub spec fn Grid.holds(self, slot: Int, column: Int) -> Bool {
   opaque
 
-  0 <= slot < @slots()
-    and 0 <= column < @columns()
-    and has_bit(@band(column / 64)[slot], column % 64)
+  words = if 0 <= column / 64 < @earlier.size { @earlier[column / 64] } else { @last }
+  0 <= slot < words.size and 0 <= column < @columns() and has_bit(words[slot], column % 64)
 }
 
 pub spec fn Grid.has_shape_of(self, other: Grid) -> Bool {
@@ -94,7 +95,7 @@ pub fn Grid.remove(edit self, slot: Rank, column: Rank) {
 // A column that's well used has a bit in the first few slots, which are likely to be in the cache.
 // Otherwise the search widens from `near`, so emptying a column costs little in any order.
 pub simd fn Grid.is_in_use(self, column: Rank, near: Rank) -> Bool {
-  require near < @slots()
+  require near < @last.size
   proved require column < @columns()
   claim result == any slot in 0..@slots() { @holds(slot, column) }
 
@@ -308,7 +309,7 @@ pub simd fn Grid.list_occupied(
   offset: Size,
   edit found: [Int],
 ) -> Size {
-  proved require to <= @columns(), @slots() <= found.size, offset + @slots() <= Size.largest()
+  proved require to <= @columns(), offset + @slots() <= found.size
   claim result == @occupied_below(@slots(), from, to) <= @slots()
   claim every n in 0..result { @is_nth_occupied(n, found[n] - offset, from, to) }
   claim every i in result..found.size { found[i] == (old found)[i] }

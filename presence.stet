@@ -43,6 +43,9 @@ pub type Presence {
 
 // Whether the fields agree with each other. The steps of `set` break this for a while, so it's a
 // claim on the Region that holds a Presence, and not on the Presence itself.
+//
+// Neither this nor any `proved require` may call a `fn` that isn't `spec`. The package would still
+// be proved, but a caller's `must not panic` wouldn't. test/caller.sh checks that.
 pub spec fn Presence.is_valid(self) -> Bool {
   @is_laid_out() and @is_anywhere_valid() and @is_open_day_valid()
 }
@@ -82,7 +85,7 @@ spec fn Presence.is_open_day_valid(self) -> Bool {
       and @column_days.holds(@open.day)
       and @stretch_start == @open.first_trap
       and @grid.columns() - 64 <= column
-      and @open.bit == only_bit(column % 64)
+      and every bit in 0..64 { has_bit(@open.bit, bit) == (bit == column % 64) }
 }
 
 // Whether this trap had the species on this day.
@@ -211,6 +214,11 @@ inline fn Presence.add_at(edit self, slot: Rank, column: Rank, trap: ProofOnly<S
 
   @grid.add(slot, column)
   @anywhere[day / 64] |= only_bit(day % 64)
+
+  // The day is now marked, and has a sighting. The other days are as they were.
+  prove @is_after_set(old self, trap, day, true) and @holds(trap, day)
+  prove every d: Int { @is_marked(d) == (d == day or (old self).is_marked(d)) }
+  prove every d: Int { @is_anywhere(d) == (d == day or (old self).is_anywhere(d)) }
   if @grid.is_in_last_band(column) and @stretch_start is some(first_trap) {
     @open = OpenDay { day, first_trap, bit: only_bit(column % 64) }
   } else {
@@ -244,7 +252,7 @@ fn Presence.make_slot(edit self, trap: Size) {
   proved require @is_laid_out(), not @slot_traps.holds(trap)
   claim @is_rearranged(old self) and @slot_traps.holds(trap)
 
-  if @stretch_start is none and @grid.slots() < min(1 + @traps / 32, most_scattered) {
+  if @stretch_start is none and @slot_traps.size < min(1 + @traps / 32, most_scattered) {
     @grid.insert_slot(@slot_traps.rank(trap))
     @slot_traps.add(trap)
     proof @slot_traps.range_raises_ranks((old self).slot_traps, trap, trap + 1)
@@ -266,14 +274,24 @@ fn Presence.stretch_to(edit self, trap: Size) {
   end = if trap > last { min(trap + 1 + spare, @traps) } else { last + 1 }
 
   new_slots = if @stretch_start is none {
-    List.filled_by(@grid.slots(), slot => @slot_traps.member(slot) - start)
+    List.filled_by(@slot_traps.size, slot => @slot_traps.member(slot) - start)
   } else {
-    List.filled_by(@grid.slots(), slot => first - start + slot)
+    List.filled_by(@slot_traps.size, slot => first - start + slot)
   }
 
   @grid.spread_slots(end - start, new_slots)
   @slot_traps = RankedSet.of_range(start, end)
   @stretch_start = start
+
+  // Each trap that had a slot still has that slot's bits, and no other trap has any.
+  spec before = (old self).slot_traps
+  prove every t: Int {
+    if before.holds(t) {
+      @slot_traps.holds(t) and new_slots[before.below(t)] == @slot_traps.below(t)
+    }
+  }
+
+  prove every slot in new_slots { before.holds(start + slot) }
 }
 
 fn Presence.make_column(edit self, day: Size) {
@@ -282,7 +300,7 @@ fn Presence.make_column(edit self, day: Size) {
   claim identical(@slot_traps, old @slot_traps)
 
   if @is_in_order and @column_days.rank(day) == @column_days.size {
-    if @column_days.size == @grid.columns() { @grid.insert_band(@column_days.size / 64) }
+    if not @grid.has_column(@column_days.size) { @grid.insert_band(@column_days.size / 64) }
     @column_days.add(day)
     proof @column_days.range_raises_ranks((old self).column_days, day, day + 1)
     return
@@ -437,7 +455,15 @@ pub fn Presence.list_occupied(self, from: Size, to: Size, edit found: [Int]) -> 
   columns = (@column_days.rank(from), @column_days.rank(to))
   count = @grid.list_occupied(columns.0, columns.1, offset: @stretch_start else 0, edit found)
   if @stretch_start is none {
-    for edit slot in found[..count] { slot = @slot_traps.member(slot) }
+    spec slots = found
+    for n, edit slot in found[..count] {
+      // The package's own proof finds this unaided, but a caller's needs it.
+      prove slot == slots[n] and 0 <= slot < @slot_traps.size by {
+        prove @grid.is_nth_occupied(n, slots[n], columns.0, columns.1)
+      }
+
+      slot = @slot_traps.member(slot)
+    }
   }
 
   prove every n in 0..count {

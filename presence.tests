@@ -57,7 +57,7 @@ test "a wide region keeps 256 scattered traps, and makes a stretch of them at th
   var homes = List.filled_by(limit, i => 100 + 31 * (i * 101 % 256))
   var presence = Presence.new(width, days)
   for trap in homes { presence.set(trap, day_at(trap), true) }
-  expect presence.stretch_start is none and presence.grid.slots() == limit
+  expect presence.stretch_start is none and presence.slot_traps.size == limit
   presence.expect_seen_once_at(homes)
 
   one_more = each(0, 4000, width - 1)

@@ -59,7 +59,7 @@ proof fn row_lists_bits(byte: u8, k: Int) {
   require 0 <= k < byte.count_ones()
 
   spec bit = bit_numbers[byte][k]
-  claim is_nth_bit(byte, k, bit)
+  claim bit < 8 and is_nth_bit(byte, k, bit)
 
   prove bit < 8 and has_bit(byte, bit) and (u64(byte) & bits_below(bit)).count_ones() == k by {
     cases byte
@@ -68,34 +68,58 @@ proof fn row_lists_bits(byte: u8, k: Int) {
   masked_popcount_counts_bits(byte, bit)
 }
 
+proof fn popcount_is_the_most(word: u64, end: Int) {
+  require 0 <= end <= 64
+  decreases 64 - end
+  claim ones_below(word, end) <= word.count_ones()
+
+  if end < 64 {
+    popcount_is_the_most(word, end + 1)
+    one_more_bit(word, end)
+  } else {
+    popcount_counts_bits(word)
+  }
+}
+
+proof fn byte_popcount_counts_bits(byte: u8) {
+  claim ones_below(byte, 8) == byte.count_ones()
+
+  popcount_counts_bits(byte)
+  masked_popcount_counts_bits(byte, 8)
+  prove u64(byte) & bits_below(8) == byte
+}
+
+// Whether this is the word's nth byte.
+spec fn is_byte_of(word: u64, n: Int, byte: u8) -> Bool {
+  0 <= n < 8 and every bit in 0..8 { has_bit(byte, bit) == has_bit(word, 8 * n + bit) }
+}
+
+proof fn byte_ranks_bits(word: u64, n: Int, byte: u8, bits: Int) {
+  require is_byte_of(word, n, byte), 0 <= bits <= 8
+  decreases bits
+  claim ones_below(word, 8 * n + bits) == ones_below(word, 8 * n) + ones_below(byte, bits)
+
+  if bits > 0 {
+    byte_ranks_bits(word, n, byte, bits - 1)
+    one_more_bit(byte, bits - 1)
+    one_more_bit(word, 8 * n + bits - 1)
+  }
+}
+
 // The table's row for a word's nth byte lists the bits that come next.
 proof fn byte_adds_bits(word: u64, n: Int, byte: u8) {
-  require 0 <= n < 8, byte == u8.wrap(word >> (8 * n))
+  require is_byte_of(word, n, byte)
 
   spec before = ones_below(word, 8 * n)
   claim ones_below(word, 8 * n + 8) == before + byte.count_ones() <= word.count_ones()
   claim every k in 0..byte.count_ones() {
     is_nth_bit(word, before + k, 8 * n + bit_numbers[byte][k])
-  }
-
-  prove every k in 0..byte.count_ones() { is_nth_bit(byte, k, bit_numbers[byte][k]) } by {
-    row_lists_bits(byte, k)
-  }
-
-  popcount_counts_bits(byte)
-  masked_popcount_counts_bits(byte, 8)
-  prove u64(byte) & bits_below(8) == byte
-  prove ones_below(byte, 8) == byte.count_ones()
-  prove every bit in 0..8 { has_bit(byte, bit) == has_bit(word, 8 * n + bit) }
-  prove every bits in 0..9 {
-    ones_below(word, 8 * n + bits) == before + ones_below(byte, bits)
   } by {
-    if bits > 0 {
-      one_more_bit(byte, bits - 1)
-      one_more_bit(word, 8 * n + bits - 1)
-    }
+    row_lists_bits(byte, k)
+    byte_ranks_bits(word, n, byte, bit_numbers[byte][k])
   }
 
-  popcount_counts_bits(word)
-  if n < 7 { masked_popcount_counts_bits(word, 8 * n + 8) }
+  byte_popcount_counts_bits(byte)
+  byte_ranks_bits(word, n, byte, 8)
+  popcount_is_the_most(word, 8 * n + 8)
 }
