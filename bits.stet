@@ -62,8 +62,9 @@ pub inline fn write_bit_numbers(word: u64, offset: Size, edit out: [Int], start:
     var left = word
     spec var from = 0
     for n, edit number in out[start..end] {
-      invariant 0 <= from <= 64 and ones_below(word, from) == n
+      // The bits below `from` have been written, and the others are still in `left`.
       invariant every bit in 0..64 { has_bit(left, bit) == (from <= bit and has_bit(word, bit)) }
+      invariant 0 <= from <= 64 and ones_below(word, from) == n
       invariant every i in start..start + n { is_nth_bit(word, i - start, out[i] - offset) }
 
       proof first_bit_is_next(word, left, from)

@@ -118,13 +118,7 @@ inline fn union(words: [u64]) -> u64 {
   }
 
   var all: u64 = 0
-  for at, word in words {
-    invariant every bit in 0..64 {
-      has_bit(all, bit) == any i in 0..at { has_bit(words[i], bit) }
-    }
-
-    all |= word
-  }
+  for word in words { all |= word }
 
   all
 }
@@ -219,7 +213,7 @@ pub fn Grid.spread_columns(edit self, bands: Size, new_columns: [Rank]) {
   empty = List.filled(@last.size, u64(0))
   var longer = Grid { earlier: List.filled(bands - 1, empty), last: empty }
   for from, to in new_columns {
-    invariant longer.slots() == @slots() and longer.columns() == 64 * bands
+    // The earlier columns are in their new places, and the rest of the new grid is empty.
     invariant every i in 0..from {
       every s: Int { longer.holds(s, new_columns[i]) == @holds(s, i) }
     }
@@ -318,9 +312,9 @@ pub simd fn Grid.list_occupied(
 
   var count: Size = 0
   for first in 0..@last.size by 64 {
-    invariant count == @occupied_below(min(first, @slots()), from, to) <= min(first, @slots())
+    // The occupied slots below `first` have been listed.
     invariant every n in 0..count { @is_nth_occupied(n, found[n] - offset, from, to) }
-    invariant every i in count..found.size { found[i] == (old found)[i] }
+    invariant count == @occupied_below(min(first, @slots()), from, to) <= min(first, @slots())
 
     slots = @occupied(first, from, to)
     proof @word_adds_slots(slots, first, from, to)

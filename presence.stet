@@ -236,9 +236,6 @@ simd fn Presence.remove(edit self, trap: Size, day: Size) {
   if not @grid.has(slot, column) { return }
   @grid.remove(slot, column)
   prove @is_after_set(old self, trap, day, false)
-  prove every d: Int {
-    if d != day { @is_anywhere(d) == (old self).is_anywhere(d) }
-  }
 
   proof @column_shows_day(day)
   if not @grid.is_in_use(column, near: slot) {
@@ -317,29 +314,27 @@ inline fn Presence.make_band(edit self, day: Size) {
 
   spec first = day / 64 * 64
   proof @column_days.whole_words_align_ranks(day)
-  proof @column_days.whole_words_align_ranks(first)
   @grid.insert_band(@column_days.rank(day) / 64)
   @column_days.add_whole_word(day)
   proof @column_days.range_raises_ranks((old self).column_days, first, first + 64)
   prove @column_days.has_whole_words()
-  prove @is_laid_out()
+
+  // The new days get the new band, which is empty.
   spec start = (old self).column_days.below(day)
   prove every d in first..first + 64 { @column_days.below(d) == start + d - first } by {
     (old self).column_days.whole_words_align_ranks(d)
-  }
-
-  prove every s: Int, c: Int {
-    if start <= c < start + 64 { not @grid.holds(s, c) }
   }
 
   prove every t: Int, d: Int {
     if first <= d < first + 64 { not @holds(t, d) and not (old self).holds(t, d) }
   }
 
+  // Earlier days keep their columns.
   prove every t: Int, d: Int {
     if d < first { @holds(t, d) == (old self).holds(t, d) }
   }
 
+  // Later days' ranks go up by 64, as their columns do.
   prove every t: Int, d: Int {
     if d >= first + 64 { @holds(t, d) == (old self).holds(t, d) }
   }
@@ -363,7 +358,6 @@ fn Presence.give_days_whole_words(edit self) {
     @column_days.add_whole_word(day)
   }
 
-  prove @column_days.has_whole_words()
   proof @column_days.whole_words_align_size()
   columns = days.map(day => @column_days.rank(day))
   @grid.spread_columns(@column_days.size / 64, columns)
@@ -373,6 +367,7 @@ fn Presence.give_days_whole_words(edit self) {
     if (old self).column_days.holds(d) { @holds(t, d) == (old self).holds(t, d) }
   }
 
+  // A day that's only there to fill a word has an empty column.
   prove every s: Int, d: Int {
     if @column_days.holds(d) and @grid.holds(s, @column_days.below(d)) {
       (old self).column_days.holds(d)
@@ -458,9 +453,7 @@ pub fn Presence.list_occupied(self, from: Size, to: Size, edit found: [Int]) -> 
     spec slots = found
     for n, edit slot in found[..count] {
       // The package's own proof finds this unaided, but a caller's needs it.
-      prove slot == slots[n] and 0 <= slot < @slot_traps.size by {
-        prove @grid.is_nth_occupied(n, slots[n], columns.0, columns.1)
-      }
+      prove slot == slots[n] and 0 <= slot < @slot_traps.size
 
       slot = @slot_traps.member(slot)
     }

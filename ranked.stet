@@ -119,10 +119,10 @@ pub fn RankedSet.member(self, rank: Rank) -> Size {
   var members = @groups[n].members
   spec all = members
   spec var from = 0
-  proof popcount_counts_bits(all)
   for skipped in @groups[n].before..rank {
-    invariant 0 <= from <= 64 and ones_below(all, from) == skipped - @groups[n].before
+    // The bits below `from` have been skipped, and the others are still in `members`.
     invariant every bit in 0..64 { has_bit(members, bit) == (from <= bit and has_bit(all, bit)) }
+    invariant 0 <= from <= 64 and ones_below(all, from) == skipped - @groups[n].before
 
     proof first_bit_is_next(all, members, from)
     spec from = masks.first_set_bit(members) + 1

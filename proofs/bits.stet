@@ -48,7 +48,6 @@ pub proof fn first_bit_is_next(word: u64, left: u64, from: Int) {
 
   popcount_counts_bits(word)
   one_more_bit(word, first)
-  prove from <= first
   prove every n in from..first + 1 { ones_below(word, n) == ones_below(word, from) } by {
     if n > 0 { one_more_bit(word, n - 1) }
   }
@@ -61,9 +60,7 @@ proof fn row_lists_bits(byte: u8, k: Int) {
   spec bit = bit_numbers[byte][k]
   claim bit < 8 and is_nth_bit(byte, k, bit)
 
-  prove bit < 8 and has_bit(byte, bit) and (u64(byte) & bits_below(bit)).count_ones() == k by {
-    cases byte
-  }
+  prove bit < 8 and has_bit(byte, bit) and (u64(byte) & bits_below(bit)).count_ones() == k
 
   masked_popcount_counts_bits(byte, bit)
 }
@@ -73,20 +70,7 @@ proof fn popcount_is_the_most(word: u64, end: Int) {
   decreases 64 - end
   claim ones_below(word, end) <= word.count_ones()
 
-  if end < 64 {
-    popcount_is_the_most(word, end + 1)
-    one_more_bit(word, end)
-  } else {
-    popcount_counts_bits(word)
-  }
-}
-
-proof fn byte_popcount_counts_bits(byte: u8) {
-  claim ones_below(byte, 8) == byte.count_ones()
-
-  popcount_counts_bits(byte)
-  masked_popcount_counts_bits(byte, 8)
-  prove u64(byte) & bits_below(8) == byte
+  if end < 64 { popcount_is_the_most(word, end + 1) } else { popcount_counts_bits(word) }
 }
 
 // Whether this is the word's nth byte.
@@ -99,11 +83,7 @@ proof fn byte_ranks_bits(word: u64, n: Int, byte: u8, bits: Int) {
   decreases bits
   claim ones_below(word, 8 * n + bits) == ones_below(word, 8 * n) + ones_below(byte, bits)
 
-  if bits > 0 {
-    byte_ranks_bits(word, n, byte, bits - 1)
-    one_more_bit(byte, bits - 1)
-    one_more_bit(word, 8 * n + bits - 1)
-  }
+  if bits > 0 { byte_ranks_bits(word, n, byte, bits - 1) }
 }
 
 // The table's row for a word's nth byte lists the bits that come next.
@@ -119,7 +99,6 @@ proof fn byte_adds_bits(word: u64, n: Int, byte: u8) {
     byte_ranks_bits(word, n, byte, bit_numbers[byte][k])
   }
 
-  byte_popcount_counts_bits(byte)
   byte_ranks_bits(word, n, byte, 8)
   popcount_is_the_most(word, 8 * n + 8)
 }

@@ -43,8 +43,6 @@ proof fn Grid.band_shows_slot(self, slot: Int, from: Rank, to: Rank, n: Int, mas
     prove every bit in 0..64 {
       has_bit(seen, bit) == (from <= 64 * n + bit < to and @holds(slot, 64 * n + bit))
     }
-
-    prove seen == 0 or has_bit(seen, seen.trailing_zeros())
   }
 }
 

@@ -39,10 +39,7 @@ proof fn Presence.slot_shows_trap(self, trap: Size, from: Size, to: Size) {
   spec (first, end) = (@column_days.below(from), @column_days.below(to))
   claim @is_occupied(trap, from, to) == @grid.is_occupied(slot, first, end)
 
-  if from < to {
-    @slot_shows_trap(trap, from, to - 1)
-    @column_days.one_more_number(to - 1)
-  }
+  if from < to { @slot_shows_trap(trap, from, to - 1) }
 }
 
 // The nth occupied trap is the one in the nth occupied slot.

@@ -20,15 +20,7 @@ pub proof fn RankedSet.ranks_are_in_order(self, low: Int, high: Int) {
   claim if low <= high { @below(low) <= @below(high) }
   claim if low < high and @holds(low) { @below(low) < @below(high) }
 
-  if low < high {
-    @ranks_are_in_order(low, high - 1)
-    if high > 0 {
-      @one_more_number(high - 1)
-    } else {
-      @none_below_zero(high)
-      @none_below_zero(low)
-    }
-  }
+  if low < high { @ranks_are_in_order(low, high - 1) }
 }
 
 // A group's `before` and a popcount give the rank of each of its numbers.
@@ -37,16 +29,12 @@ proof fn RankedSet.rank_in_group(self, n: Int, bit: Int) {
   decreases (n, bit)
   claim @below(64 * n + bit) == @groups[n].before + ones_below(@groups[n].members, bit)
 
-  popcount_counts_bits(@groups[n].members)
   if bit > 0 {
     @rank_in_group(n, bit - 1)
     @one_more_number(64 * n + bit - 1)
-    one_more_bit(@groups[n].members, bit - 1)
   } else if n > 0 {
     @rank_in_group(n - 1, 64)
     popcount_counts_bits(@groups[n - 1].members)
-  } else {
-    @none_below_zero(0)
   }
 }
 
@@ -57,12 +45,9 @@ proof fn RankedSet.rank_past_groups(self, number: Int) {
 
   if number > 64 * @groups.size {
     @rank_past_groups(number - 1)
-    @one_more_number(number - 1)
   } else if number > 0 {
     @rank_in_group(@groups.size - 1, 64)
     popcount_counts_bits(@groups[@groups.size - 1].members)
-  } else {
-    @none_below_zero(0)
   }
 }
 
@@ -77,7 +62,6 @@ pub proof fn RankedSet.rank_is_within_size(self, number: Int) {
   claim if @holds(number) { 0 <= number and @below(number) < @size }
 
   @rank_past_groups(max(number + 1, 64 * @groups.size))
-  @none_below_zero(min(number, 0))
 }
 
 // Whether this set is `before` with the numbers in `from..to` added, all of which are new.
@@ -93,14 +77,7 @@ pub proof fn RankedSet.range_raises_rank(self, before: RankedSet, from: Int, to:
   decreases number
   claim @below(number) == before.below(number) + number.clamp(from, to) - from
 
-  if number > 0 {
-    @range_raises_rank(before, from, to, number - 1)
-    @one_more_number(number - 1)
-    before.one_more_number(number - 1)
-  } else {
-    @none_below_zero(number)
-    before.none_below_zero(number)
-  }
+  if number > 0 { @range_raises_rank(before, from, to, number - 1) }
 }
 
 pub proof fn RankedSet.range_raises_ranks(self, before: RankedSet, from: Size, to: Size) {
@@ -108,8 +85,6 @@ pub proof fn RankedSet.range_raises_ranks(self, before: RankedSet, from: Size, t
   claim @size == before.size + to - from
   claim every number: Int {
     @below(number) == before.below(number) + number.clamp(from, to) - from
-  } by {
-    @range_raises_rank(before, from, to, number)
   }
 
   spec end = max(to, 64 * max(@groups.size, before.groups.size))
@@ -124,12 +99,7 @@ pub proof fn RankedSet.whole_words_align_ranks(self, number: Int) {
   claim @below(number) % 64 == if @holds(number) { number % 64 } else { 0 }
   claim if not @holds(number) { @below(number) == @below(number / 64 * 64) }
 
-  if number > 0 {
-    @whole_words_align_ranks(number - 1)
-    @one_more_number(number - 1)
-  } else {
-    @none_below_zero(0)
-  }
+  if number > 0 { @whole_words_align_ranks(number - 1) }
 }
 
 pub proof fn RankedSet.whole_words_align_size(self) {
@@ -156,11 +126,5 @@ pub proof fn RankedSet.rank_has_member(self, rank: Int, end: Int) {
   spec member = @ranked(rank, end)
   claim 0 <= member < end and @holds(member) and @below(member) == rank
 
-  if end <= 0 {
-    @none_below_zero(end)
-  } else if @below(end - 1) <= rank {
-    @one_more_number(end - 1)
-  } else {
-    @rank_has_member(rank, end - 1)
-  }
+  if end > 0 and rank < @below(end - 1) { @rank_has_member(rank, end - 1) }
 }
