@@ -79,22 +79,40 @@ bench/main.stet times single queries, on a species that's at all of those traps 
 | Traps occupied in a week | 3 µs | 90 µs |
 
 ## What's proved
-For any number of traps and days, and any call that doesn't panic:
-- A call is refused in just the cases above, which include any day past the season's end. A refused
-  call changes nothing.
-- `set` changes no other species. `add_species` changes no record, and its species starts with none.
-- The four queries never allocate or free memory.
-- `first_detection` returns the earliest day of the range on which any trap had the species, and
-  none only if there's no such day, provided that the species' records are well formed. They start
-  that way. That `set` keeps them so is only tested.
-
-These are only tested:
+These hold for any number of traps, days and species, after any calls in any order. A caller has
+nothing to establish first.
+- `set` records what it's told, and changes no other day, trap or species. `was_present` gives what
+  was last set.
 - `days_seen` equals the count made one day at a time, wherever the range starts and ends.
+- `first_detection` returns the earliest day of the range on which any trap had the species, and
+  none only if there's no such day.
 - `occupied_traps` lists just the traps that had the species in the range, once each and in order,
   and leaves the rest of the buffer alone.
-- `was_present` gives what was last set, and `set` changes no other day or trap of its species.
-- Nothing in the package panics. Its indexes are checked as it runs.
-- Which `Refusal` a call gives, and the ranges that `week_from` and `season` return.
+- Those three give the same answers as the day-by-day loops in plain.stet.
+- A call is refused in just the cases above, which include any day past the season's end. Its
+  `Refusal` names the first fault, in the order that NOTES.md gives, and it changes nothing.
+- Species are numbered from 0 in the order that they're added. `add_species` changes no record, and
+  its species starts with none.
+- `week_from` gives seven days from its first, and `season` gives all of the region's days.
+- The four queries never allocate or free memory.
+- Nothing panics, and every call ends.
 
-The tests compare the queries with day-by-day loops, with a set of sightings, and with lists of Bools
-for generated surveys in several orders and at 5,000 traps and ten years.
+The claims are on the public calls in trapbits.stet. proved.stet draws on them, as a caller would, to
+prove that no sighting is lost or made up, and that the queries agree with each other. The lemmas are
+in proofs/.
+
+The proofs stop here:
+- They don't cover running out of memory, which `add_species` and `set` can do in a huge region.
+- A negative size for `Region.new` is the caller's mistake, and panics in the caller.
+- They say nothing of time, of how much memory the records take, or of the wording of a refusal.
+- A `Species` is only a number, so one from another region isn't refused if this one has that number.
+
+## What's only tested
+- A species keeps at most 256 scattered traps before they become a stretch. That affects only speed
+  and memory.
+- The built package, with its vector instructions, gives a list of Bools' answers at 5,000 traps and
+  ten years (test/full_size.stet).
+- A project that adds the package can prove its own claims and `must not panic` (test/caller.sh).
+
+Other tests compare the queries with the day-by-day loops, with a set of sightings, and with lists of
+Bools for generated surveys in several orders. The times and sizes above are measured by hand.
