@@ -97,15 +97,16 @@ nothing to establish first.
 - The four queries never allocate or free memory.
 - Nothing panics, and every call ends.
 
-The claims are on the public calls in trapbits.stet. proved.stet draws on them, as a caller would, to
-prove that no sighting is lost or made up, and that the queries agree with each other. The lemmas are
-in proofs/.
+The claims are on the public calls in trapbits.stet. proved.stet draws on them, as a caller would,
+to prove that no sighting is lost, that no first detection is made up, that a trap is listed just if
+its count isn't 0, and that the counts of a season's two parts add up. The lemmas are in proofs/.
 
 The proofs stop here:
 - They don't cover running out of memory, which `add_species` and `set` can do in a huge region.
 - A negative size for `Region.new` is the caller's mistake, and panics in the caller.
 - They say nothing of time, of how much memory the records take, or of the wording of a refusal.
-- A `Species` is only a number, so one from another region isn't refused if this one has that number.
+- A `Species` is only a number, so one from another region isn't refused if this one has that
+  number.
 
 ## What's only tested
 - A species keeps at most 256 scattered traps before they become a stretch. That affects only speed
@@ -114,5 +115,5 @@ The proofs stop here:
   ten years (test/full_size.stet).
 - A project that adds the package can prove its own claims and `must not panic` (test/caller.sh).
 
-Other tests compare the queries with the day-by-day loops, with a set of sightings, and with lists of
-Bools for generated surveys in several orders. The times and sizes above are measured by hand.
+Other tests compare the queries with the day-by-day loops, with a set of sightings, and with lists
+of Bools for generated surveys in several orders. The times and sizes above are measured by hand.
