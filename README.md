@@ -111,6 +111,7 @@ The proofs stop here:
 ## What's only tested
 - A species keeps at most 256 scattered traps before they become a stretch. That affects only speed
   and memory.
+- Each refusal's message names its own fault.
 - The built package, with its vector instructions, gives a list of Bools' answers at 5,000 traps and
   ten years (test/full_size.stet).
 - A project that adds the package can prove its own claims and `must not panic` (test/caller.sh).

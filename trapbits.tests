@@ -213,3 +213,14 @@ test "species are numbered from 0 in the order that they're added" {
     region.set(Species(number), 0, 0)
   }
 }
+
+test "each refusal's message names its own fault" {
+  expect Refusal.all.map(refusal => "{refusal.name}: {refusal}") == [
+    "unknown_species: the species hasn't been added to this region",
+    "unknown_trap: the region has no such trap",
+    "before_season: a day is before the season's start",
+    "past_season_end: a day is past the season's end",
+    "negative_count: the number of days is negative",
+    "small_buffer: the buffer doesn't have room for all of the region's traps",
+  ]
+}
