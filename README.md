@@ -103,6 +103,8 @@ its count isn't 0, and that the counts of a season's two parts add up. The lemma
 
 The proofs stop here:
 - They don't cover running out of memory, which `add_species` and `set` can do in a huge region.
+- That queries never allocate or free is checked in this package's build. To have it checked in
+  yours, put those claims on your own function, as test/caller.sh does. JavaScript isn't checked.
 - A negative size for `Region.new` is the caller's mistake, and panics in the caller.
 - They say nothing of time, of how much memory the records take, or of the wording of a refusal.
 - A `Species` is only a number, so one from another region isn't refused if this one has that
@@ -114,7 +116,8 @@ The proofs stop here:
 - Each refusal's message names its own fault.
 - The built package, with its vector instructions, gives a list of Bools' answers at 5,000 traps and
   ten years (test/full_size.stet).
-- A project that adds the package can prove its own claims and `must not panic` (test/caller.sh).
+- A project that adds the package can prove its own claims, `must not panic`, and that its queries
+  never allocate or free (test/caller.sh).
 
 Other tests compare the queries with the day-by-day loops, with a set of sightings, and with lists
 of Bools for generated surveys in several orders. The times and sizes above are measured by hand.

@@ -13,7 +13,7 @@ stet add "$package" survey/trapbits
 cat > src/main.stet <<'END'
 must not panic
 
-import survey/trapbits { Region }
+import survey/trapbits { Days, Region, Species }
 
 // Makes every call, with two species.
 pub fn first_moth(traps: Size, days: Size, trap: Int, day: Int) -> Int? {
@@ -33,7 +33,24 @@ pub fn first_moth(traps: Size, days: Size, trap: Int, day: Int) -> Int? {
   region.first_detection(moth, region.season())
 }
 
-fn main() { _ = first_moth(traps: 5, days: 100, trap: Env.args().size, day: 70) }
+// The package's own claims about memory aren't checked in a caller's build, but these are.
+pub fn ask_everything(region: Region, species: Species, days: Days, edit buffer: [Int]) {
+  claim never allocates
+  claim never frees
+
+  _ = region.was_present(species, trap: 0, day: days.first)
+  _ = region.days_seen(species, trap: 0, days: days)
+  _ = region.first_detection(species, days)
+  _ = region.occupied_traps(species, days, edit buffer)
+}
+
+fn main() {
+  _ = first_moth(traps: 5, days: 100, trap: Env.args().size, day: 70)
+
+  var region = Region.new(traps: 5, days: 100), buffer = List.filled(5, 0)
+  moth = region.add_species()
+  ask_everything(region, moth, region.season(), edit buffer)
+}
 END
 
 stet prove --thorough
