@@ -17,6 +17,7 @@
 4. Recording or correcting one day never changes the answer for another day, trap or species.
 5. A question about days past the season's end is refused, and one about days inside it is answered.
 6. A query never allocates or frees memory.
+7. A query goes through its days 64 at a time, and never one by one.
 
 ## Other rules
 - A week is any seven days in a row. The caller picks its first day.

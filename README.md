@@ -111,6 +111,8 @@ The proofs stop here:
   number.
 
 ## What's only tested
+- The queries work on whole words: a week or 64 days is about as much work as one day
+  (test/whole_words.sh).
 - A species keeps at most 256 scattered traps before they become a stretch. That affects only speed
   and memory.
 - Each refusal's message names its own fault.
