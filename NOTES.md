@@ -1,6 +1,14 @@
 # Notes
 
 ## Open questions
+- **Should a region refuse another region's species?** Today it can't tell. If the north adds a moth
+  first and the south a beetle, then the north's moth, recorded in the south, is stored as a beetle
+  with no warning. The alternative is for callers to add species to one list that all regions
+  share, or to name each by a code of their own. Either changes `add_species` for them.
+- **Should a region be saved, or grow?** Records run for years, but a `Region` lives only in memory,
+  and its traps and days are fixed when it's made. A caller has to keep the sightings, and record
+  them again after a restart or for a new trap or a longer season. The alternative is a saved
+  format, and calls that add traps and days.
 - **What is a region?** SPEC.md doesn't say how traps are grouped. Here a `Region` holds its own
   traps and their records. A trap that lies in two regions has to be recorded in both.
 - **Occupied by what?** A trap counts as occupied by the species that's asked about, as in an
@@ -26,6 +34,3 @@
   trap, a start before the season, a negative count, an end past the season's, a small buffer.
 - A day that was never recorded counts as absent, whether or not the trap was checked.
 - Recording a sighting twice, or taking back one that isn't there, changes nothing and isn't refused.
-- Species are numbered from 0 in the order they're added, so a `Species` from another region means
-  whichever has that number here.
-- A region's number of traps and of days are fixed when it's made.

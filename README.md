@@ -48,10 +48,18 @@ Traps are numbered from 0, and so are days, from the season's start. A range of 
 The last five fail with a `Refusal` if a day is outside the season, a count of days is negative, the
 trap or the species is unknown, or the buffer doesn't have room for all of the region's traps.
 
+**Keep each `Species` with its own region.** It's only a number, so another region takes it for
+whichever of its species has that number, and records or reports the wrong insect with no refusal.
+To use one `Species` in several regions, add the same species to each, in the same order.
+
 ## Speed and memory
-A species only has bits for the days on which it was seen, and for the traps where it lives: up to
-a few hundred scattered ones, or else one stretch of trap numbers. So it pays to give neighboring
-traps nearby numbers. `set` allocates as those grow, and taking a sighting back frees nothing.
+A species has a bit for each day on which it was seen, at each trap where it lives. Those traps may
+be scattered, up to about one in 32 of the region's and 256 at most. After that they're one stretch
+of trap numbers, so it pays to give neighboring traps nearby numbers. `set` allocates as those grow,
+and taking a sighting back frees nothing.
+
+Each species also has an index, of a few bits for each day of the season and each trap number up to
+its highest. So number the traps without wide gaps, and not by a barcode.
 
 bench/survey.stet times a ten-year survey of 5,000 traps and 300 species. Build it as you would the
 demo. On one core of a 2 GHz Xeon, its records take 21 MB, and its parts take:
@@ -68,7 +76,9 @@ demo. On one core of a 2 GHz Xeon, its records take 21 MB, and its parts take:
 Recording is quickest day by day, with each day's sightings in any order. Going backward or one trap
 at a time, it takes three or four times as long, and in no order at all about twenty. Once a species
 gets a new day that's earlier than one it has, its days take room 64 at a time, which in this survey
-is at least half as much memory again.
+is at least half as much memory again. A rare, widespread species loses the most: 200 sightings
+across this region take about 0.15 MB in order, and 2 MB in none, which is nearly a bit for every
+trap and day.
 
 bench/main.stet times single queries, on a species that's at all of those traps all year:
 
@@ -107,8 +117,7 @@ The proofs stop here:
   yours, put those claims on your own function, as test/caller.sh does. JavaScript isn't checked.
 - A negative size for `Region.new` is the caller's mistake, and panics in the caller.
 - They say nothing of time, of how much memory the records take, or of the wording of a refusal.
-- A `Species` is only a number, so one from another region isn't refused if this one has that
-  number.
+- They don't tell one region's `Species` from another's (see Calls).
 
 ## What's only tested
 - The queries work on whole words: a week or 64 days is about as much work as one day
