@@ -5,16 +5,6 @@
   first and the south a beetle, then the north's moth, recorded in the south, is stored as a beetle
   with no warning. The alternative is for callers to add species to one list that all regions
   share, or to name each by a code of their own. Either changes `add_species` for them.
-- **Should a region be saved, or grow?** Records run for years, but a `Region` lives only in memory,
-  and its traps and days are fixed when it's made. A caller has to keep the sightings, and record
-  them again after a restart or for a new trap or a longer season. The alternative is a saved
-  format, and calls that add traps and days.
-- **What is a region?** SPEC.md doesn't say how traps are grouped. Here a `Region` holds its own
-  traps and their records. A trap that lies in two regions has to be recorded in both.
-- **Occupied by what?** A trap counts as occupied by the species that's asked about, as in an
-  occupancy study, and not by just any insect.
-- **What about a last week that the season cuts short?** It includes days past the season's end, so
-  it's refused. The caller can ask about the days that are left.
 
 ## Rules that must always hold
 1. The number of days that a species was seen at a trap is what I'd get by counting one day at a
@@ -28,7 +18,12 @@
 7. A query goes through its days 64 at a time, and never one by one.
 
 ## Other rules
+- A region holds its own traps. A trap that lies in two regions is recorded in both.
+- A region isn't saved and doesn't grow, for now. Its traps and days are fixed when it's made.
+- Traps are numbered without wide gaps.
+- A trap is occupied if it had the species that's asked about, and not just any insect.
 - A week is any seven days in a row. The caller picks its first day.
+- A last week that the season cuts short is refused. The caller can ask about the days that are left.
 - A range of no days is answered, with nothing found, if it starts in the season or right at its end.
 - If a call has several faults, its refusal names the first of these: an unknown species, an unknown
   trap, a start before the season, a negative count, an end past the season's, a small buffer.
