@@ -10,7 +10,7 @@ import survey/trapbits { Days, Region, week_from }
 
 fn main() {
   var region = Region.new(traps: 5000, days: 3653)
-  moth = region.add_species()
+  moth = region.add_species(1001)
   region.set(moth, trap: 17, day: 63)
   region.set(moth, trap: 17, day: 64)
   region.set(moth, trap: 4200, day: 66)

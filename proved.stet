@@ -5,12 +5,14 @@ must not panic
 
 import ./trapbits { Days, Region, Species }
 
-// A sighting is never lost, whatever is recorded after it for another species, trap or day.
+// A sighting is never lost, whatever species is added after it, and whatever is recorded for
+// another species, trap or day.
 pub fn keeps_a_sighting(
   edit region: Region,
   species: Species,
   trap: Int,
   day: Int,
+  later_code: Int,
   later: [(Species, Int, Int, Bool)],
 ) -> Bool {
   claim succeeds
@@ -18,7 +20,7 @@ pub fn keeps_a_sighting(
   claim if succeeds { result }
 
   region.set(species, trap, day)
-  _ = region.add_species()
+  _ = region.add_species(later_code)
   for (s, t, d, is_present) in later {
     invariant region.holds(species, trap, day)
 
@@ -31,6 +33,26 @@ pub fn keeps_a_sighting(
     and region.days_seen(species, trap, Days { first: day, count: 1 }) == 1
     and region.first_detection(species, region.season()) is some(first)
     and first <= day
+}
+
+// A species from the north never passes for one that has another code. The south takes its sighting
+// just if it has the same code, and no other code's record changes.
+pub fn keeps_species_apart(
+  edit north: Region,
+  edit south: Region,
+  code: Int,
+  trap: Int,
+  day: Int,
+) -> Bool {
+  claim result
+    == ((old south).knows(Species(code)) and 0 <= trap < south.traps and 0 <= day < south.days)
+  claim if result { south.holds(Species(code), trap, day) }
+  claim every other: Species, t: Int, d: Int {
+    if Int(other) != code { south.holds(other, t, d) == (old south).holds(other, t, d) }
+  }
+
+  south.set(north.add_species(code), trap, day) catch _ { return false }
+  true
 }
 
 // A first detection is never made up, as it would be if it outlived the sighting that's taken back.

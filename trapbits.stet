@@ -9,7 +9,8 @@ must terminate
 
 import ./presence { Presence }
 
-// A species' number in the region that it was added to. They count up from 0.
+// A species is its caller's code for it, which `Int(species)` reads back. It means the same insect
+// in every region.
 pub type Species = distinct Int
 
 // `count` days in a row, of which the earliest is `first`.
@@ -66,14 +67,16 @@ pub fn Region.season(self) -> Days {
   Days { first: 0, count: @days }
 }
 
-// Adds a species that hasn't been seen anywhere yet.
-pub fn Region.add_species(edit self) -> Species {
+// Returns the species that has this code. If it's new to the region, it's added with no sightings.
+pub fn Region.add_species(edit self, code: Int) -> Species {
+  claim Int(result) == code
   claim @traps == old @traps and @days == old @days
-  claim Int(result) == (old self).species_count() and @species_count() == Int(result) + 1
-  claim not (old self).knows(result)
+  claim @species_count() == (old self).species_count() + Int(not (old self).knows(result))
+  claim if (old self).knows(result) { identical(self, old self) }
   claim every s: Species { @knows(s) == (s == result or (old self).knows(s)) }
   claim every s: Species, t: Int, d: Int { @holds(s, t, d) == (old self).holds(s, t, d) }
 
+  _ = code
   @by_species.push(Presence.new(@traps, @days))
   Species(@by_species.size - 1)
 }

@@ -1,6 +1,6 @@
 test "a record is kept until it's taken back" {
   var region = Region.new(traps: 3, days: 200)
-  moth = region.add_species()
+  moth = region.add_species(1001)
   day = each(0, 63, 64, 199)
   expect not region.was_present(moth, 2, day)
   region.set(moth, 2, day)
@@ -12,7 +12,7 @@ test "a record is kept until it's taken back" {
 
 test "setting one day changes no other day, trap or species" {
   var region = Region.new(traps: 2, days: 130)
-  all_species = [region.add_species(), region.add_species()]
+  all_species = [region.add_species(1001), region.add_species(2002)]
   background = each(false, true)
   for species in all_species {
     for trap in 0..2 {
@@ -34,7 +34,7 @@ test "setting one day changes no other day, trap or species" {
 
 test "a day outside the season is refused, even if the last word has room for it" {
   var region = Region.new(traps: 1, days: 100)
-  moth = region.add_species()
+  moth = region.add_species(1001)
   late = each(100, 127, 128, Int.max_value())
   expect region.set(moth, 0, late) fails :past_season_end
   expect region.was_present(moth, 0, late) fails :past_season_end
@@ -45,7 +45,7 @@ test "a day outside the season is refused, even if the last word has room for it
 
 test "an unknown trap or species is refused" {
   var region = Region.new(traps: 1, days: 100)
-  moth = region.add_species()
+  moth = region.add_species(1001)
   unknown = each(-1, 1, Int.max_value())
   expect region.set(moth, unknown, 0) fails :unknown_trap
   expect region.was_present(moth, unknown, 0) fails :unknown_trap
@@ -60,7 +60,7 @@ test "an unknown trap or species is refused" {
 
 test "days are counted over every range, wherever in a word it starts and ends" {
   var region = Region.new(traps: 2, days: 140)
-  moth = region.add_species()
+  moth = region.add_species(1001)
   for day in 0..140 {
     region.set(moth, 0, day)
     region.set(moth, 1, day, is_present: day % 3 == 0)
@@ -77,7 +77,7 @@ test "days are counted over every range, wherever in a word it starts and ends" 
 
 test "a lone sighting is the first detection of just the ranges that hold it" {
   var region = Region.new(traps: 2, days: 140)
-  moth = region.add_species()
+  moth = region.add_species(1001)
   day = each(0, 1, 63, 64, 127, 128, 139)
   region.set(moth, 1, day)
   for first in 0..=140 {
@@ -90,7 +90,7 @@ test "a lone sighting is the first detection of just the ranges that hold it" {
 
 test "a first detection stands until every trap's record of that day is taken back" {
   var region = Region.new(traps: 3, days: 200)
-  moth = region.add_species()
+  moth = region.add_species(1001)
   expect region.first_detection(moth, region.season()) is none
   for (trap, day) in [(0, 150), (1, 70), (2, 70)] { region.set(moth, trap, day) }
   for (trap, day, expected) in [(0, 70, 70), (1, 70, 70), (2, 70, 150)] {
@@ -104,7 +104,7 @@ test "a first detection stands until every trap's record of that day is taken ba
 
 test "each week lists its own traps, even if it spans two words" {
   var region = Region.new(traps: 150, days: 150)
-  moth = region.add_species()
+  moth = region.add_species(1001)
   for trap in 0..150 { region.set(moth, trap, day: trap) }
   var buffer = List.filled(region.traps, 0)
   for first in 0..=143 {
@@ -118,7 +118,7 @@ test "each week lists its own traps, even if it spans two words" {
 test "all of a region's traps can be occupied, or none" {
   traps = each(0, 1, 63, 64, 65, 128)
   var region = Region.new(traps, days: 14)
-  moth = region.add_species()
+  moth = region.add_species(1001)
   all_traps = List.filled_by(traps, trap => trap)
   for trap in all_traps { region.set(moth, trap, day: 6) }
   var buffer = List.filled(traps, 0)
@@ -129,7 +129,7 @@ test "all of a region's traps can be occupied, or none" {
 
 test "a small buffer is refused, even in a week whose traps would fit" {
   var region = Region.new(traps: 3, days: 7)
-  moth = region.add_species()
+  moth = region.add_species(1001)
   region.set(moth, 1, 0)
   var buffer = [9, 9]
   expect region.occupied_traps(moth, week_from(0), edit buffer) fails :small_buffer
@@ -138,7 +138,7 @@ test "a small buffer is refused, even in a week whose traps would fit" {
 
 test "a season of no days has nothing in it" {
   var region = Region.new(traps: 1, days: 0), buffer = [0]
-  moth = region.add_species()
+  moth = region.add_species(1001)
   expect region.days_seen(moth, 0, region.season()) == 0
   expect region.first_detection(moth, region.season()) is none
   expect region.occupied_traps(moth, region.season(), edit buffer) == 0
@@ -146,7 +146,7 @@ test "a season of no days has nothing in it" {
 
 test "a range that isn't all inside the season is refused" {
   var region = Region.new(traps: 1, days: 100)
-  moth = region.add_species()
+  moth = region.add_species(1001)
   (first, count, refusal) = each(
     (0, 101, Refusal.past_season_end),
     (94, 7, Refusal.past_season_end),
@@ -172,7 +172,7 @@ fn refusal_of<T: Owned>(query: fn() -> T fails Refusal) -> Refusal? {
 
 test "a day that was emptied is detected again once it has a new sighting" {
   var region = Region.new(traps: 3, days: 10)
-  moth = region.add_species()
+  moth = region.add_species(1001)
   for trap in 0..3 { region.set(moth, trap, day: 5) }
   for trap in 0..3 { region.set(moth, trap, day: 5, is_present: false) }
   expect region.first_detection(moth, region.season()) is none
@@ -182,7 +182,7 @@ test "a day that was emptied is detected again once it has a new sighting" {
 
 test "a day stays detected while one trap has it, however far that is from the others" {
   var region = Region.new(traps: 300, days: 10)
-  moth = region.add_species()
+  moth = region.add_species(1001)
   for trap in 0..300 { region.set(moth, trap, day: 5) }
   kept = each(0, 63, 64, 150, 299)
   is_backward = each(false, true)
@@ -198,20 +198,12 @@ test "a day stays detected while one trap has it, however far that is from the o
 
 test "a call with several faults is refused for the first" {
   var region = Region.new(traps: 1, days: 100), no_room = List<Int>()
-  moth = region.add_species()
+  moth = region.add_species(1001)
   expect region.days_seen(Species(1), 1, Days { first: -1, count: -1 }) fails :unknown_species
   expect region.days_seen(moth, 1, Days { first: -1, count: -1 }) fails :unknown_trap
   expect region.days_seen(moth, 0, Days { first: -1, count: -1 }) fails :before_season
   expect region.days_seen(moth, 0, Days { first: 200, count: -1 }) fails :negative_count
   expect region.occupied_traps(moth, week_from(99), edit no_room) fails :past_season_end
-}
-
-test "species are numbered from 0 in the order that they're added" {
-  var region = Region.new(traps: 1, days: 1)
-  for number in 0..3 {
-    expect region.add_species() == Species(number)
-    region.set(Species(number), 0, 0)
-  }
 }
 
 test "each refusal's message names its own fault" {

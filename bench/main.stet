@@ -11,10 +11,11 @@ const season_days = 3653
 fn add_random_species(
   edit region: Region,
   edit rng: random.Rng,
+  code: Int,
   arrival: Int,
   one_in: Int,
 ) -> Species {
-  species = region.add_species()
+  species = region.add_species(code)
   for day in arrival..season_days {
     for trap in 0..traps {
       if rng.below(one_in) == 0 { region.set(species, trap, day) }
@@ -57,8 +58,8 @@ fn occupied_by_day(region: Region, species: Species, days: Days, edit buffer: [I
 
 fn main() {
   var region = Region.new(traps, season_days), rng = random.new(1), buffer = List.filled(traps, 0)
-  common = add_random_species(edit region, edit rng, arrival: 0, one_in: 50)
-  newcomer = add_random_species(edit region, edit rng, arrival: 3600, one_in: 1000)
+  common = add_random_species(edit region, edit rng, code: 1001, arrival: 0, one_in: 50)
+  newcomer = add_random_species(edit region, edit rng, code: 2002, arrival: 3600, one_in: 1000)
 
   season = region.season()
   some_traps = timing.inputs(List.filled_by(4096, _ => rng.below(traps)))

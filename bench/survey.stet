@@ -161,7 +161,7 @@ fn Stopwatch.lap(edit self, part: Str) {
 
 fn run_round(survey: Survey, edit watch: Stopwatch) -> [Int; 3] {
   var region = Region.new(traps, season_days)
-  all_species = List.filled_by(species_count, _ => region.add_species())
+  all_species = List.filled_by(species_count, code => region.add_species(code))
   record(edit region, survey.sightings)
   watch.lap("record")
   take_back(edit region, survey.mistakes)

@@ -7,7 +7,7 @@ const catches = [(0, 61), (0, 62), (1, 63), (0, 64), (7, 12), (2, 70), (1, 71), 
 
 fn main() {
   var region = Region.new(traps: 8, days: 100)
-  moth = region.add_species()
+  moth = region.add_species(1001)
   for (trap, day) in catches { region.set(moth, trap, day) }
 
   // The early catch at trap 7 turned out to be another species.

@@ -21,8 +21,8 @@ pub fn first_moth(traps: Size, days: Size, trap: Int, day: Int) -> Int? {
   claim if succeeds { result == day }
 
   var region = Region.new(traps, days), buffer = List.filled(traps, 0)
-  moth = region.add_species()
-  beetle = region.add_species()
+  moth = region.add_species(1001)
+  beetle = region.add_species(2002)
   region.set(moth, trap, day)
   region.set(beetle, trap, day: 0)
   region.set(beetle, trap, day, is_present: false)
@@ -48,7 +48,7 @@ fn main() {
   _ = first_moth(traps: 5, days: 100, trap: Env.args().size, day: 70)
 
   var region = Region.new(traps: 5, days: 100), buffer = List.filled(5, 0)
-  moth = region.add_species()
+  moth = region.add_species(1001)
   ask_everything(region, moth, region.season(), edit buffer)
 }
 END

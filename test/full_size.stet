@@ -23,7 +23,7 @@ data Survey { region: Region, species: Species, is_seen: List<List<Bool>> }
 fn random_survey(edit rng: random.Rng, sightings: Int, is_day_by_day: Bool) -> Survey {
   var region = Region.new(traps, season_days)
   var is_seen = List.filled(traps, List.filled(season_days, false))
-  species = region.add_species()
+  species = region.add_species(1001)
   records = List.filled_by(sightings, _ => (rng.below(traps), rng.below(season_days)))
   for (trap, day) in if is_day_by_day { records.sorted_by(it => it.1) } else { records } {
     region.set(species, trap, day)

@@ -7,7 +7,7 @@ set -e
 # sightings taken back, so a search for it can't stop early.
 survey='fn survey(homes: Int) -> Region {
   var region = Region.new(traps: 256, days: 641)
-  for species in [region.add_species(), region.add_species()] {
+  for species in [region.add_species(0), region.add_species(1)] {
     for day in 0..641 {
       for n in 0..homes { region.set(species, n * 256 / homes, day) }
     }

@@ -27,7 +27,7 @@ fn Survey.set(edit self, sighting: Sighting, is_present: Bool) {
 
 fn survey_after(changes: [Change]) -> Survey {
   var survey = Survey { region: Region.new(traps, season_days), model: Set() }
-  for _ in 0..2 { _ = survey.region.add_species() }
+  for code in 0..2 { _ = survey.region.add_species(code) }
   for change in changes {
     match change {
       :set(species, choice, day, is_present) => {

@@ -13,7 +13,7 @@ type Order = by_day | by_day_with_late_reports | backward | by_trap | shuffled
 
 fn Survey.new(traps: Size, days: Size) -> Survey {
   var region = Region.new(traps, days)
-  species = region.add_species()
+  species = region.add_species(1001)
   Survey { region, species, is_seen: List.filled(traps, List.filled(days, false)) }
 }
 
