@@ -1,11 +1,5 @@
 # Notes
 
-## Open questions
-- **Should a region refuse another region's species?** Today it can't tell. If the north adds a moth
-  first and the south a beetle, then the north's moth, recorded in the south, is stored as a beetle
-  with no warning. The alternative is for callers to add species to one list that all regions
-  share, or to name each by a code of their own. Either changes `add_species` for them.
-
 ## Rules that must always hold
 1. The number of days that a species was seen at a trap is what I'd get by counting one day at a
    time, wherever my range starts and ends.
@@ -16,6 +10,9 @@
 5. A question about days past the season's end is refused, and one about days inside it is answered.
 6. A query never allocates or frees memory.
 7. A query goes through its days 64 at a time, and never one by one.
+8. A sighting is only ever stored or reported under the species whose code I gave, whichever region
+   I got that species from.
+9. Adding a species, new or again, never changes a sighting.
 
 ## Other rules
 - A region holds its own traps. A trap that lies in two regions is recorded in both.

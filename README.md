@@ -10,7 +10,7 @@ import survey/trapbits { Days, Region, week_from }
 
 fn main() {
   var region = Region.new(traps: 5000, days: 3653)
-  moth = region.add_species(1001)
+  moth = region.add_species(1001)  // This is your checklist's code for it.
   region.set(moth, trap: 17, day: 63)
   region.set(moth, trap: 17, day: 64)
   region.set(moth, trap: 4200, day: 66)
@@ -38,7 +38,7 @@ Traps are numbered from 0, and so are days, from the season's start. A range of 
 | Call | What it does |
 |-|-|
 | `Region.new(traps, days)` | Makes a region with that many traps and days, which can't be negative. |
-| `add_species()` | Returns a new `Species`, to use with this region only. |
+| `add_species(code)` | Returns the `Species` with that code, which may be any Int. If the region already has it, nothing changes. |
 | `set(species, trap, day)` | Records a sighting. With `is_present: false`, it takes one back. |
 | `was_present(species, trap, day)` | Says whether there's a sighting. |
 | `days_seen(species, trap, days)` | Counts the days with a sighting at that trap. |
@@ -48,9 +48,9 @@ Traps are numbered from 0, and so are days, from the season's start. A range of 
 The last five fail with a `Refusal` if a day is outside the season, a count of days is negative, the
 trap or the species is unknown, or the buffer doesn't have room for all of the region's traps.
 
-**Keep each `Species` with its own region.** It's only a number, so another region takes it for
-whichever of its species has that number, and records or reports the wrong insect with no refusal.
-To use one `Species` in several regions, add the same species to each, in the same order.
+A `Species` is its code: `Int(species)` reads that back, and two species are equal just when their
+codes are. It works in every region to which its code has been added, and any other refuses it as
+`unknown_species`. Each region's sightings are its own.
 
 ## Speed and memory
 A species has a bit for each day on which it was seen, at each trap where it lives. Those traps may
@@ -101,15 +101,16 @@ nothing to establish first.
 - Those three give the same answers as the day-by-day loops in plain.stet.
 - A call is refused in just the cases above, which include any day past the season's end. Its
   `Refusal` names the first fault, in the order that NOTES.md gives, and it changes nothing.
-- Species are numbered from 0 in the order that they're added. `add_species` changes no record, and
-  its species starts with none.
+- `add_species` returns the species with the code that it's given, and adds no other. It changes no
+  record, and a new species starts with none. If the region has the code, it changes nothing at all.
 - `week_from` gives seven days from its first, and `season` gives all of the region's days.
 - The four queries never allocate or free memory.
 - Nothing panics, and every call ends.
 
 The claims are on the public calls in trapbits.stet. proved.stet draws on them, as a caller would,
-to prove that no sighting is lost, that no first detection is made up, that a trap is listed just if
-its count isn't 0, and that the counts of a season's two parts add up. The lemmas are in proofs/.
+to prove that no sighting is lost, that one region's species never passes for a different one in
+another, that no first detection is made up, that a trap is listed just if its count isn't 0, and
+that the counts of a season's two parts add up. The lemmas are in proofs/.
 
 The proofs stop here:
 - They don't cover running out of memory, which `add_species` and `set` can do in a huge region.
@@ -117,7 +118,6 @@ The proofs stop here:
   yours, put those claims on your own function, as test/caller.sh does. JavaScript isn't checked.
 - A negative size for `Region.new` is the caller's mistake, and panics in the caller.
 - They say nothing of time, of how much memory the records take, or of the wording of a refusal.
-- They don't tell one region's `Species` from another's (see Calls).
 
 ## What's only tested
 - The queries work on whole words: a week or 64 days is about as much work as one day

@@ -46,8 +46,12 @@ Refusal is Shown {
 }
 
 // One season's records for all the traps of a region. A season may run for years.
-pub type Region { pub readonly traps: Size, pub readonly days: Size, by_species: List<Presence> }
-  claim every each_species in @by_species {
+pub type Region {
+  pub readonly traps: Size,
+  pub readonly days: Size,
+  by_species: Map<Species, Presence>,
+}
+  claim every _, each_species in @by_species {
     each_species.traps == @traps and each_species.days == @days and each_species.is_valid()
   }
 
@@ -57,7 +61,7 @@ pub fn Region.new(traps: Size, days: Size) -> Region {
   claim result.species_count() == 0
   claim every species: Species { not result.knows(species) }
 
-  Region { traps, days, by_species: [] }
+  Region { traps, days, by_species: Map() }
 }
 
 // Returns every day of the season.
@@ -76,9 +80,9 @@ pub fn Region.add_species(edit self, code: Int) -> Species {
   claim every s: Species { @knows(s) == (s == result or (old self).knows(s)) }
   claim every s: Species, t: Int, d: Int { @holds(s, t, d) == (old self).holds(s, t, d) }
 
-  _ = code
-  @by_species.push(Presence.new(@traps, @days))
-  Species(@by_species.size - 1)
+  species = Species(code)
+  if not @by_species.has(species) { @by_species[species] = Presence.new(@traps, @days) }
+  species
 }
 
 // Records that a species was in a trap on a day. Pass `is_present: false` to take that back.
@@ -100,10 +104,10 @@ pub inline fn Region.set(edit self, species: Species, trap: Int, day: Int, is_pr
     if s != species or t != trap or d != day { @holds(s, t, d) == (old self).holds(s, t, d) }
   }
 
-  @check_species(species)
+  at = @position(species)
   @check_trap(trap)
   @check_day(day)
-  @by_species[Int(species)].set(trap, day, is_present)
+  @by_species.value_at(at).set(trap, day, is_present)
 }
 
 // Returns whether a species was in a trap on a day.
@@ -117,10 +121,10 @@ pub fn Region.was_present(self, species: Species, trap: Int, day: Int) -> Bool f
 
   claim if succeeds { result == @holds(species, trap, day) }
 
-  @check_species(species)
+  at = @position(species)
   @check_trap(trap)
   @check_day(day)
-  @by_species[Int(species)].has(trap, day)
+  @by_species.value_at(at).has(trap, day)
 }
 
 // Returns on how many of these days a species was in a trap.
@@ -133,10 +137,10 @@ pub inline fn Region.days_seen(self, species: Species, trap: Int, days: Days) ->
     result == range_list(days.first, days.end()).count(day => @holds(species, trap, day))
   }
 
-  @check_species(species)
+  at = @position(species)
   @check_trap(trap)
   @check_days(days)
-  @by_species[Int(species)].count_days(trap, days.first, days.first + days.count)
+  @by_species.value_at(at).count_days(trap, days.first, days.first + days.count)
 }
 
 // Returns the earliest of these days on which a species was in any trap, or none if it was in none.
@@ -156,9 +160,9 @@ pub fn Region.first_detection(self, species: Species, days: Days) -> Int? fails 
     }
   }
 
-  @check_species(species)
+  at = @position(species)
   @check_days(days)
-  @by_species[Int(species)].first_day(days.first, days.first + days.count)
+  @by_species.value_at(at).first_day(days.first, days.first + days.count)
 }
 
 // Writes the traps that had a species on any of these days at the start of `buffer`, in ascending
@@ -182,14 +186,14 @@ pub fn Region.occupied_traps(self, species: Species, days: Days, edit buffer: [I
   claim if succeeds { buffer[result..] == (old buffer)[result..] }
   claim if fails { buffer == old buffer }
 
-  @check_species(species)
+  at = @position(species)
   @check_days(days)
   if buffer.size < @traps { fail :small_buffer }
-  @by_species[Int(species)].list_occupied(days.first, days.first + days.count, edit buffer)
+  @by_species.value_at(at).list_occupied(days.first, days.first + days.count, edit buffer)
 }
 
-fn Region.check_species(self, species: Species) fails Refusal {
-  if not 0 <= Int(species) < @by_species.size { fail :unknown_species }
+fn Region.position(self, species: Species) -> Int fails Refusal {
+  @by_species.position(species) else fail :unknown_species
 }
 
 fn Region.check_trap(self, trap: Int) fails Refusal {
@@ -213,7 +217,7 @@ fn Region.check_days(self, days: Days) fails Refusal {
 pub spec fn Region.species_count(self) -> Int { @by_species.size }
 
 // Whether this species has been added.
-pub spec fn Region.knows(self, species: Species) -> Bool { 0 <= Int(species) < @species_count() }
+pub spec fn Region.knows(self, species: Species) -> Bool { @by_species.has(species) }
 
 // The day after the last of these days.
 pub spec fn Days.end(self) -> Int { @first + @count }
@@ -237,5 +241,5 @@ pub spec fn Region.refusal_at(self, species: Species, trap: Int, days: Days) -> 
 
 // Whether the region has a record of this species in this trap on this day.
 pub spec fn Region.holds(self, species: Species, trap: Int, day: Int) -> Bool {
-  @knows(species) and @by_species[Int(species)].holds(trap, day)
+  @knows(species) and @by_species[species].holds(trap, day)
 }

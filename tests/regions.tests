@@ -1,13 +1,78 @@
 // Uses species in more than one region.
 
-import trapbits { Region, Species }
+import trapbits { Days, Region, Species, week_from }
+
+fn new_region() -> Region { Region.new(traps: 10, days: 100) }
+
+fn expect_unknown(edit region: Region, species: Species, trap: Int, day: Int) {
+  var buffer = List.filled(region.traps, 0)
+  days = Days { first: day, count: 1 }
+  expect region.set(species, trap, day) fails :unknown_species
+  expect region.was_present(species, trap, day) fails :unknown_species
+  expect region.days_seen(species, trap, days) fails :unknown_species
+  expect region.first_detection(species, days) fails :unknown_species
+  expect region.occupied_traps(species, days, edit buffer) fails :unknown_species
+}
 
 test "one region's moth isn't stored as another's beetle" {
-  var north = Region.new(traps: 10, days: 100), south = Region.new(traps: 10, days: 100)
+  var north = new_region(), south = new_region()
   moth = north.add_species(1001)
   beetle = south.add_species(2002)
-  expect south.set(moth, trap: 3, day: 10) fails :unknown_species
+  expect_unknown(edit south, moth, trap: 3, day: 10)
   expect south.first_detection(beetle, south.season()) is none
+}
+
+test "a species works in each region that has its code, in whatever order it was added" {
+  var north = new_region(), south = new_region(), buffer = List.filled(10, 0)
+  (north_moth, north_beetle) = (north.add_species(1001), north.add_species(2002))
+  (south_beetle, south_moth) = (south.add_species(2002), south.add_species(1001))
+  for day in [63, 64] { south.set(north_moth, trap: 3, day: day) }
+  for moth in [north_moth, south_moth] {
+    expect south.days_seen(moth, 3, south.season()) == 2
+    expect south.first_detection(moth, south.season()) == 63
+    expect south.occupied_traps(moth, week_from(60), edit buffer) == 1 and buffer[0] == 3
+    expect north.first_detection(moth, north.season()) is none
+    expect Int(moth) == 1001
+  }
+
+  expect south.first_detection(south_beetle, south.season()) is none
+  expect north.first_detection(north_beetle, north.season()) is none
+  expect north_moth == south_moth and north_moth != north_beetle
+}
+
+test "adding a code again returns the same species, and keeps its sightings" {
+  var region = new_region()
+  moth = region.add_species(1001)
+  region.set(moth, trap: 0, day: 5)
+  again = region.add_species(1001)
+  expect again == moth and region.was_present(moth, trap: 0, day: 5)
+  region.set(again, trap: 0, day: 5, is_present: false)
+  expect region.first_detection(moth, region.season()) is none
+}
+
+test "any Int is a code" {
+  var region = new_region(), other = new_region()
+  all_species = [0, -1, 4294967296, 9000000000000000].map(code => region.add_species(code))
+  for n, species in all_species { region.set(species, trap: 0, day: n + 1) }
+  for n, species in all_species {
+    expect region.days_seen(species, 0, region.season()) == 1
+    expect region.first_detection(species, region.season()) == n + 1
+  }
+
+  expect_unknown(edit region, other.add_species(1), trap: 0, day: 1)
+}
+
+test "a region and its copy share just the species from before the copy" {
+  var original = new_region()
+  moth = original.add_species(1001)
+  var duplicate = copy original
+  beetle = original.add_species(2002)
+  wasp = duplicate.add_species(3003)
+  expect original.set(moth, trap: 0, day: 0) succeeds
+  expect duplicate.set(moth, trap: 0, day: 0) succeeds
+  (trap, day) = each((0, 0), (99, 500))
+  expect_unknown(edit original, wasp, trap, day)
+  expect_unknown(edit duplicate, beetle, trap, day)
 }
 
 // There are few of these, so that regions often share a code. Some differ only in their high bits.
