@@ -1,7 +1,7 @@
-// Times TICKET.md's load: a ten-year survey of 5,000 traps and 300 species, and its reports.
+// Times a ten-year survey of 5,000 traps and 300 species, and its reports.
 //
-// Usage: survey ROUNDS [ORDER]. The sightings are made up once, before the clock starts, so a run
-// of no rounds shows how much of the memory is theirs and not the package's.
+// Usage: survey ROUNDS [ORDER [CODES]]. The sightings are made up once, before the clock starts, so
+// a run of no rounds shows how much of the memory is theirs and not the package's.
 
 import random
 import trapbits { Days, Region, Species, week_from }
@@ -14,7 +14,10 @@ const species_count = 300
 // The order in which sightings are recorded. The first two go day by day, and differ within a day.
 type Order = by_species | by_trap | backward | trap_histories | shuffled
 
-data Sighting { species: u16, trap: u16, day: u16 }
+// The species' codes count up from 0, or are scattered and have seven digits.
+type Codes = from_zero | scattered
+
+data Sighting { code: u32, trap: u16, day: u16 }
 
 // A species flies on the same days of each year, and each trap in its range then catches it on one
 // day in `one_in`.
@@ -22,6 +25,7 @@ data Habits { first_day: Int, days: Int, first_trap: Int, traps: Int, one_in: In
 
 // The years are data, as a caller's would be, so that the compiler can't drop the checks on them.
 data Survey {
+  codes: List<Int>,
   each_year: List<Days>,
   sightings: List<Sighting>,
   mistakes: List<Sighting>,
@@ -47,7 +51,7 @@ fn random_habits(edit rng: random.Rng, species: Int) -> Habits {
 
 fn add_catches(
   edit rng: random.Rng,
-  species: Int,
+  code: Int,
   habits: Habits,
   day: Int,
   edit out: List<Sighting>,
@@ -57,12 +61,19 @@ fn add_catches(
   loop {
     trap += ((1.0 - rng.float()).ln() / log_of_miss).to_int_clamped(0, traps)
     if trap >= habits.first_trap + habits.traps { return }
-    out.push(Sighting { species: u16(species), trap: u16(trap), day: u16(day) })
+    out.push(Sighting { code: u32(code), trap: u16(trap), day: u16(day) })
     trap += 1
   }
 }
 
-fn random_survey(order: Order) -> Survey {
+fn make_codes(kind: Codes) -> List<Int> {
+  if kind is :from_zero { return List.filled_by(species_count, n => n) }
+  var rng = random.new(2), codes = Set<Int>()
+  while codes.size < species_count { _ = codes.add(1_000_000 + rng.below(9_000_000)) }
+  codes.keys()
+}
+
+fn random_survey(order: Order, codes: [Int]) -> Survey {
   var rng = random.new(1), sightings = List<Sighting>(), today = List<Sighting>()
   all_habits = List.filled_by(species_count, species => random_habits(edit rng, species))
   sightings.reserve(32_000_000)
@@ -72,7 +83,7 @@ fn random_survey(order: Order) -> Survey {
       today.clear()
       for species, habits in all_habits {
         if 0 <= day - habits.first_day < habits.days {
-          add_catches(edit rng, species, habits, days.first + day, edit today)
+          add_catches(edit rng, codes[species], habits, days.first + day, edit today)
         }
       }
 
@@ -88,7 +99,7 @@ fn random_survey(order: Order) -> Survey {
 
   bad_year = each_year[4]
   misidentified =
-    sightings.filter(it => it.species == 0 and 0 <= it.day - bad_year.first < bad_year.count)
+    sightings.filter(it => it.code == codes[0] and 0 <= it.day - bad_year.first < bad_year.count)
   match order {
     :by_species | :by_trap => {}
     :backward => sightings.reverse()
@@ -96,16 +107,16 @@ fn random_survey(order: Order) -> Survey {
     :shuffled => rng.shuffle(edit sightings)
   }
 
-  Survey { each_year, sightings, mistakes, misidentified }
+  Survey { codes, each_year, sightings, mistakes, misidentified }
 }
 
 fn record(edit region: Region, sightings: [Sighting]) {
-  for it in sightings { region.set(Species(it.species), it.trap, it.day) }
+  for it in sightings { region.set(Species(it.code), it.trap, it.day) }
 }
 
 fn take_back(edit region: Region, sightings: [Sighting]) {
   for it in sightings {
-    region.set(Species(it.species), it.trap, it.day, is_present: false)
+    region.set(Species(it.code), it.trap, it.day, is_present: false)
   }
 }
 
@@ -161,7 +172,7 @@ fn Stopwatch.lap(edit self, part: Str) {
 
 fn run_round(survey: Survey, edit watch: Stopwatch) -> [Int; 3] {
   var region = Region.new(traps, season_days)
-  all_species = List.filled_by(species_count, code => region.add_species(code))
+  all_species = survey.codes.map(code => region.add_species(code))
   record(edit region, survey.sightings)
   watch.lap("record")
   take_back(edit region, survey.mistakes)
@@ -182,7 +193,9 @@ fn main() {
   rounds = (args.get(0) else "20").to_int() else panic("ROUNDS has to be a number")
   order =
     Order.from_name("{args.get(1) else "by_species"}") else panic("ORDER is one of {Order.all}")
-  survey = random_survey(order)
+  codes =
+    Codes.from_name("{args.get(2) else "from_zero"}") else panic("CODES is one of {Codes.all}")
+  survey = random_survey(order, make_codes(codes))
 
   start = Clock.monotonic()
   var watch = Stopwatch { last: start }, checksums = [0; 3]
