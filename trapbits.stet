@@ -7,6 +7,7 @@ pub module
 must not panic
 must terminate
 
+import ./guesses { Guesses }
 import ./presence { Presence }
 
 // A species is its caller's code for it, which `Int(species)` reads back. It means the same insect
@@ -49,9 +50,10 @@ Refusal is Shown {
 pub type Region {
   pub readonly traps: Size,
   pub readonly days: Size,
-  by_species: Map<Species, Presence>,
+  by_code: Map<Int, Presence>,
+  guesses: Guesses,
 }
-  claim every _, each_species in @by_species {
+  claim every _, each_species in @by_code {
     each_species.traps == @traps and each_species.days == @days and each_species.is_valid()
   }
 
@@ -61,7 +63,7 @@ pub fn Region.new(traps: Size, days: Size) -> Region {
   claim result.species_count() == 0
   claim every species: Species { not result.knows(species) }
 
-  Region { traps, days, by_species: Map() }
+  Region { traps, days, by_code: Map(), guesses: Guesses.new() }
 }
 
 // Returns every day of the season.
@@ -80,9 +82,12 @@ pub fn Region.add_species(edit self, code: Int) -> Species {
   claim every s: Species { @knows(s) == (s == result or (old self).knows(s)) }
   claim every s: Species, t: Int, d: Int { @holds(s, t, d) == (old self).holds(s, t, d) }
 
-  species = Species(code)
-  if not @by_species.has(species) { @by_species[species] = Presence.new(@traps, @days) }
-  species
+  if not @by_code.has(code) {
+    @by_code[code] = Presence.new(@traps, @days)
+    @guesses.learn_last(@by_code)
+  }
+
+  Species(code)
 }
 
 // Records that a species was in a trap on a day. Pass `is_present: false` to take that back.
@@ -107,7 +112,7 @@ pub inline fn Region.set(edit self, species: Species, trap: Int, day: Int, is_pr
   at = @position(species)
   @check_trap(trap)
   @check_day(day)
-  @by_species.value_at(at).set(trap, day, is_present)
+  @by_code.value_at(at).set(trap, day, is_present)
 }
 
 // Returns whether a species was in a trap on a day.
@@ -124,7 +129,7 @@ pub fn Region.was_present(self, species: Species, trap: Int, day: Int) -> Bool f
   at = @position(species)
   @check_trap(trap)
   @check_day(day)
-  @by_species.value_at(at).has(trap, day)
+  @by_code.value_at(at).has(trap, day)
 }
 
 // Returns on how many of these days a species was in a trap.
@@ -140,7 +145,7 @@ pub inline fn Region.days_seen(self, species: Species, trap: Int, days: Days) ->
   at = @position(species)
   @check_trap(trap)
   @check_days(days)
-  @by_species.value_at(at).count_days(trap, days.first, days.first + days.count)
+  @by_code.value_at(at).count_days(trap, days.first, days.first + days.count)
 }
 
 // Returns the earliest of these days on which a species was in any trap, or none if it was in none.
@@ -162,7 +167,7 @@ pub fn Region.first_detection(self, species: Species, days: Days) -> Int? fails 
 
   at = @position(species)
   @check_days(days)
-  @by_species.value_at(at).first_day(days.first, days.first + days.count)
+  @by_code.value_at(at).first_day(days.first, days.first + days.count)
 }
 
 // Writes the traps that had a species on any of these days at the start of `buffer`, in ascending
@@ -189,11 +194,11 @@ pub fn Region.occupied_traps(self, species: Species, days: Days, edit buffer: [I
   at = @position(species)
   @check_days(days)
   if buffer.size < @traps { fail :small_buffer }
-  @by_species.value_at(at).list_occupied(days.first, days.first + days.count, edit buffer)
+  @by_code.value_at(at).list_occupied(days.first, days.first + days.count, edit buffer)
 }
 
-fn Region.position(self, species: Species) -> Int fails Refusal {
-  @by_species.position(species) else fail :unknown_species
+inline fn Region.position(self, species: Species) -> Int fails Refusal {
+  @guesses.position(@by_code, Int(species)) else fail :unknown_species
 }
 
 fn Region.check_trap(self, trap: Int) fails Refusal {
@@ -214,10 +219,10 @@ fn Region.check_days(self, days: Days) fails Refusal {
 // The claims above are written in these terms, which are never compiled.
 
 // How many species have been added.
-pub spec fn Region.species_count(self) -> Int { @by_species.size }
+pub spec fn Region.species_count(self) -> Int { @by_code.size }
 
 // Whether this species has been added.
-pub spec fn Region.knows(self, species: Species) -> Bool { @by_species.has(species) }
+pub spec fn Region.knows(self, species: Species) -> Bool { @by_code.has(Int(species)) }
 
 // The day after the last of these days.
 pub spec fn Days.end(self) -> Int { @first + @count }
@@ -241,5 +246,5 @@ pub spec fn Region.refusal_at(self, species: Species, trap: Int, days: Days) -> 
 
 // Whether the region has a record of this species in this trap on this day.
 pub spec fn Region.holds(self, species: Species, trap: Int, day: Int) -> Bool {
-  @knows(species) and @by_species[species].holds(trap, day)
+  @knows(species) and @by_code[Int(species)].holds(trap, day)
 }
