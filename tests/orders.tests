@@ -1,0 +1,92 @@
+// Enters a rare species' sightings in different orders, and compares each result with going by day.
+
+import bytes
+import random
+import trapbits { Days, Region, Species }
+
+const traps = 3000
+const season_days = 3653
+const moth = Species(1001)
+
+data Sighting { trap: Int, day: Int }
+
+// `outward` starts at the middle of the species' traps, so that they keep spreading both ways.
+type Order = one_late | backward | by_trap | by_trap_backward | outward | shuffled
+
+// Returns up to 1,000 sightings by day, in some stretch of the traps and of the days.
+fn rare_sightings(edit rng: random.Rng) -> List<Sighting> {
+  width = 1 + rng.below(traps >> rng.below(4))
+  length = 1 + rng.below(season_days >> rng.below(4))
+  first = Sighting { trap: rng.below(traps - width + 1), day: rng.below(season_days - length + 1) }
+  sightings = List.filled_by(1 + rng.below(1000), _ => Sighting {
+    trap: first.trap + rng.below(width),
+    day: first.day + rng.below(length),
+  })
+
+  sightings.sorted_by(it => it.day)
+}
+
+fn reordered(edit rng: random.Rng, by_day: [Sighting], order: Order) -> List<Sighting> {
+  var sightings = copy by_day
+  middle = by_day.sum(it => it.trap) / by_day.size
+  match order {
+    :one_late => sightings.push(sightings.remove(rng.below(by_day.size)))
+    :backward => sightings.reverse()
+    :by_trap => sightings.sort_by(it => it.trap)
+    :by_trap_backward => sightings.sort_by(it => -it.trap)
+    :outward => sightings.sort_by(it => (it.trap - middle).abs())
+    :shuffled => rng.shuffle(edit sightings)
+  }
+
+  sightings
+}
+
+fn region_with(sightings: [Sighting]) -> Region {
+  var region = Region.new(traps, season_days)
+  _ = region.add_species(Int(moth))
+  for it in sightings { region.set(moth, it.trap, it.day) }
+  region
+}
+
+fn size_of(region: Region) -> Int {
+  bytes.memory_size(region) else panic("a Region can be measured")
+}
+
+fn answers(region: Region, days: Days) -> (Int?, List<(Int, Int)>) {
+  var buffer = List.filled(traps, 0)
+  count = region.occupied_traps(moth, days, edit buffer)
+  seen = buffer[..count].map(trap => (trap, region.days_seen(moth, trap, days)))
+  (region.first_detection(moth, days), seen)
+}
+
+fn expect_same_as_by_day(edit rng: random.Rng, sightings: [Sighting], order: Order) {
+  by_day = region_with(sightings)
+  other = region_with(reordered(edit rng, sightings, order))
+  expect size_of(other) <= 2 * size_of(by_day)
+
+  first = rng.below(season_days)
+  for days in [by_day.season(), Days { first, count: rng.below(season_days - first) }] {
+    expect answers(other, days) == answers(by_day, days)
+  }
+}
+
+test "no order changes a rare species' answers, or more than doubles its size" (
+  seed: u32,
+  order: Order,
+) {
+  set_time_limit(120s)
+  var rng = random.new(seed)
+  sightings = rare_sightings(edit rng)
+  expect_same_as_by_day(edit rng, sightings, order)
+}
+
+test "a species of exactly 1,000 sightings is still rare" {
+  set_time_limit(120s)
+  var rng = random.new(1)
+
+  // Those of the second shape have all the days of their words, so only their traps can waste room.
+  (width, days_apart) = each((1000, 3), (520, 1))
+  sightings =
+    List.filled_by(1000, i => Sighting { trap: 1200 + i * 331 % width, day: i * days_apart })
+  expect_same_as_by_day(edit rng, sightings, each(Order.all))
+}
