@@ -13,12 +13,15 @@
 8. A sighting is only ever stored or reported under the species whose code I gave, whichever region
    I got that species from.
 9. Adding a species, new or again, never changes a sighting.
+10. The order in which I enter sightings never changes an answer, and at most about doubles a rare
+    species' memory.
 
 ## Other rules
 - A region holds its own traps. A trap that lies in two regions is recorded in both.
 - A region isn't saved and doesn't grow, for now. Its traps and days are fixed when it's made.
 - Traps are numbered without wide gaps.
 - A trap is occupied if it had the species that's asked about, and not just any insect.
+- A species is rare if it has never had more than 1,000 sightings at once.
 - A week is any seven days in a row. The caller picks its first day.
 - A last week that the season cuts short is refused. The caller can ask about the days that are left.
 - A range of no days is answered, with nothing found, if it starts in the season or right at its end.

@@ -74,11 +74,12 @@ demo. On one core of a 2 GHz Xeon, its records take 21 MB, and its parts take:
 | List the occupied traps in each week | 18 ms |
 
 Recording is quickest day by day, with each day's sightings in any order. Going backward or one trap
-at a time, it takes three or four times as long, and in no order at all about twenty. Once a species
-gets a new day that's earlier than one it has, its days take room 64 at a time, which in this survey
-is at least half as much memory again. A rare, widespread species loses the most: 200 sightings
-across this region take about 0.15 MB in order, and 2 MB in none, which is nearly a bit for every
-trap and day.
+at a time, it takes three or four times as long, and in no order at all about twenty.
+
+**For a species with up to 1,000 sightings, no order of entry takes more than about twice the memory
+of going by day.** 200 sightings across this region take about 0.17 MB in any order. Once a species
+has more, a new day that's earlier than one it has makes its days take room 64 at a time, which can
+come to a bit for every trap and day. It keeps that room if sightings are taken back.
 
 bench/main.stet times single queries, on a species that's at all of those traps all year:
 
@@ -122,6 +123,9 @@ The proofs stop here:
 ## What's only tested
 - The queries work on whole words: a week or 64 days is about as much work as one day
   (test/whole_words.sh).
+- No order of entry more than doubles the size of a species with up to 1,000 sightings
+  (tests/orders.tests), and 300 with 201 each take under 100 MB (test/late_records.stet). Those
+  sizes leave out a list's spare capacity.
 - A species keeps at most 256 scattered traps before they become a stretch. That affects only speed
   and memory.
 - Each refusal's message names its own fault.

@@ -7,8 +7,8 @@ part proofs/grid
 
 import masks
 import ./bits {
-  Bit, all_bits, bits_from, bits_through, is_nth_bit, is_set, one_more_bit, ones_below, only_bit,
-  popcount_counts_bits, write_bit_numbers,
+  Bit, all_bits, bits_below, bits_from, bits_through, is_nth_bit, is_set, one_more_bit, ones_below,
+  only_bit, popcount_counts_bits, write_bit_numbers,
 }
 import ./ranked { Rank }
 
@@ -142,6 +142,50 @@ pub fn Grid.insert_band(edit self, n: Size) {
   } else {
     @earlier.push(replace(edit @last, empty))
   }
+}
+
+// Makes an empty column in front of this one. The later columns move up, and the last is dropped.
+pub fn Grid.insert_column(edit self, column: Rank) {
+  proved require column < @columns()
+  claim @has_shape_of(old self)
+  claim every s: Int, c: Int {
+    @holds(s, c)
+      == if c < column {
+        (old self).holds(s, c)
+      } else {
+        column < c < @columns() and (old self).holds(s, c - 1)
+      }
+  }
+
+  first = column / 64
+  if first < @earlier.size { shift_up(edit @last, @earlier[@earlier.size - 1]) }
+  for n in reverse first + 1..@earlier.size { shift_up(edit @earlier[n], @earlier[n - 1]) }
+  insert_bit(edit @band(first), column % 64)
+}
+
+// Moves each word's bits up by one, and brings in the top bit of its slot in the band before.
+simd fn shift_up(edit band: [u64], before: [u64]) {
+  require band.size == before.size
+
+  for slot, top in before { band[slot] = (band[slot] <<% 1) | (top >> 63) }
+}
+
+// Makes this bit of each word empty, by moving it and those above it up by one.
+simd fn insert_bit(edit band: [u64], bit: Bit) {
+  for edit word in band {
+    word = (word & bits_below(bit)) | ((word & bits_from(bit)) <<% 1)
+  }
+}
+
+// Returns whether the grid has at least this many bits set.
+pub simd fn Grid.has_bits(self, count: Size) -> Bool {
+  var left: Int = count
+  for n in 0..@earlier.size + 1 {
+    left -= @band(n).sum(word => word.count_ones())
+    if left <= 0 { return true }
+  }
+
+  false
 }
 
 // Makes an empty slot in front of this one.

@@ -16,6 +16,10 @@ import ./ranked { Rank, RankedSet }
 // Slots are given out one at a time to this many traps at most, since each moves the later ones.
 const most_scattered = 256
 
+// A species is rare until it has this many sightings. A rare one takes longer to record out of
+// order, so that it needn't take more room.
+const rare_sightings = 1000
+
 // The day that was last recorded, if it's in the grid's last band. Sightings mostly come a day at a
 // time, and another one on this day then only has to set `bit`, in the slot that's its distance
 // from `first_trap`.
@@ -30,10 +34,10 @@ pub type Presence {
   // stretch of traps with no gaps, and `stretch_start` is the first of them.
   slot_traps: RankedSet,
   stretch_start: Size?,
-  // While days are recorded in order, these are just the days that have had the species. After
-  // that, they come 64 at a time, so that making room for one never shifts bits between words.
+  // At first these are just the days that have had the species. Once a common species gets a day
+  // out of order, they come 64 at a time, so that making room never shifts bits between words.
   column_days: RankedSet,
-  is_in_order: Bool,
+  has_single_days: Bool,
   grid: Grid,
   // A bit for each day on which any trap had the species, so that a first detection needn't read
   // the grid.
@@ -60,7 +64,7 @@ spec fn Presence.are_slots_valid(self) -> Bool {
 }
 
 spec fn Presence.are_columns_valid(self) -> Bool {
-  if not @is_in_order {
+  if not @has_single_days {
     return @grid.columns() == @column_days.size and @column_days.has_whole_words()
   }
 
@@ -152,7 +156,7 @@ pub fn Presence.new(traps: Size, days: Size) -> Presence {
     slot_traps: RankedSet.new(),
     stretch_start: none,
     column_days: RankedSet.new(),
-    is_in_order: true,
+    has_single_days: true,
     grid: Grid.new(),
     anywhere: List.filled((days + 63) / 64, u64(0)),
     open: OpenDay {},
@@ -264,7 +268,7 @@ fn Presence.stretch_to(edit self, trap: Size) {
   proved require @is_laid_out(), @grid.slots() > 0
   claim @is_rearranged(old self) and @slot_traps.holds(trap)
 
-  spare = @grid.slots_to_spare()
+  spare = @spare_slots()
   first = @slot_traps.member(0)
   last = @slot_traps.member(@slot_traps.size - 1)
   start = if trap < first { max(trap - spare, 0) } else { first }
@@ -291,25 +295,46 @@ fn Presence.stretch_to(edit self, trap: Size) {
   prove every slot in new_slots { before.holds(start + slot) }
 }
 
+// Returns how many slots a stretch gains beyond those that it needs. Which of them stay unused
+// depends on the order of the sightings, so a rare species gets few.
+fn Presence.spare_slots(self) -> Size {
+  spare = @grid.slots_to_spare()
+  few = @slot_traps.size / 8
+  if spare > few and @is_rare() { few } else { spare }
+}
+
 fn Presence.make_column(edit self, day: Size) {
   proved require @is_laid_out(), not @column_days.holds(day)
   claim @is_rearranged(old self) and @column_days.holds(day)
   claim identical(@slot_traps, old @slot_traps)
 
-  if @is_in_order and @column_days.rank(day) == @column_days.size {
-    if not @grid.has_column(@column_days.size) { @grid.insert_band(@column_days.size / 64) }
-    @column_days.add(day)
-    proof @column_days.range_raises_ranks((old self).column_days, day, day + 1)
+  if @has_single_days and (@column_days.rank(day) == @column_days.size or @is_rare()) {
+    @make_single_column(day)
     return
   }
 
-  if @is_in_order { @give_days_whole_words() }
+  if @has_single_days { @give_days_whole_words() }
   if not @column_days.has(day) { @make_band(day) }
+}
+
+fn Presence.is_rare(self) -> Bool { not @grid.has_bits(rare_sightings) }
+
+// Gives a column to this day alone.
+fn Presence.make_single_column(edit self, day: Size) {
+  proved require @is_laid_out(), @has_single_days, not @column_days.holds(day)
+  claim @is_rearranged(old self) and @column_days.holds(day)
+  claim identical(@slot_traps, old @slot_traps)
+
+  column = @column_days.rank(day)
+  if not @grid.has_column(@column_days.size) { @grid.insert_band(@column_days.size / 64) }
+  if column < @column_days.size { @grid.insert_column(column) }
+  @column_days.add(day)
+  proof @column_days.range_raises_ranks((old self).column_days, day, day + 1)
 }
 
 // Gives a column to this day, and to the 63 others that share its word.
 inline fn Presence.make_band(edit self, day: Size) {
-  proved require @is_laid_out(), not @is_in_order, not @column_days.holds(day)
+  proved require @is_laid_out(), not @has_single_days, not @column_days.holds(day)
   claim @is_rearranged(old self) and @column_days.holds(day)
 
   spec first = day / 64 * 64
@@ -341,8 +366,8 @@ inline fn Presence.make_band(edit self, day: Size) {
 }
 
 fn Presence.give_days_whole_words(edit self) {
-  proved require @is_laid_out(), @is_in_order, @column_days.size > 0
-  claim @is_rearranged(old self) and not @is_in_order
+  proved require @is_laid_out(), @has_single_days, @column_days.size > 0
+  claim @is_rearranged(old self) and not @has_single_days
 
   days = List.filled_by(@column_days.size, column => @column_days.member(column))
   prove every d: Int {
@@ -361,7 +386,7 @@ fn Presence.give_days_whole_words(edit self) {
   proof @column_days.whole_words_align_size()
   columns = days.map(day => @column_days.rank(day))
   @grid.spread_columns(@column_days.size / 64, columns)
-  @is_in_order = false
+  @has_single_days = false
   prove @is_laid_out()
   prove every t: Int, d: Int {
     if (old self).column_days.holds(d) { @holds(t, d) == (old self).holds(t, d) }
