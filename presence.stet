@@ -20,6 +20,10 @@ const most_scattered = 256
 // order, so that it needn't take more room.
 const rare_sightings = 1000
 
+// Counting a species' sightings takes longer than making room for a late day, so a species that's
+// found to be rare gets this many more late days before it's counted again.
+const late_days_per_count = 31
+
 // The day that was last recorded, if it's in the grid's last band. Sightings mostly come a day at a
 // time, and another one on this day then only has to set `bit`, in the slot that's its distance
 // from `first_trap`.
@@ -38,6 +42,7 @@ pub type Presence {
   // out of order, they come 64 at a time, so that making room never shifts bits between words.
   column_days: RankedSet,
   has_single_days: Bool,
+  late_days_left: Size,
   grid: Grid,
   // A bit for each day on which any trap had the species, so that a first detection needn't read
   // the grid.
@@ -157,6 +162,7 @@ pub fn Presence.new(traps: Size, days: Size) -> Presence {
     stretch_start: none,
     column_days: RankedSet.new(),
     has_single_days: true,
+    late_days_left: 0,
     grid: Grid.new(),
     anywhere: List.filled((days + 63) / 64, u64(0)),
     open: OpenDay {},
@@ -308,13 +314,21 @@ fn Presence.make_column(edit self, day: Size) {
   claim @is_rearranged(old self) and @column_days.holds(day)
   claim identical(@slot_traps, old @slot_traps)
 
-  if @has_single_days and (@column_days.rank(day) == @column_days.size or @is_rare()) {
-    @make_single_column(day)
-    return
+  if @has_single_days and @column_days.rank(day) < @column_days.size {
+    if @late_days_left > 0 {
+      @late_days_left -= 1
+    } else if @is_rare() {
+      @late_days_left = late_days_per_count
+    } else {
+      @give_days_whole_words()
+    }
   }
 
-  if @has_single_days { @give_days_whole_words() }
-  if not @column_days.has(day) { @make_band(day) }
+  if @has_single_days {
+    @make_single_column(day)
+  } else if not @column_days.has(day) {
+    @make_band(day)
+  }
 }
 
 fn Presence.is_rare(self) -> Bool { not @grid.has_bits(rare_sightings) }

@@ -66,3 +66,18 @@ test "a wide region keeps 256 scattered traps, and makes a stretch of them at th
   expect presence.stretch_start is not none
   presence.expect_seen_once_at(homes)
 }
+
+test "a species that grows common goes over to whole words, and keeps its sightings" {
+  set_time_limit(120s)
+  var presence = Presence.new(traps: 10, days: 1000)
+  for n in 0..140 {
+    // Every day but the first is late.
+    for trap in 0..10 { presence.set(trap, 999 - 7 * n, true) }
+    if n < 100 { expect presence.has_single_days }
+  }
+
+  expect not presence.has_single_days
+  for day in 0..1000 {
+    expect presence.has(day % 10, day) == (day >= 26 and day % 7 == 5)
+  }
+}
