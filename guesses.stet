@@ -13,12 +13,15 @@ const most_codes = 1 << 16
 
 // A code's guess is at the top bits of its hash, which are what `shift` leaves.
 pub type Guesses { positions: List<u16>, shift: Bit }
+  where (u64.max_value() >> shift) < positions.size
 
-pub fn Guesses.new() -> Guesses { Guesses { positions: [], shift: 0 } }
+pub fn Guesses.new() -> Guesses { Guesses { positions: [0, 0], shift: 63 } }
 
 // Multiplying by 2^64 over the golden ratio spreads out codes that are near each other.
 fn Guesses.index(self, code: Int) -> Int {
-  Int.wrap((u64.wrap(code) *% 0x9e37_79b9_7f4a_7c15) >> @shift)
+  claim 0 <= result < @positions.size
+
+  Int((u64.wrap(code) *% 0x9e37_79b9_7f4a_7c15) >> @shift)
 }
 
 // Makes a guess for the code that was just added to the map.
@@ -27,14 +30,12 @@ pub fn Guesses.learn_last<V: Any>(edit self, map: Map<Int, V>) {
 
   var from = map.size - 1
   if @positions.size < guesses_per_code * map.size {
-    @shift = u64(guesses_per_code * map.size - 1).leading_zeros()
-    @positions = List.filled(1 << (64 - @shift), u16(0))
+    shift = u64(guesses_per_code * map.size - 1).leading_zeros()
+    self = Guesses { positions: List.filled(Int(u64.max_value() >> shift) + 1, u16(0)), shift }
     from = 0
   }
 
-  for at in from..map.size {
-    if edit @positions.get(@index(map.key_at(at))) is some(guess) { guess = u16(at) }
-  }
+  for at in from..map.size { @positions[@index(map.key_at(at))] = u16(at) }
 }
 
 // Returns this code's position in the map.
@@ -42,9 +43,8 @@ pub inline fn Guesses.position<V: Any>(self, map: Map<Int, V>, code: Int) -> Int
   claim result == map.position(code)
   claim if result is some(at) { 0 <= at < map.size }
 
-  if @positions.get(@index(code)) is some(at) and at < map.size and map.key_at(at) == code {
-    return Int(at)
-  }
+  at = @positions[@index(code)]
+  if at < map.size and map.key_at(at) == code { return Int(at) }
 
   hint.cold_path()
   look_up(map, code)
