@@ -159,19 +159,62 @@ pub fn Grid.insert_column(edit self, column: Rank) {
 
   first = column / 64
   if first < @earlier.size { shift_up(edit @last, @earlier[@earlier.size - 1]) }
-  for n in reverse first + 1..@earlier.size { shift_up(edit @earlier[n], @earlier[n - 1]) }
+  prove @is_shifted_from(old self, 64 * max(@earlier.size, first + 1))
+  for n in reverse first + 1..@earlier.size {
+    invariant @is_shifted_from(old self, 64 * max(n, first + 1))
+
+    shift_up(edit @earlier[n], @earlier[n - 1])
+  }
+
+  prove @is_shifted_from(old self, 64 * first + 64)
+  spec before = self
   insert_bit(edit @band(first), column % 64)
+  prove every s: Int, c: Int {
+    if c / 64 != first { @holds(s, c) == before.holds(s, c) }
+  }
+
+  prove every s: Int, c: Int {
+    if c / 64 == first {
+      @holds(s, c)
+        == if c < column { before.holds(s, c) } else { c > column and before.holds(s, c - 1) }
+    }
+  }
+}
+
+// Whether this is `before` with each column from `start` on holding what the one below it did.
+spec fn Grid.is_shifted_from(self, before: Grid, start: Int) -> Bool {
+  @has_shape_of(before) and every s: Int, c: Int {
+    @holds(s, c)
+      == if c < start { before.holds(s, c) } else { c < @columns() and before.holds(s, c - 1) }
+  }
 }
 
 // Moves each word's bits up by one, and brings in the top bit of its slot in the band before.
 simd fn shift_up(edit band: [u64], before: [u64]) {
   require band.size == before.size
+  claim every slot in 0..band.size {
+    every bit in 0..64 {
+      has_bit(band[slot], bit)
+        == if bit == 0 { has_bit(before[slot], 63) } else { has_bit((old band)[slot], bit - 1) }
+    }
+  }
 
   for slot, top in before { band[slot] = (band[slot] <<% 1) | (top >> 63) }
 }
 
 // Makes this bit of each word empty, by moving it and those above it up by one.
 simd fn insert_bit(edit band: [u64], bit: Bit) {
+  claim every slot in 0..band.size {
+    every b in 0..64 {
+      has_bit(band[slot], b)
+        == if b < bit {
+          has_bit((old band)[slot], b)
+        } else {
+          b > bit and has_bit((old band)[slot], b - 1)
+        }
+    }
+  }
+
   for edit word in band {
     word = (word & bits_below(bit)) | ((word & bits_from(bit)) <<% 1)
   }
