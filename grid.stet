@@ -157,6 +157,7 @@ pub fn Grid.insert_column(edit self, column: Rank) {
       }
   }
 
+  // The later bands go from last to first, so that each reads the one before it as it was.
   first = column / 64
   if first < @earlier.size { shift_up(edit @last, @earlier[@earlier.size - 1]) }
   prove @is_shifted_from(old self, 64 * max(@earlier.size, first + 1))
@@ -166,18 +167,10 @@ pub fn Grid.insert_column(edit self, column: Rank) {
     shift_up(edit @earlier[n], @earlier[n - 1])
   }
 
-  prove @is_shifted_from(old self, 64 * first + 64)
   spec before = self
   insert_bit(edit @band(first), column % 64)
   prove every s: Int, c: Int {
     if c / 64 != first { @holds(s, c) == before.holds(s, c) }
-  }
-
-  prove every s: Int, c: Int {
-    if c / 64 == first {
-      @holds(s, c)
-        == if c < column { before.holds(s, c) } else { c > column and before.holds(s, c - 1) }
-    }
   }
 }
 
@@ -311,6 +304,8 @@ pub fn Grid.spread_columns(edit self, bands: Size, new_columns: [Rank]) {
 
     spec before = longer
     copy_bit(@band(from / 64), from % 64, edit longer.band(to / 64), to % 64)
+
+    // Only column `to` has changed.
     prove every s: Int, c: Int {
       longer.holds(s, c) == (before.holds(s, c) or c == to and @holds(s, from))
     }

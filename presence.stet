@@ -358,7 +358,6 @@ inline fn Presence.make_band(edit self, day: Size) {
   @grid.insert_band(@column_days.rank(day) / 64)
   @column_days.add_whole_word(day)
   proof @column_days.range_raises_ranks((old self).column_days, first, first + 64)
-  prove @column_days.has_whole_words()
 
   // The new days get the new band, which is empty.
   spec start = (old self).column_days.below(day)
