@@ -64,6 +64,17 @@ fn random_sightings(edit rng: random.Rng, traps: Int, days: Int, order: Order) -
   })
 
   sightings.retain(it => it.day % 100 < flight)
+  put_in_order(edit rng, edit sightings, traps, days, order)
+  sightings
+}
+
+fn put_in_order(
+  edit rng: random.Rng,
+  edit sightings: List<Sighting>,
+  traps: Int,
+  days: Int,
+  order: Order,
+) {
   match order {
     :by_day => sightings.sort_by(it => it.day)
     :by_day_with_late_reports => {
@@ -77,13 +88,16 @@ fn random_sightings(edit rng: random.Rng, traps: Int, days: Int, order: Order) -
     :by_trap => sightings.sort_by(it => (it.trap, it.day))
     :shuffled => {}
   }
-
-  sightings
 }
 
 fn run_survey(seed: u32, traps: Size, days: Size, order: Order) {
-  var rng = random.new(seed), survey = Survey.new(traps, days)
+  var rng = random.new(seed)
   sightings = random_sightings(edit rng, traps, days, order)
+  check_survey(edit rng, sightings, traps, days)
+}
+
+fn check_survey(edit rng: random.Rng, sightings: [Sighting], traps: Size, days: Size) {
+  var survey = Survey.new(traps, days)
   for i, sighting in sightings {
     survey.set(sighting, true)
     if rng.below(8) == 0 { survey.set(sightings[max(i - rng.below(3), 0)], false) }
@@ -110,4 +124,15 @@ test "wide and long surveys agree with a list of Bools" {
   set_time_limit(120s)
   (traps, days) = each((1200, 210), (3, 1500), (192, 640))
   run_survey(seed: u32(each(0..4)), traps, days, each(Order.all))
+}
+
+// The surveys above seldom have enough sightings for their days to take whole words.
+test "a common species agrees with a list of Bools" {
+  set_time_limit(120s)
+  (traps, days) = each((100, 640), (8, 1500))
+  var rng = random.new(each(0..2))
+  var sightings =
+    List.filled_by(4000, _ => Sighting { trap: rng.below(traps), day: rng.below(days) })
+  put_in_order(edit rng, edit sightings, traps, days, each(Order.all))
+  check_survey(edit rng, sightings, traps, days)
 }
