@@ -2,7 +2,6 @@
 //
 // Each guess is checked against the Map, so a wrong one only costs time.
 
-import hint
 import ./bits { Bit }
 
 // With this many guesses for each code, about one code in a hundred loses its guess to another.
@@ -45,16 +44,13 @@ pub inline fn Guesses.position<V: Any>(self, map: Map<Int, V>, code: Int) -> Int
 
   at = @positions[@index(code)]
   if at < map.size and map.key_at(at) == code { return Int(at) }
-
-  hint.cold_path()
   look_up(map, code)
 }
 
-// This is kept out of line, so that a caller's loop stays small.
+// This is a function of its own, so that the Map's search isn't inlined in a caller's loop.
 fn look_up<V: Any>(map: Map<Int, V>, code: Int) -> Int? {
   claim result == map.position(code)
   claim if result is some(at) { 0 <= at < map.size }
 
-  hint.no_inline()
   map.position(code)
 }

@@ -9,7 +9,6 @@
 
 part plain, proofs/presence
 
-import hint
 import ./bits { all_bits, bits_below, bits_from, is_set, only_bit }
 import ./grid { Grid }
 import ./ranked { Rank, RankedSet }
@@ -188,7 +187,6 @@ pub inline fn Presence.set(edit self, trap: Size, day: Size, is_present: Bool) {
   if not is_present {
     @remove(trap, day)
   } else if day != @open.day or not @grid.try_add_to_last_band(trap - @open.first_trap, @open.bit) {
-    hint.cold_path()
     @add(trap, day)
   }
 }
