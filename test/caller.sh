@@ -30,6 +30,7 @@ pub fn first_moth(traps: Size, days: Size, trap: Int, day: Int) -> Int? {
   _ = region.days_seen(beetle, trap, region.season())
   _ = region.occupied_traps(beetle, region.season(), edit buffer)
   prove region.holds(moth, trap, day)
+  prove every t: Int, d: Int { region.holds(moth, t, d) == (t == trap and d == day) }
   region.first_detection(moth, region.season())
 }
 
