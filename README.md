@@ -59,27 +59,33 @@ of trap numbers, so it pays to give neighboring traps nearby numbers. `set` allo
 and taking a sighting back frees nothing.
 
 Each species also has an index, of a few bits for each day of the season and each trap number up to
-its highest. So number the traps without wide gaps, and not by a barcode.
+its highest. So number the traps without wide gaps, and not by a barcode. A species' code can be as
+large as you like, and takes no more memory for it.
 
 bench/survey.stet times a ten-year survey of 5,000 traps and 300 species. Build it as you would the
-demo. On one core of a 2 GHz Xeon, its records take 21 MB, and its parts take:
+demo. Its figures are the same whether the species' codes count from 0 or are scattered and have
+seven digits. On one core of a 2.1 GHz Xeon, its records take about 22 MB, and its parts take:
 
 | Part | Time |
 |-|-:|
-| Record 29 million sightings, day by day | 96 ms |
-| Take back one in a hundred | 17 ms |
-| Take back a common species' whole year | 4 ms |
-| Count the days seen at each trap, in each year and in all ten | 55 ms |
-| Find the first detection in each year and month | 0.3 ms |
-| List the occupied traps in each week | 18 ms |
+| Record 29 million sightings, day by day | 117 ms |
+| Take back one in a hundred | 12 ms |
+| Take back a common species' whole year | 3 ms |
+| Count the days seen at each trap, in each year and in all ten | 66 ms |
+| Find the first detection in each year and month | 0.4 ms |
+| List the occupied traps in each week | 13 ms |
 
 Recording is quickest day by day, with each day's sightings in any order. Going backward or one trap
-at a time, it takes three or four times as long, and in no order at all about twenty.
+at a time, it takes three or four times as long, and in no order at all about fifteen.
 
 **For a species with up to 1,000 sightings, no order of entry takes more than about twice the memory
 of going by day.** 200 sightings across this region take about 0.17 MB in any order. Once a species
 has more, a new day that's earlier than one it has makes its days take room 64 at a time, which can
 come to a bit for every trap and day. It keeps that room if sightings are taken back.
+
+A rare species pays for that in time, since a late day moves the later days' bits at all of its
+traps. Across this region, a sighting entered backward takes about 3 µs if its species has 200, and
+35 µs if it has 1,000.
 
 bench/main.stet times single queries, on a species that's at all of those traps all year:
 
@@ -93,7 +99,7 @@ bench/main.stet times single queries, on a species that's at all of those traps 
 These hold for any number of traps, days and species, after any calls in any order. A caller has
 nothing to establish first.
 - `set` records what it's told, and changes no other day, trap or species. `was_present` gives what
-  was last set.
+  was last set, so the order in which different sightings are entered changes no answer.
 - `days_seen` equals the count made one day at a time, wherever the range starts and ends.
 - `first_detection` returns the earliest day of the range on which any trap had the species, and
   none only if there's no such day.
@@ -128,11 +134,13 @@ The proofs stop here:
   sizes leave out a list's spare capacity.
 - A species keeps at most 256 scattered traps before they become a stretch. That affects only speed
   and memory.
+- Nearly all of a checklist's codes are found at the first guess. That affects only speed.
 - Each refusal's message names its own fault.
 - The built package, with its vector instructions, gives a list of Bools' answers at 5,000 traps and
   ten years (test/full_size.stet).
 - A project that adds the package can prove its own claims, `must not panic`, and that its queries
   never allocate or free (test/caller.sh).
 
-Other tests compare the queries with the day-by-day loops, with a set of sightings, and with lists
-of Bools for generated surveys in several orders. The times and sizes above are measured by hand.
+Other tests compare the queries with the day-by-day loops, with sets of sightings in one region and
+in two, and with lists of Bools for generated surveys in several orders. The times and sizes under
+"Speed and memory" are measured by hand.
