@@ -64,7 +64,7 @@ large as you like, and takes no more memory for it.
 
 bench/survey.stet times a ten-year survey of 5,000 traps and 300 species. Build it as you would the
 demo. Its figures are the same whether the species' codes count from 0 or are scattered and have
-seven digits. On one core of a 2.1 GHz Xeon, its records take about 22 MB, and its parts take:
+seven digits. On one core of a 2.1 GHz Xeon, its records take about 23 MB, and its parts take:
 
 | Part | Time |
 |-|-:|
