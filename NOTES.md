@@ -15,10 +15,26 @@
 9. Adding a species, new or again, never changes a sighting.
 10. The order in which I enter sightings never changes an answer, and at most about doubles a rare
     species' memory.
+11. A region that I save and open again gives every answer that it gave before.
+12. Bytes that are cut short, added to or changed in one byte are never opened as a region.
+13. Growing never loses, moves or invents a sighting.
+14. Two regions save to the same bytes just when they have the same traps, days, species and
+    sightings.
+15. Bytes from anywhere are either refused or give a region that keeps every rule.
+16. What's saved today opens on any machine, and in every later version.
 
 ## Other rules
 - A region holds its own traps. A trap that lies in two regions is recorded in both.
-- A region isn't saved and doesn't grow, for now. Its traps and days are fixed when it's made.
+- The package reads and writes no files. The caller keeps the saved bytes.
+- Bytes are only called a later version's if they're whole. A changed version number is damage.
+- Bytes that say the right thing in another way than saving would are refused as damaged, so that
+  copies that open can always be compared by their bytes.
+- A species saves in at most about 16 bytes a sighting, and never in much more than a bit for each
+  trap and day.
+- An opened region answers as quickly as one recorded day by day, in at most about twice its memory.
+- Growing by a day each morning takes at most about twice the time and memory of recording into a
+  region made at full size.
+- If one new total is too small and the other too large, the refusal names the small one.
 - Traps are numbered without wide gaps.
 - A trap is occupied if it had the species that's asked about, and not just any insect.
 - A species is rare if it has never had more than 1,000 sightings at once.
