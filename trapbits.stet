@@ -90,6 +90,15 @@ pub fn Region.add_species(edit self, code: Int) -> Species {
   Species(code)
 }
 
+// Returns the region's species in ascending order of code, including those with no sightings.
+pub fn Region.species(self) -> List<Species> {
+  claim result.size == @species_count()
+  claim every s: Species { result.has(s) == @knows(s) }
+  claim every i in 1..result.size { Int(result[i - 1]) < Int(result[i]) }
+
+  @by_code.keys().sorted().map(code => Species(code))
+}
+
 // Records that a species was in a trap on a day. Pass `is_present: false` to take that back.
 pub inline fn Region.set(edit self, species: Species, trap: Int, day: Int, is_present: Bool = true)
     fails Refusal {

@@ -62,6 +62,16 @@ test "any Int is a code" {
   expect_unknown(edit region, other.add_species(1), trap: 0, day: 1)
 }
 
+test "a region lists each of its species once, in ascending order of code" {
+  var region = new_region()
+  expect region.species().is_empty()
+  for code in [2002, Int.max_value(), -1, 1001, 2002, Int.min_value()] {
+    _ = region.add_species(code)
+  }
+
+  expect region.species().map(it => Int(it)) == [Int.min_value(), -1, 1001, 2002, Int.max_value()]
+}
+
 test "a region and its copy share just the species from before the copy" {
   var original = new_region()
   moth = original.add_species(1001)
