@@ -79,12 +79,12 @@ spec fn Presence.are_columns_valid(self) -> Bool {
 }
 
 spec fn Presence.is_anywhere_valid(self) -> Bool {
-  every day in 0..@days { @is_marked(day) == @is_anywhere(day) }
+  every day in 0..64 * @anywhere.size { @is_marked(day) == @is_anywhere(day) }
 }
 
 // Whether `anywhere` has this day's bit.
 spec fn Presence.is_marked(self, day: Int) -> Bool {
-  0 <= day < @days and has_bit(@anywhere[day / 64], day % 64)
+  0 <= day < 64 * @anywhere.size and has_bit(@anywhere[day / 64], day % 64)
 }
 
 spec fn Presence.is_open_day_valid(self) -> Bool {
@@ -102,10 +102,16 @@ pub spec fn Presence.holds(self, trap: Int, day: Int) -> Bool {
   opaque
 
   0 <= trap < @traps
-    and 0 <= day < @days
     and @slot_traps.holds(trap)
     and @column_days.holds(day)
     and @grid.holds(@slot_traps.below(trap), @column_days.below(day))
+}
+
+// Whether every sighting is before this day.
+pub spec fn Presence.ends_by(self, end: Int) -> Bool {
+  every trap: Int, day: Int {
+    if @holds(trap, day) { day < end }
+  }
 }
 
 // Whether this is `before` with one trap's record of one day set, and no other changed.
@@ -167,6 +173,17 @@ pub fn Presence.new(traps: Size, days: Size) -> Presence {
     anywhere: List.filled((days + 63) / 64, u64(0)),
     open: OpenDay {},
   }
+}
+
+pub fn Presence.grow(edit self, traps: Size, days: Size) {
+  proved require @traps <= traps, @days <= days, @is_valid(), @ends_by(@days)
+  claim @traps == traps and @days == days
+  claim every t: Int, d: Int { @holds(t, d) == (old self).holds(t, d) }
+  claim @is_valid()
+
+  @anywhere.grow_to((days + 63) / 64, 0)
+  @traps = traps
+  @days = days
 }
 
 pub fn Presence.has(self, trap: Size, day: Size) -> Bool {

@@ -32,6 +32,8 @@ pub type Refusal =
   | past_season_end
   | negative_count
   | small_buffer
+  | smaller_total
+  | total_too_large
 
 Refusal is Shown {
   fn text(self) -> Text {
@@ -42,6 +44,8 @@ Refusal is Shown {
       :past_season_end => "a day is past the season's end"
       :negative_count => "the number of days is negative"
       :small_buffer => "the buffer doesn't have room for all of the region's traps"
+      :smaller_total => "a total is less than the region already has"
+      :total_too_large => "a total is over 2^56"
     }
   }
 }
@@ -50,11 +54,15 @@ Refusal is Shown {
 pub type Region {
   pub readonly traps: Size,
   pub readonly days: Size,
+  // Each has room for whole words of days, so that growing by a day seldom has to visit them.
   by_code: Map<Int, Presence>,
   guesses: Guesses,
 }
   claim every _, each_species in @by_code {
-    each_species.traps == @traps and each_species.days == @days and each_species.is_valid()
+    each_species.traps == @traps
+      and each_species.days == @days.round_up(64)
+      and each_species.is_valid()
+      and each_species.ends_by(@days)
   }
 
 // Returns a region with this many traps, a season of this many days, and no species yet.
@@ -73,6 +81,30 @@ pub fn Region.season(self) -> Days {
   Days { first: 0, count: @days }
 }
 
+// Raises the totals of traps and days to these. The new ones come last, and have no sightings.
+pub fn Region.grow(edit self, traps: Int, days: Int) fails Refusal {
+  spec is_smaller = traps < old @traps or days < old @days
+  claim succeeds == (not is_smaller and traps <= 1 << 56 and days <= 1 << 56)
+  claim if fails refusal {
+    refusal == if is_smaller { :smaller_total } else { :total_too_large }
+  }
+
+  claim if fails { identical(self, old self) }
+  claim if succeeds { @traps == traps and @days == days }
+  claim @species_count() == (old self).species_count()
+  claim every s: Species { @knows(s) == (old self).knows(s) }
+  claim every s: Species, t: Int, d: Int { @holds(s, t, d) == (old self).holds(s, t, d) }
+
+  if traps < @traps or days < @days { fail :smaller_total }
+  if max(traps, days) > Size.largest() { fail :total_too_large }
+  if traps > @traps or days > @days.round_up(64) {
+    for at in 0..@by_code.size { @by_code.value_at(at).grow(traps, days.round_up(64)) }
+  }
+
+  @traps = traps
+  @days = days
+}
+
 // Returns the species that has this code. If it's new to the region, it's added with no sightings.
 pub fn Region.add_species(edit self, code: Int) -> Species {
   claim Int(result) == code
@@ -83,7 +115,7 @@ pub fn Region.add_species(edit self, code: Int) -> Species {
   claim every s: Species, t: Int, d: Int { @holds(s, t, d) == (old self).holds(s, t, d) }
 
   if not @by_code.has(code) {
-    @by_code[code] = Presence.new(@traps, @days)
+    @by_code[code] = Presence.new(@traps, @days.round_up(64))
     @guesses.learn_last(@by_code)
   }
 

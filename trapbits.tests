@@ -214,5 +214,7 @@ test "each refusal's message names its own fault" {
     "past_season_end: a day is past the season's end",
     "negative_count: the number of days is negative",
     "small_buffer: the buffer doesn't have room for all of the region's traps",
+    "smaller_total: a total is less than the region already has",
+    "total_too_large: a total is over 2^56",
   ]
 }
