@@ -385,7 +385,7 @@ pub simd fn Grid.list_occupied(
   offset: Size,
   edit found: [Int],
 ) -> Size {
-  proved require to <= @columns(), offset + @slots() <= found.size
+  proved require to <= @columns(), @slots() <= found.size, offset + @slots() <= 1 << 56
   claim result == @occupied_below(@slots(), from, to) <= @slots()
   claim every n in 0..result { @is_nth_occupied(n, found[n] - offset, from, to) }
   claim every i in result..found.size { found[i] == (old found)[i] }

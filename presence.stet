@@ -16,6 +16,8 @@ import ./ranked { Rank, RankedSet }
 // Slots are given out one at a time to this many traps at most, since each moves the later ones.
 const most_scattered = 256
 
+fn scatter_limit(traps: Size) -> Int { min(1 + traps / 32, most_scattered) }
+
 // A species is rare until it has this many sightings. A rare one takes longer to record out of
 // order, so that it needn't take more room.
 const rare_sightings = 1000
@@ -181,9 +183,32 @@ pub fn Presence.grow(edit self, traps: Size, days: Size) {
   claim every t: Int, d: Int { @holds(t, d) == (old self).holds(t, d) }
   claim @is_valid()
 
+  has_higher_limit = scatter_limit(traps) > scatter_limit(@traps)
   @anywhere.grow_to((days + 63) / 64, 0)
   @traps = traps
   @days = days
+
+  // A stretch that was cheap in a narrow region could spread across a wide one for a few sightings.
+  if has_higher_limit
+      and @stretch_start is not none
+      and @occupied(0, days).size <= scatter_limit(traps) {
+    self = @entered_afresh()
+  }
+}
+
+// Returns the same sightings, laid out as if they had just been recorded day by day.
+fn Presence.entered_afresh(self) -> Presence {
+  proved require @is_valid(), @ends_by(@days)
+  claim result.traps == @traps and result.days == @days and result.is_valid()
+  claim every t: Int, d: Int { result.holds(t, d) == @holds(t, d) }
+
+  var fresh = Presence.new(@traps, @days), from: Size = 0
+  while @first_day(from, @days) is some(day) {
+    for trap in @occupied(day, day + 1) { fresh.set(trap, day, true) }
+    from = day + 1
+  }
+
+  fresh
 }
 
 pub fn Presence.has(self, trap: Size, day: Size) -> Bool {
@@ -276,7 +301,7 @@ fn Presence.make_slot(edit self, trap: Size) {
   proved require @is_laid_out(), not @slot_traps.holds(trap)
   claim @is_rearranged(old self) and @slot_traps.holds(trap)
 
-  if @stretch_start is none and @slot_traps.size < min(1 + @traps / 32, most_scattered) {
+  if @stretch_start is none and @slot_traps.size < scatter_limit(@traps) {
     @grid.insert_slot(@slot_traps.rank(trap))
     @slot_traps.add(trap)
     proof @slot_traps.range_raises_ranks((old self).slot_traps, trap, trap + 1)
@@ -500,6 +525,26 @@ pub fn Presence.list_occupied(self, from: Size, to: Size, edit found: [Int]) -> 
   proved require @is_valid()
   claim same as Presence.plain_list_occupied
   claim result <= @traps and found[..result] == @occupied_below(@traps, from, to)
+  claim every i in result..found.size { found[i] == (old found)[i] }
+
+  @write_occupied(from, to, edit found)
+}
+
+// Returns the same traps as a list, without needing room for all of the region's.
+pub fn Presence.occupied(self, from: Size, to: Size) -> List<Int> {
+  require from <= to <= @days
+  proved require @is_valid()
+  claim result == @occupied_below(@traps, from, to)
+
+  var found = List.filled(@slot_traps.size, 0)
+  count = @write_occupied(from, to, edit found)
+  found.truncate(count)
+  found
+}
+
+inline fn Presence.write_occupied(self, from: Size, to: Size, edit found: [Int]) -> Size {
+  proved require from <= to <= @days, found.size >= @grid.slots(), @is_valid()
+  claim result <= @grid.slots() and found[..result] == @occupied_below(@traps, from, to)
   claim every i in result..found.size { found[i] == (old found)[i] }
 
   columns = (@column_days.rank(from), @column_days.rank(to))

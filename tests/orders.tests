@@ -90,3 +90,22 @@ test "a species of exactly 1,000 sightings is still rare" {
     List.filled_by(1000, i => Sighting { trap: 1200 + i * 331 % width, day: i * days_apart })
   expect_same_as_by_day(edit rng, sightings, each(Order.all))
 }
+
+test "entering a rare species' sightings before the region gains traps doesn't double its size" {
+  set_time_limit(120s)
+
+  // These are too many to stay scattered in the narrow region, but not in the full one.
+  (narrow, homes) = each((10, 2), (1000, 40))
+  early = List.filled_by(homes, i => Sighting { trap: i * narrow / homes, day: 10 * i })
+  later = List.filled_by(200, i => Sighting { trap: traps - 1, day: 1000 + 10 * i })
+
+  var grown = Region.new(narrow, season_days)
+  _ = grown.add_species(Int(moth))
+  for it in early { grown.set(moth, it.trap, it.day) }
+  for total in narrow..=traps by each(1, traps - narrow) { grown.grow(total, season_days) }
+  for it in later { grown.set(moth, it.trap, it.day) }
+
+  full = region_with(early + later)
+  expect size_of(grown) <= 2 * size_of(full)
+  expect answers(grown, full.season()) == answers(full, full.season())
+}
