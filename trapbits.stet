@@ -7,8 +7,11 @@ pub module
 must not panic
 must terminate
 
+import ./contents { Contents, SavedSpecies }
+import ./envelope
 import ./guesses { Guesses }
 import ./presence { Presence }
+import ./runs { record_runs, runs_of }
 
 // A species is its caller's code for it, which `Int(species)` reads back. It means the same insect
 // in every region.
@@ -50,6 +53,9 @@ Refusal is Shown {
   }
 }
 
+// Why some bytes weren't opened: `not_a_region`, `later_version` or `damaged`.
+pub type OpenRefusal = envelope.OpenRefusal
+
 // One season's records for all the traps of a region. A season may run for years.
 pub type Region {
   pub readonly traps: Size,
@@ -72,6 +78,37 @@ pub fn Region.new(traps: Size, days: Size) -> Region {
   claim every species: Species { not result.knows(species) }
 
   Region { traps, days, by_code: Map(), guesses: Guesses.new() }
+}
+
+// Returns the region that was saved as these bytes.
+//
+// Bytes that were made on purpose can describe a region that's too large for memory.
+pub fn Region.open(bytes: [u8]) -> Region fails OpenRefusal {
+  contents = Contents.read(envelope.unseal(bytes)) else fail :damaged
+  if not contents.is_valid() { fail :damaged }
+  Region.of_contents(contents)
+}
+
+// Returns the region as bytes, which depend only on its traps, days, species and sightings.
+pub fn Region.save(self) -> List<u8> {
+  bytes = @contents().write()
+  envelope.seal(bytes)
+}
+
+fn Region.contents(self) -> Contents {
+  species = @species().map(it => SavedSpecies { code: Int(it), runs: runs_of(@by_code[Int(it)]) })
+  Contents { traps: @traps, days: @days, species }
+}
+
+// This takes the contents so that each species' runs are freed once they're recorded.
+fn Region.of_contents(take contents: Contents) -> Region {
+  var region = Region.new(contents.traps, contents.days)
+  for species in take contents.species {
+    _ = region.add_species(species.code)
+    record_runs(edit region.by_code[species.code], species.runs)
+  }
+
+  region
 }
 
 // Returns every day of the season.

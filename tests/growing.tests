@@ -35,13 +35,13 @@ test "a total that's too small or too large is refused, and neither changes" {
   var found: Refusal? = none
   region.grow(traps, days) catch e { found = e }
   expect found == refusal
-  expect region.traps == 10 and region.days == 100
+  expect region.traps == 10 and region.days == 100 and region.save() == small_region().save()
 }
 
 test "the totals may stay as they are, or be the largest" {
   var region = small_region(), empty = Region.new(traps: 0, days: 0)
   region.grow(traps: 10, days: 100)
-  expect region.traps == 10 and region.days == 100
+  expect region.traps == 10 and region.days == 100 and region.save() == small_region().save()
   empty.grow(traps: 1 << 56, days: 1 << 56)
   expect empty.traps == 1 << 56 and empty.days == 1 << 56
 }

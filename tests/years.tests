@@ -9,7 +9,7 @@ type CodeChoice = Int where 0 <= it < 3
 type More = Int where 0 <= it <= 70
 
 // `set` counts back from the last trap and day, and `undo` takes back one of the sightings so far.
-type Step = add(CodeChoice) | set(CodeChoice, u8, u8) | undo(u8) | grow(More, More)
+type Step = add(CodeChoice) | set(CodeChoice, u8, u8) | undo(u8) | grow(More, More) | reopen
 
 data Sighting { code: Int, trap: Int, day: Int }
 
@@ -38,7 +38,16 @@ fn take_step(edit region: Region, edit model: Model, step: Step) {
       model.days += more_days
       region.grow(model.traps, model.days)
     }
+    :reopen => region = Region.open(region.save())
   }
+}
+
+// Returns a region that has the same records, and none of the history.
+fn Model.region(self) -> Region {
+  var region = Region.new(@traps, @days)
+  for code in @added.keys().sorted() { _ = region.add_species(code) }
+  for it in @seen.keys().sorted_by(it => it.day) { region.set(Species(it.code), it.trap, it.day) }
+  region
 }
 
 fn Model.expect_answers(self, region: Region, code: Int, days: Days) {
@@ -61,6 +70,7 @@ test "a survey that's carried on agrees with a set of sightings" (steps: List<St
 
   expect region.traps == model.traps and region.days == model.days
   expect region.species().map(it => Int(it)) == model.added.keys().sorted()
+  expect region.save() == model.region().save()
   first = Int(cut) % model.days
   for code in model.added {
     model.expect_answers(region, code, Days { first: 0, count: model.days })
