@@ -24,26 +24,39 @@ pub fn runs_of(presence: Presence) -> List<Run> {
 
   var runs = List<Run>(), from: Size = 0
   while presence.first_day(from, presence.days) is some(day) {
-    for trap in presence.occupied(day, day + 1) {
-      add_sighting(edit runs, presence.traps, trap, day)
-    }
-
+    add_day(edit runs, presence.traps, day, presence.occupied(day, day + 1))
     from = day + 1
   }
 
   runs
 }
 
-// Adds a sighting whose cell is after all of those in the runs.
-inline fn add_sighting(edit runs: List<Run>, traps: Size, trap: Size, day: Size) {
-  cell = cell_at(traps, trap, day)
-  if edit runs.last() is some(run) and cell < run.reach(traps) {
-    offset = Int(cell - run.start(traps))
-    run.bits.grow_to(offset / 8 + 1, 0)
-    run.bits[offset / 8] |= u8(1) << (offset % 8)
-  } else {
-    runs.push(Run { day, trap, bits: [1] })
+// Adds a day that's after all of those in the runs. The traps in `seen` are in ascending order.
+fn add_day(edit runs: List<Run>, traps: Size, day: Size, seen: [Int]) {
+  var done: Size = 0
+  while seen.get(done) is some(trap) {
+    if edit runs.last() is some(run) and cell_at(traps, trap, day) < run.reach(traps) {
+      offset = Int(cell_at(traps, 0, day) - run.start(traps))
+      done += add_within_reach(edit run.bits, offset, seen[done..])
+    } else {
+      runs.push(Run { day, trap, bits: [1] })
+      done += 1
+    }
   }
+}
+
+// Sets bit `offset + trap` for as many of these traps as a run can reach, and returns how many.
+// Making room once for them all is much quicker than doing it for each.
+fn add_within_reach(edit bits: List<u8>, offset: Int, seen: [Int]) -> Size {
+  bits.grow_by(gap_bytes, 0)
+  var count: Size = 0
+  while seen.get(count) is some(trap) and offset + trap < 8 * bits.size {
+    bits[(offset + trap) / 8] |= u8(1) << ((offset + trap) % 8)
+    count += 1
+  }
+
+  bits.truncate((offset + seen[count - 1]) / 8 + 1)
+  count
 }
 
 // Returns whether `runs_of` could have made these, in a region of this size.

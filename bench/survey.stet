@@ -3,6 +3,7 @@
 // Usage: survey ROUNDS [ORDER [CODES]]. The sightings are made up once, before the clock starts, so
 // a run of no rounds shows how much of the memory is theirs and not the package's.
 
+import bytes
 import random
 import trapbits { Days, Region, Species, week_from }
 
@@ -120,6 +121,17 @@ fn take_back(edit region: Region, sightings: [Sighting]) {
   }
 }
 
+// Records sightings that come day by day, in a region that grows by a day each morning.
+fn record_growing(edit region: Region, sightings: [Sighting]) {
+  var rest = sightings
+  for day in 0..season_days {
+    region.grow(traps, day + 1)
+    count = rest.partition_point(it => it.day <= day)
+    record(edit region, rest[..count])
+    rest = rest[count..]
+  }
+}
+
 // Each report returns a checksum of its answers.
 
 fn report_days_seen(region: Region, all_species: [Species], each_year: [Days]) -> Int {
@@ -188,6 +200,23 @@ fn run_round(survey: Survey, edit watch: Stopwatch) -> [Int; 3] {
   [days_seen, first_detections, occupied_traps]
 }
 
+fn size_of(region: Region) -> Int {
+  bytes.memory_size(region) else panic("a Region can be measured")
+}
+
+// Grows the survey day by day, saves it and opens it. Returns the sizes of those three in bytes.
+fn carry_on(survey: Survey, edit watch: Stopwatch) -> [Int; 3] {
+  var region = Region.new(traps, days: 0)
+  for code in survey.codes { _ = region.add_species(code) }
+  record_growing(edit region, survey.sightings)
+  watch.lap("record, growing")
+  saved = region.save()
+  watch.lap("save")
+  opened = Region.open(saved)
+  watch.lap("open")
+  [size_of(region), saved.size, size_of(opened)]
+}
+
 fn main() {
   args = Env.args()
   rounds = (args.get(0) else "20").to_int() else panic("ROUNDS has to be a number")
@@ -206,8 +235,18 @@ fn main() {
 
   // Times go to the log, so that two builds' outputs can be compared.
   Console.print("{survey.sightings.size} sightings, checksums {checksums}")
-  for part, best in watch.best { Log.line("{part}: {best.micros()} us") }
-  if rounds > 0 {
-    Log.line("mean round: {((watch.last - start) / rounds).micros()} us")
+  if rounds == 0 { return }
+  Log.line("mean round: {((watch.last - start) / rounds).micros()} us")
+
+  if order is :by_species | :by_trap {
+    var sizes = [0; 3]
+    for _ in 0..rounds {
+      sizes = carry_on(survey, edit watch)
+      watch.lap("free")
+    }
+
+    Log.line("bytes: {sizes[0]} grown, {sizes[1]} saved, {sizes[2]} opened")
   }
+
+  for part, best in watch.best { Log.line("{part}: {best.micros()} us") }
 }
