@@ -26,7 +26,23 @@ const size_at = 12
 const contents_at = 20
 const checksum_size = 4
 
+// Whether these bytes are an envelope of some version, with the right size and checksum.
+pub spec fn is_whole(bytes: [u8]) -> Bool {
+  end = bytes.size - 4
+  end >= 20
+    and bytes[..8] == "TRAPBITS".bytes
+    and bytes.load_le64(12) == bytes.size
+    and bytes.load_le32(end) == crc.crc32_of(0, bytes[..end])
+}
+
+// Whether these bytes are a whole envelope of this version, around these contents.
+pub spec fn is_sealed(bytes: [u8], contents: [u8]) -> Bool {
+  is_whole(bytes) and bytes.load_le32(8) == 1 and bytes[20..bytes.size - 4] == contents
+}
+
 pub fn seal(contents: [u8]) -> List<u8> {
+  claim is_sealed(result, contents)
+
   size = contents_at + contents.size + checksum_size
   var bytes = List<u8>()
   bytes.reserve_exact(size)
@@ -41,6 +57,10 @@ pub fn seal(contents: [u8]) -> List<u8> {
 // Returns the contents that were sealed.
 pub fn unseal(bytes: [u8]) -> [u8] fails OpenRefusal {
   claim never allocates
+  claim succeeds == (is_whole(bytes) and bytes.load_le32(8) == 1)
+  claim if succeeds { is_sealed(bytes, result) }
+  claim (fails :not_a_region) == not bytes.starts_with("TRAPBITS")
+  claim (fails :later_version) == (is_whole(bytes) and bytes.load_le32(8) > 1)
 
   if not bytes.starts_with(signature) { fail :not_a_region }
 
@@ -51,4 +71,15 @@ pub fn unseal(bytes: [u8]) -> [u8] fails OpenRefusal {
   if bytes.load_le32(version_at) > version { fail :later_version }
   if bytes.load_le32(version_at) != version { fail :damaged }
   bytes[contents_at..end]
+}
+
+pub proof fn contents_decide_envelope(a: [u8], b: [u8], contents: [u8]) {
+  require is_sealed(a, contents), is_sealed(b, contents)
+  claim a == b
+
+  spec end = a.size - 4
+  loads_same(a, 12, b, 12)
+  prove a[8..12] == b[8..12]
+  prove a[..end] == b[..end]
+  prove a[end..] == b[end..]
 }

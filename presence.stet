@@ -10,7 +10,7 @@
 part plain, proofs/presence
 
 import ./bits { all_bits, bits_below, bits_from, is_set, only_bit }
-import ./grid { Grid }
+import ./grid { Grid, are_places }
 import ./ranked { Rank, RankedSet }
 
 // Slots are given out one at a time to this many traps at most, since each moves the later ones.
@@ -129,6 +129,14 @@ pub spec fn Presence.is_after_set(
   }
 }
 
+// Whether this is valid, has this many traps and days, and has the same records as `before`.
+pub spec fn Presence.is_grown_from(self, before: Presence, traps: Int, days: Int) -> Bool {
+  @traps == traps
+    and @days == days
+    and @is_valid()
+    and every t: Int, d: Int { @holds(t, d) == before.holds(t, d) }
+}
+
 // Whether this has the same records as `before`, though perhaps in other slots and columns.
 spec fn Presence.is_rearranged(self, before: Presence) -> Bool {
   @traps == before.traps
@@ -179,14 +187,20 @@ pub fn Presence.new(traps: Size, days: Size) -> Presence {
 
 pub fn Presence.grow(edit self, traps: Size, days: Size) {
   proved require @traps <= traps, @days <= days, @is_valid(), @ends_by(@days)
-  claim @traps == traps and @days == days
-  claim every t: Int, d: Int { @holds(t, d) == (old self).holds(t, d) }
-  claim @is_valid()
+  claim @is_grown_from(old self, traps, days)
 
   has_higher_limit = scatter_limit(traps) > scatter_limit(@traps)
   @anywhere.grow_to((days + 63) / 64, 0)
   @traps = traps
   @days = days
+
+  // The new traps have no slots, and the new days have no sightings and aren't marked.
+  proof @slot_traps.ranks_are_in_order(old @traps, traps)
+  prove @is_laid_out()
+  prove every t: Int, d: Int { @holds(t, d) == (old self).holds(t, d) }
+  prove every d: Int { @is_anywhere(d) == (old self).is_anywhere(d) }
+  prove every d: Int { @is_marked(d) == (old self).is_marked(d) }
+  prove @is_valid()
 
   // A stretch that was cheap in a narrow region could spread across a wide one for a few sightings.
   if has_higher_limit
@@ -204,7 +218,20 @@ fn Presence.entered_afresh(self) -> Presence {
 
   var fresh = Presence.new(@traps, @days), from: Size = 0
   while @first_day(from, @days) is some(day) {
-    for trap in @occupied(day, day + 1) { fresh.set(trap, day, true) }
+    invariant fresh.traps == @traps and fresh.days == @days and fresh.is_valid() and from <= @days
+    invariant every t: Int, d: Int { fresh.holds(t, d) == (d < from and @holds(t, d)) }
+
+    seen = @occupied(day, day + 1)
+    spec before = fresh
+    for n, trap in seen {
+      invariant fresh.traps == @traps and fresh.days == @days and fresh.is_valid()
+      invariant every t: Int, d: Int {
+        fresh.holds(t, d) == (before.holds(t, d) or d == day and seen[..n].has(t))
+      }
+
+      fresh.set(trap, day, true)
+    }
+
     from = day + 1
   }
 
@@ -534,7 +561,8 @@ pub fn Presence.list_occupied(self, from: Size, to: Size, edit found: [Int]) -> 
 pub fn Presence.occupied(self, from: Size, to: Size) -> List<Int> {
   require from <= to <= @days
   proved require @is_valid()
-  claim result == @occupied_below(@traps, from, to)
+  claim are_places(result, @traps)
+  claim every trap: Int { result.has(trap) == @is_occupied(trap, from, to) }
 
   var found = List.filled(@slot_traps.size, 0)
   count = @write_occupied(from, to, edit found)

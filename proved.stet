@@ -3,6 +3,7 @@
 
 must not panic
 
+import crc
 import ./trapbits { Days, Region, Species }
 
 // A sighting is never lost, whatever species is added after it, and whatever is recorded for
@@ -89,4 +90,76 @@ pub fn counts_add_up(region: Region, species: Species, trap: Int, cut: Size) -> 
   region.days_seen(species, trap, region.season())
     == region.days_seen(species, trap, Days { first: 0, count: cut })
       + region.days_seen(species, trap, Days { first: cut, count: region.days - cut })
+}
+
+// Growing never loses, moves or invents a sighting, as a caller finds by asking about any one.
+pub fn grows_around_sightings(
+  edit region: Region,
+  traps: Int,
+  days: Int,
+  species: Species,
+  trap: Int,
+  day: Int,
+) -> Bool {
+  claim if succeeds { result }
+
+  was_seen =
+    0 <= trap < region.traps and 0 <= day < region.days and region.was_present(species, trap, day)
+  region.grow(traps, days)
+  region.was_present(species, trap, day) == was_seen
+}
+
+// What's saved always opens, and has the same records. Each query's answer is claimed in terms of
+// those.
+pub fn opens_what_was_saved(region: Region) -> ProofOnly<Bool> {
+  claim succeeds and result
+
+  opened = Region.open(region.save())
+  proof_only(opened.has_records_of(region))
+}
+
+fn opens(bytes: [u8]) -> Bool {
+  _ = Region.open(bytes) catch _ { return false }
+  true
+}
+
+pub fn refuses_bytes_cut_short(region: Region, size: Size) -> Bool {
+  claim result
+
+  bytes = region.save()
+  size >= bytes.size or not opens(bytes[..size])
+}
+
+pub fn refuses_added_bytes(region: Region, more: [u8]) -> Bool {
+  claim result
+
+  var bytes = region.save()
+  bytes.extend(more)
+  more.is_empty() or not opens(bytes)
+}
+
+pub fn refuses_a_changed_byte(region: Region, at: Size, byte: u8) -> Bool {
+  claim result
+
+  var bytes = region.save()
+  if at >= bytes.size or bytes[at] == byte { return true }
+
+  spec end = bytes.size - 4
+  spec checked = bytes[..end]
+  proof if at < end { crc.crc32_shows_change(0, checked, at, byte) }
+  bytes[at] = byte
+  prove bytes[..end] == if at < end { checked.with_item_at(at, byte) } else { checked }
+  not opens(bytes)
+}
+
+// Offices can compare their copies by the bytes.
+pub fn saves_same_bytes_for_same_records(ours: Region, theirs: Region) -> Bool {
+  claim succeeds and result == ours.has_records_of(theirs)
+
+  (our_bytes, their_bytes) = (ours.save(), theirs.save())
+  proof if ours.has_records_of(theirs) { ours.records_decide_bytes(our_bytes, theirs, their_bytes) }
+
+  // If the bytes are the same, both regions have the records that opening them finds.
+  _ = Region.open(our_bytes)
+  our_bytes == their_bytes
 }

@@ -3,6 +3,9 @@
 // There's a cell for each trap and day. Day 0's traps come first, then day 1's, and so on. A run is
 // a bitmap of cells in a row, and the long empty gaps between runs are left out.
 
+part proofs/runs
+
+import ./grid { are_places }
 import ./presence { Presence }
 
 // This many empty bytes end a run. Saying where the next one starts seldom takes more.
@@ -19,48 +22,109 @@ fn Run.start(self, traps: Size) -> i128 { cell_at(traps, @trap, @day) }
 // The first cell that's too far on to join this run.
 fn Run.reach(self, traps: Size) -> i128 { @start(traps) + 8 * (@bits.size + gap_bytes) }
 
-pub fn runs_of(presence: Presence) -> List<Run> {
-  proved require presence.is_valid()
+pub fn runs_of(presence: Presence, days: Size) -> List<Run> {
+  proved require presence.is_valid(), days <= presence.days, presence.ends_by(days)
+  claim are_tidy(result, presence.traps, days * presence.traps)
+  claim every t: Int, d: Int { shows(result, presence.traps, t, d) == presence.holds(t, d) }
 
+  traps = presence.traps
   var runs = List<Run>(), from: Size = 0
-  while presence.first_day(from, presence.days) is some(day) {
-    add_day(edit runs, presence.traps, day, presence.occupied(day, day + 1))
+  while presence.first_day(from, days) is some(day) {
+    invariant from <= days and are_tidy(runs, traps, from * traps)
+    invariant every t: Int, d: Int {
+      shows(runs, traps, t, d) == (d < from and presence.holds(t, d))
+    }
+
+    prove from * traps <= day * traps
+    add_day(edit runs, traps, day, presence.occupied(day, day + 1))
     from = day + 1
   }
 
+  prove from * traps <= days * traps
   runs
 }
 
-// Adds a day that's after all of those in the runs. The traps in `seen` are in ascending order.
+// Adds a day that's after all of those in the runs.
 fn add_day(edit runs: List<Run>, traps: Size, day: Size, seen: [Int]) {
-  var done: Size = 0
-  while seen.get(done) is some(trap) {
-    if edit runs.last() is some(run) and cell_at(traps, trap, day) < run.reach(traps) {
-      offset = Int(cell_at(traps, 0, day) - run.start(traps))
-      done += add_within_reach(edit run.bits, offset, seen[done..])
-    } else {
-      runs.push(Run { day, trap, bits: [1] })
-      done += 1
-    }
+  proved require are_places(seen, traps), are_tidy(runs, traps, day * traps)
+  claim are_tidy(runs, traps, (day + 1) * traps)
+  claim every t: Int, d: Int {
+    shows(runs, traps, t, d) == (shows(old runs, traps, t, d) or d == day and seen.has(t))
+  } by {
+    cells_differ(traps, t, d, d * traps + t - day * traps, day)
   }
+
+  var done: Size = 0
+  while done < seen.size {
+    invariant done <= seen.size
+    invariant are_tidy(runs, traps, day * traps + if done < seen.size { seen[done] } else { traps })
+    invariant every cell: i128 {
+      has_cell(runs, traps, cell)
+        == (has_cell(old runs, traps, cell) or seen[..done].has(cell - day * traps))
+    }
+
+    done += add_some(edit runs, traps, day, seen[done..])
+  }
+}
+
+// Adds at least the first of these traps, and returns how many.
+inline fn add_some(edit runs: List<Run>, traps: Size, day: Size, seen: [Int]) -> Size {
+  proved require seen.size > 0, are_places(seen, traps)
+  proved require are_tidy(runs, traps, day * traps + seen[0])
+  claim 0 < result <= seen.size
+  claim are_tidy(runs, traps, day * traps + seen[result - 1] + 1)
+  claim every cell: i128 {
+    has_cell(runs, traps, cell)
+      == (has_cell(old runs, traps, cell) or seen[..result].has(cell - day * traps))
+  }
+
+  if edit runs.last() is some(run) and cell_at(traps, seen[0], day) < run.reach(traps) {
+    offset = Int(cell_at(traps, 0, day) - run.start(traps))
+    return add_within_reach(edit run.bits, offset, seen)
+  }
+
+  runs.push(Run { day, trap: seen[0], bits: [1] })
+  1
 }
 
 // Sets bit `offset + trap` for as many of these traps as a run can reach, and returns how many.
 // Making room once for them all is much quicker than doing it for each.
 fn add_within_reach(edit bits: List<u8>, offset: Int, seen: [Int]) -> Size {
+  proved require seen.size > 0, are_places(seen, 1 << 56), is_tidy(bits)
+  proved require width(bits) <= offset + seen[0] < 8 * (bits.size + gap_bytes)
+  claim 0 < result <= seen.size and is_tidy(bits)
+  claim width(bits) == offset + seen[result - 1] + 1
+  claim every k: i128 {
+    has_bit_at(bits, k) == (has_bit_at(old bits, k) or seen[..result].has(k - offset))
+  }
+
   bits.grow_by(gap_bytes, 0)
   var count: Size = 0
   while seen.get(count) is some(trap) and offset + trap < 8 * bits.size {
+    invariant bits.size == old bits.size + gap_bytes and count <= seen.size
+    invariant every i in 0..count { offset + seen[i] < 8 * bits.size }
+    invariant every k: i128 {
+      has_bit_at(bits, k) == (has_bit_at(old bits, k) or seen[..count].has(k - offset))
+    }
+
     bits[(offset + trap) / 8] |= u8(1) << ((offset + trap) % 8)
     count += 1
   }
 
-  bits.truncate((offset + seen[count - 1]) / 8 + 1)
+  last = offset + seen[count - 1]
+  bits.truncate(last / 8 + 1)
+
+  // That's the highest bit of the last byte.
+  prove has_bit_at(bits, last)
+  prove every k in last + 1..8 * bits.size { not has_bit_at(bits, k) }
+  prove has_bit_at(bits, width(bits) - 1)
   count
 }
 
 // Returns whether `runs_of` could have made these, in a region of this size.
 pub fn are_valid(runs: [Run], traps: Size, days: Size) -> Bool {
+  claim result == are_tidy(runs, traps, days * traps)
+
   for n, run in runs {
     if not run.is_valid(traps, days) { return false }
     if n > 0 and run.start(traps) < runs[n - 1].reach(traps) { return false }
@@ -70,8 +134,10 @@ pub fn are_valid(runs: [Run], traps: Size, days: Size) -> Bool {
 }
 
 fn Run.is_valid(self, traps: Size, days: Size) -> Bool {
+  claim result == @fits(traps, days * traps)
+
   last = @bits.last() else return false
-  cells = 8 * (@bits.size - 1) + last.bit_width()
+  cells = 8 * @bits.size - last.leading_zeros()
   @trap < traps
     and @start(traps) + cells <= cell_at(traps, 0, days)
     and @bits[0] & 1 == 1
@@ -79,19 +145,79 @@ fn Run.is_valid(self, traps: Size, days: Size) -> Bool {
     and not @bits.contains([u8(0); gap_bytes])
 }
 
-// Records the sightings of valid runs. That goes day by day, so it takes no more room than that.
-pub fn record_runs(edit presence: Presence, runs: [Run]) {
-  proved require presence.is_valid()
+// Returns the sightings of valid runs, with room for this many days. They're recorded day by day,
+// so they're laid out just as they would be then.
+pub fn presence_of(runs: [Run], traps: Size, days: Size, room: Size) -> Presence {
+  proved require days <= room, are_tidy(runs, traps, days * traps)
+  claim result.traps == traps and result.days == room and result.is_valid() and result.ends_by(days)
+  claim every t: Int, d: Int { result.holds(t, d) == shows(runs, traps, t, d) }
 
-  traps = presence.traps
-  for run in runs {
-    for n, byte in run.bits {
-      var left = byte
-      while left != 0 {
-        place = run.trap + 8 * n + left.trailing_zeros()
-        presence.set(place % traps, run.day + place / traps, true)
-        left &= left - 1
-      }
+  var presence = Presence.new(traps, room)
+  for n, run in runs {
+    invariant presence.traps == traps and presence.days == room and presence.is_valid()
+    invariant every t: Int, d: Int { presence.holds(t, d) == shows(runs[..n], traps, t, d) }
+
+    prove days * traps <= room * traps
+    record_run(edit presence, run)
+  }
+
+  prove every t: Int, d: Int {
+    if presence.holds(t, d) { d < days }
+  } by {
+    prove d * traps + t < days * traps
+  }
+
+  presence
+}
+
+fn record_run(edit presence: Presence, run: Run) {
+  proved require presence.is_valid(), run.fits(presence.traps, presence.days * presence.traps)
+  claim presence.traps == old presence.traps and presence.days == old presence.days
+  claim presence.is_valid()
+  claim adds_bits(presence, old presence, run, 8 * run.bits.size)
+
+  for n, byte in run.bits {
+    invariant presence.traps == old presence.traps and presence.days == old presence.days
+    invariant presence.is_valid() and adds_bits(presence, old presence, run, 8 * n)
+
+    var left = byte
+    spec var from = 0
+    while left != 0 {
+      invariant presence.traps == old presence.traps and presence.days == old presence.days
+      invariant 0 <= from <= 8
+      invariant every bit in 0..8 { has_bit(left, bit) == (from <= bit and has_bit(byte, bit)) }
+      invariant presence.is_valid() and adds_bits(presence, old presence, run, 8 * n + from)
+      decreases left
+
+      record_bit(edit presence, run, 8 * n + left.trailing_zeros())
+      spec from = left.trailing_zeros() + 1
+      left &= left - 1
     }
   }
+}
+
+inline fn record_bit(edit presence: Presence, run: Run, k: Size) {
+  proved require presence.is_valid(), run.fits(presence.traps, presence.days * presence.traps)
+  proved require has_bit_at(run.bits, k)
+  claim presence.traps == old presence.traps and presence.days == old presence.days
+  claim presence.is_valid()
+  claim every t: Int, d: Int {
+    presence.holds(t, d)
+      == ((old presence).holds(t, d)
+        or 0 <= t < presence.traps and run.bit_for(presence.traps, t, d) == k)
+  } by {
+    cells_differ(
+      presence.traps,
+      t,
+      d,
+      (run.trap + k) % presence.traps,
+      run.day + (run.trap + k) / presence.traps,
+    )
+  }
+
+  place = run.trap + k
+  (trap, day) = (place % presence.traps, run.day + place / presence.traps)
+  prove day * presence.traps + trap == run.day * presence.traps + place
+  prove day < presence.days
+  presence.set(trap, day, true)
 }

@@ -2,7 +2,7 @@
 fn runs_with(traps: Size, days: Size, sightings: [(Int, Int)]) -> List<Run> {
   var presence = Presence.new(traps, days)
   for (trap, day) in sightings { presence.set(trap, day, true) }
-  runs_of(presence)
+  runs_of(presence, days)
 }
 
 test "a run carries on from one day's last trap to the next day's first" {
@@ -43,8 +43,7 @@ test "a species' runs are valid, and record just its sightings" (traps: Traps, c
   runs = runs_with(traps, days, sightings)
   expect are_valid(runs, traps, days)
 
-  var presence = Presence.new(traps, days)
-  record_runs(edit presence, runs)
+  presence = presence_of(runs, traps, days, room: days)
   for day in 0..days {
     expect presence.occupied(day, day + 1)
       == Set.of(sightings.filter(it => it.1 == day).map(it => it.0)).keys().sorted()

@@ -7,11 +7,13 @@ pub module
 must not panic
 must terminate
 
+part proofs/trapbits
+
 import ./contents { Contents, SavedSpecies }
 import ./envelope
 import ./guesses { Guesses }
 import ./presence { Presence }
-import ./runs { record_runs, runs_of }
+import ./runs { are_tidy, presence_of, runs_are_unique, runs_of, shows }
 
 // A species is its caller's code for it, which `Int(species)` reads back. It means the same insect
 // in every region.
@@ -66,7 +68,7 @@ pub type Region {
 }
   claim every _, each_species in @by_code {
     each_species.traps == @traps
-      and each_species.days == @days.round_up(64)
+      and each_species.days == (@days + 63) / 64 * 64
       and each_species.is_valid()
       and each_species.ends_by(@days)
   }
@@ -84,6 +86,14 @@ pub fn Region.new(traps: Size, days: Size) -> Region {
 //
 // Bytes that were made on purpose can describe a region that's too large for memory.
 pub fn Region.open(bytes: [u8]) -> Region fails OpenRefusal {
+  claim every saved: Region {
+    if saved.is_saved_as(bytes) { succeeds and result.has_records_of(saved) }
+  }
+
+  claim if succeeds { envelope.is_whole(bytes) }
+  claim (fails :not_a_region) == not bytes.starts_with("TRAPBITS")
+  claim (fails :later_version) == (envelope.is_whole(bytes) and bytes.load_le32(8) > 1)
+
   contents = Contents.read(envelope.unseal(bytes)) else fail :damaged
   if not contents.is_valid() { fail :damaged }
   Region.of_contents(contents)
@@ -91,21 +101,71 @@ pub fn Region.open(bytes: [u8]) -> Region fails OpenRefusal {
 
 // Returns the region as bytes, which depend only on its traps, days, species and sightings.
 pub fn Region.save(self) -> List<u8> {
-  bytes = @contents().write()
-  envelope.seal(bytes)
+  claim @is_saved_as(result)
+
+  contents = @contents()
+  bytes = envelope.seal(contents.write())
+  prove @is_described_by(contents) and envelope.is_sealed(bytes, contents.bytes())
+  bytes
 }
 
 fn Region.contents(self) -> Contents {
-  species = @species().map(it => SavedSpecies { code: Int(it), runs: runs_of(@by_code[Int(it)]) })
+  claim @is_described_by(result)
+
+  all = @species()
+  species = all.map(it => SavedSpecies { code: Int(it), runs: runs_of(@by_code[Int(it)], @days) })
+  prove every n, it in species { Species(it.code) == all[n] and @knows(all[n]) }
+  prove every s: Species {
+    if @knows(s) {
+      any it in species { it.code == Int(s) }
+    }
+  } by {
+    if all.find(s) is some(n) { prove species[n].code == Int(s) }
+  }
+
+  // These steps only make the proof quicker, in a caller's build too.
+  prove every it in species { are_tidy(it.runs, @traps, @days * @traps) }
+  prove every n in 1..species.size { species[n - 1].code < species[n].code }
+  prove every it in species {
+    every t: Int, d: Int {
+      @holds(Species(it.code), t, d) == shows(it.runs, @traps, t, d)
+    }
+  }
+
   Contents { traps: @traps, days: @days, species }
 }
 
 // This takes the contents so that each species' runs are freed once they're recorded.
 fn Region.of_contents(take contents: Contents) -> Region {
+  proved require contents.is_tidy()
+  claim result.is_described_by(old contents)
+
   var region = Region.new(contents.traps, contents.days)
-  for species in take contents.species {
+  spec all = contents.species
+  proof contents.codes_ascend()
+  for n, species in take contents.species {
+    invariant region.traps == old contents.traps and region.days == old contents.days
+    invariant region.has_just(all[..n])
+
+    prove every i in 0..n { all[i].code < species.code }
+    spec before = region
     _ = region.add_species(species.code)
-    record_runs(edit region.by_code[species.code], species.runs)
+    region.by_code[species.code] =
+      presence_of(species.runs, region.traps, region.days, room: region.days.round_up(64))
+
+    // Only this species has changed.
+    prove every s: Species {
+      region.knows(s) == (Int(s) == species.code or before.knows(s))
+    }
+
+    prove every s: Species, t: Int, d: Int {
+      region.holds(s, t, d)
+        == if Int(s) == species.code {
+          shows(species.runs, region.traps, t, d)
+        } else {
+          before.holds(s, t, d)
+        }
+    }
   }
 
   region
@@ -135,7 +195,19 @@ pub fn Region.grow(edit self, traps: Int, days: Int) fails Refusal {
   if traps < @traps or days < @days { fail :smaller_total }
   if max(traps, days) > Size.largest() { fail :total_too_large }
   if traps > @traps or days > @days.round_up(64) {
-    for at in 0..@by_code.size { @by_code.value_at(at).grow(traps, days.round_up(64)) }
+    spec before = @by_code
+    for at in 0..@by_code.size {
+      invariant @by_code.size == before.size and every i in 0..before.size {
+        @by_code.key_at(i) == before.key_at(i)
+          and if i < at {
+            @by_code.value_at(i).is_grown_from(before.value_at(i), traps, days.round_up(64))
+          } else {
+            identical(@by_code.value_at(i), before.value_at(i))
+          }
+      }
+
+      @by_code.value_at(at).grow(traps, days.round_up(64))
+    }
   }
 
   @traps = traps
@@ -325,4 +397,38 @@ pub spec fn Region.refusal_at(self, species: Species, trap: Int, days: Days) -> 
 // Whether the region has a record of this species in this trap on this day.
 pub spec fn Region.holds(self, species: Species, trap: Int, day: Int) -> Bool {
   @knows(species) and @by_code[Int(species)].holds(trap, day)
+}
+
+// Whether the two regions have the same traps, days, species and sightings.
+pub spec fn Region.has_records_of(self, other: Region) -> Bool {
+  @traps == other.traps
+    and @days == other.days
+    and every s: Species { @knows(s) == other.knows(s) }
+    and every s: Species, t: Int, d: Int { @holds(s, t, d) == other.holds(s, t, d) }
+}
+
+// Whether these bytes are this region's records, in the format that FORMAT.md describes.
+pub spec fn Region.is_saved_as(self, bytes: [u8]) -> Bool {
+  any contents: Contents {
+    @is_described_by(contents) and envelope.is_sealed(bytes, contents.bytes())
+  }
+}
+
+spec fn Region.is_described_by(self, contents: Contents) -> Bool {
+  contents.is_tidy()
+    and @traps == contents.traps
+    and @days == contents.days
+    and @has_just(contents.species)
+}
+
+// Whether the region has these species and their sightings, and no others.
+spec fn Region.has_just(self, species: [SavedSpecies]) -> Bool {
+  every s: Species {
+    @knows(s) == any it in species { it.code == Int(s) }
+  }
+    and every it in species {
+      every t: Int, d: Int {
+        @holds(Species(it.code), t, d) == shows(it.runs, @traps, t, d)
+      }
+    }
 }
