@@ -47,8 +47,6 @@ fn write_species(edit out: List<u8>, species: SavedSpecies) {
 
   // The package's own proof finds this unaided, but a caller's needs it.
   prove Int(leb128.zigzag(species.code)) == code_number(species.code)
-  prove head
-    == old out + leb128.encoding(code_number(species.code)) + leb128.encoding(species.runs.size)
   for n, run in species.runs {
     invariant out == head + runs_bytes(species.runs[..n])
 
@@ -91,8 +89,6 @@ pub fn Contents.read(bytes: [u8]) -> Contents? {
       if n < it.species.size {
         list_bytes(it.species[n..]) == it.species[n].bytes() + list_bytes(it.species[n + 1..])
       }
-    } by {
-      first_species_leads(it.species, n)
     }
 
     species.push(try read_species(bytes, edit at))
@@ -120,14 +116,6 @@ fn read_species(bytes: [u8], edit at: Size) -> SavedSpecies? {
       }
     }
 
-    prove every it: SavedSpecies {
-      if n < it.runs.size {
-        runs_bytes(it.runs[n..]) == run_bytes(it.runs[n]) + runs_bytes(it.runs[n + 1..])
-      }
-    } by {
-      first_run_leads(it.runs, n)
-    }
-
     runs.push(try read_run(bytes, edit at))
   }
 
@@ -151,8 +139,6 @@ fn read_code(bytes: [u8], edit at: Size) -> Int? {
   claim every code: Int {
     spec written = leb128.encoding(code_number(code))
     if is_at(bytes, old at, written) { result == code and at == old at + written.size }
-  } by {
-    prove leb128.zigzag(code) == code_number(code)
   }
 
   leb128.from_zigzag(try read_number(bytes, edit at))
@@ -175,7 +161,6 @@ fn read_number(bytes: [u8], edit at: Size) -> u64? {
       result == n and at == old at + leb128.encoding(n).size
     }
   } by {
-    leb128.reads_back(bytes[old at..], n)
     encoding_is_unpadded(n)
   }
 

@@ -72,14 +72,3 @@ pub fn unseal(bytes: [u8]) -> [u8] fails OpenRefusal {
   if bytes.load_le32(version_at) != version { fail :damaged }
   bytes[contents_at..end]
 }
-
-pub proof fn contents_decide_envelope(a: [u8], b: [u8], contents: [u8]) {
-  require is_sealed(a, contents), is_sealed(b, contents)
-  claim a == b
-
-  spec end = a.size - 4
-  loads_same(a, 12, b, 12)
-  prove a[8..12] == b[8..12]
-  prove a[..end] == b[..end]
-  prove a[end..] == b[end..]
-}

@@ -196,11 +196,9 @@ pub fn Presence.grow(edit self, traps: Size, days: Size) {
 
   // The new traps have no slots, and the new days have no sightings and aren't marked.
   proof @slot_traps.ranks_are_in_order(old @traps, traps)
-  prove @is_laid_out()
   prove every t: Int, d: Int { @holds(t, d) == (old self).holds(t, d) }
   prove every d: Int { @is_anywhere(d) == (old self).is_anywhere(d) }
   prove every d: Int { @is_marked(d) == (old self).is_marked(d) }
-  prove @is_valid()
 
   // A stretch that was cheap in a narrow region could spread across a wide one for a few sightings.
   if has_higher_limit
@@ -218,13 +216,11 @@ fn Presence.entered_afresh(self) -> Presence {
 
   var fresh = Presence.new(@traps, @days), from: Size = 0
   while @first_day(from, @days) is some(day) {
-    invariant fresh.traps == @traps and fresh.days == @days and fresh.is_valid() and from <= @days
     invariant every t: Int, d: Int { fresh.holds(t, d) == (d < from and @holds(t, d)) }
 
     seen = @occupied(day, day + 1)
     spec before = fresh
     for n, trap in seen {
-      invariant fresh.traps == @traps and fresh.days == @days and fresh.is_valid()
       invariant every t: Int, d: Int {
         fresh.holds(t, d) == (before.holds(t, d) or d == day and seen[..n].has(t))
       }

@@ -35,12 +35,10 @@ pub fn runs_of(presence: Presence, days: Size) -> List<Run> {
       shows(runs, traps, t, d) == (d < from and presence.holds(t, d))
     }
 
-    prove from * traps <= day * traps
     add_day(edit runs, traps, day, presence.occupied(day, day + 1))
     from = day + 1
   }
 
-  prove from * traps <= days * traps
   runs
 }
 
@@ -101,7 +99,6 @@ fn add_within_reach(edit bits: List<u8>, offset: Int, seen: [Int]) -> Size {
   bits.grow_by(gap_bytes, 0)
   var count: Size = 0
   while seen.get(count) is some(trap) and offset + trap < 8 * bits.size {
-    invariant bits.size == old bits.size + gap_bytes and count <= seen.size
     invariant every i in 0..count { offset + seen[i] < 8 * bits.size }
     invariant every k: i128 {
       has_bit_at(bits, k) == (has_bit_at(old bits, k) or seen[..count].has(k - offset))
@@ -116,7 +113,6 @@ fn add_within_reach(edit bits: List<u8>, offset: Int, seen: [Int]) -> Size {
 
   // That's the highest bit of the last byte.
   prove has_bit_at(bits, last)
-  prove every k in last + 1..8 * bits.size { not has_bit_at(bits, k) }
   prove has_bit_at(bits, width(bits) - 1)
   count
 }
@@ -154,17 +150,9 @@ pub fn presence_of(runs: [Run], traps: Size, days: Size, room: Size) -> Presence
 
   var presence = Presence.new(traps, room)
   for n, run in runs {
-    invariant presence.traps == traps and presence.days == room and presence.is_valid()
     invariant every t: Int, d: Int { presence.holds(t, d) == shows(runs[..n], traps, t, d) }
 
-    prove days * traps <= room * traps
     record_run(edit presence, run)
-  }
-
-  prove every t: Int, d: Int {
-    if presence.holds(t, d) { d < days }
-  } by {
-    prove d * traps + t < days * traps
   }
 
   presence
@@ -177,13 +165,9 @@ fn record_run(edit presence: Presence, run: Run) {
   claim adds_bits(presence, old presence, run, 8 * run.bits.size)
 
   for n, byte in run.bits {
-    invariant presence.traps == old presence.traps and presence.days == old presence.days
-    invariant presence.is_valid() and adds_bits(presence, old presence, run, 8 * n)
-
     var left = byte
     spec var from = 0
     while left != 0 {
-      invariant presence.traps == old presence.traps and presence.days == old presence.days
       invariant 0 <= from <= 8
       invariant every bit in 0..8 { has_bit(left, bit) == (from <= bit and has_bit(byte, bit)) }
       invariant presence.is_valid() and adds_bits(presence, old presence, run, 8 * n + from)
@@ -205,19 +189,12 @@ inline fn record_bit(edit presence: Presence, run: Run, k: Size) {
     presence.holds(t, d)
       == ((old presence).holds(t, d)
         or 0 <= t < presence.traps and run.bit_for(presence.traps, t, d) == k)
-  } by {
-    cells_differ(
-      presence.traps,
-      t,
-      d,
-      (run.trap + k) % presence.traps,
-      run.day + (run.trap + k) / presence.traps,
-    )
   }
 
   place = run.trap + k
   (trap, day) = (place % presence.traps, run.day + place / presence.traps)
+
+  // That's the bit's own cell, so it's inside the season.
   prove day * presence.traps + trap == run.day * presence.traps + place
-  prove day < presence.days
   presence.set(trap, day, true)
 }

@@ -103,10 +103,8 @@ pub fn Region.open(bytes: [u8]) -> Region fails OpenRefusal {
 pub fn Region.save(self) -> List<u8> {
   claim @is_saved_as(result)
 
-  contents = @contents()
-  bytes = envelope.seal(contents.write())
-  prove @is_described_by(contents) and envelope.is_sealed(bytes, contents.bytes())
-  bytes
+  contents = @contents().write()
+  envelope.seal(contents)
 }
 
 fn Region.contents(self) -> Contents {
@@ -114,23 +112,14 @@ fn Region.contents(self) -> Contents {
 
   all = @species()
   species = all.map(it => SavedSpecies { code: Int(it), runs: runs_of(@by_code[Int(it)], @days) })
-  prove every n, it in species { Species(it.code) == all[n] and @knows(all[n]) }
   prove every s: Species {
     if @knows(s) {
       any it in species { it.code == Int(s) }
     }
-  } by {
-    if all.find(s) is some(n) { prove species[n].code == Int(s) }
   }
 
-  // These steps only make the proof quicker, in a caller's build too.
+  // This step only makes the proof quicker.
   prove every it in species { are_tidy(it.runs, @traps, @days * @traps) }
-  prove every n in 1..species.size { species[n - 1].code < species[n].code }
-  prove every it in species {
-    every t: Int, d: Int {
-      @holds(Species(it.code), t, d) == shows(it.runs, @traps, t, d)
-    }
-  }
 
   Contents { traps: @traps, days: @days, species }
 }

@@ -44,18 +44,6 @@ proof fn parts_are_at(bytes: [u8], at: Int, first: [u8], second: [u8]) {
     == (is_at(bytes, at, first) and is_at(bytes, at + first.size, second))
 }
 
-proof fn first_run_leads(runs: [Run], n: Int) {
-  claim if 0 <= n < runs.size {
-    runs_bytes(runs[n..]) == run_bytes(runs[n]) + runs_bytes(runs[n + 1..])
-  }
-}
-
-proof fn first_species_leads(species: [SavedSpecies], n: Int) {
-  claim if 0 <= n < species.size {
-    list_bytes(species[n..]) == species[n].bytes() + list_bytes(species[n + 1..])
-  }
-}
-
 proof fn encoding_is_unpadded(n: Int) {
   require n >= 0
 

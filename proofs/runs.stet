@@ -1,4 +1,6 @@
 // What runs mean, and the rules that FORMAT.md gives for them.
+//
+// As with `Presence.is_valid`, these may not call a `fn` that isn't `spec`, such as `bit_width`.
 
 part of runs
 
@@ -81,7 +83,6 @@ pub proof fn runs_are_unique(a: [Run], b: [Run], traps: Size, days: Size) {
   claim a == b
 
   prove every cell in 0..days * traps { has_cell(a, traps, cell) == has_cell(b, traps, cell) } by {
-    prove 0 <= cell / traps < days and cell / traps * traps + cell % traps == cell
     prove shows(a, traps, cell % traps, cell / traps) == shows(b, traps, cell % traps, cell / traps)
   }
 
@@ -99,17 +100,8 @@ proof fn same_cells_same_runs(a: [Run], b: [Run], traps: Size, end: Int) {
   if a.size > 0 and b.size > 0 {
     spec start = a[0].first_cell(traps)
     prove start == b[0].first_cell(traps)
-    cells_differ(traps, a[0].trap, a[0].day, b[0].trap, b[0].day)
-
-    spec reach = 8 * min(a[0].bits.size, b[0].bits.size) + 64
-    prove every k in 0..reach { has_bit_at(a[0].bits, k) == has_bit_at(b[0].bits, k) } by {
-      if start + k < end {
-        prove has_cell(a, traps, start + k) == has_cell(b, traps, start + k)
-      }
-    }
 
     same_bits_same_bytes(a[0].bits, b[0].bits)
-    prove a[0] == b[0]
     same_cells_same_runs(a[1..], b[1..], traps, end)
   }
 }
@@ -143,13 +135,8 @@ proof fn same_bits_same_bytes(a: [u8], b: [u8]) {
   claim a == b
 
   prove every n in 0..min(a.size, b.size) + 8 { (a.get(n) else 0) == (b.get(n) else 0) } by {
-    prove every bit in 0..8 { has_bit_at(a, 8 * n + bit) == has_bit_at(b, 8 * n + bit) }
     prove every bit in 0..8 {
       has_bit(a.get(n) else 0, bit) == has_bit(b.get(n) else 0, bit)
     }
   }
-
-  prove every n in a.size..min(a.size + 8, b.size) { b[n] == 0 }
-  prove every n in b.size..min(b.size + 8, a.size) { a[n] == 0 }
-  prove a.size == b.size
 }

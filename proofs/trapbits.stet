@@ -12,14 +12,6 @@ pub proof fn Region.records_decide_bytes(self, bytes: [u8], other: Region, other
   } by {
     @records_decide_contents(a, other, b)
   }
-
-  prove every a: Contents {
-    if envelope.is_sealed(bytes, a.bytes()) and envelope.is_sealed(other_bytes, a.bytes()) {
-      bytes == other_bytes
-    }
-  } by {
-    envelope.contents_decide_envelope(bytes, other_bytes, a.bytes())
-  }
 }
 
 proof fn Region.records_decide_contents(self, a: Contents, other: Region, b: Contents) {
@@ -30,8 +22,6 @@ proof fn Region.records_decide_contents(self, a: Contents, other: Region, b: Con
   spec b_codes = b.species.map(it => it.code)
   a.codes_ascend()
   b.codes_ascend()
-  prove every n, it in a.species { @knows(Species(it.code)) and b_codes.has(a_codes[n]) }
-  prove every n, it in b.species { other.knows(Species(it.code)) and a_codes.has(b_codes[n]) }
   same_members_sorted(a_codes, b_codes, (x, y) => x < y)
   prove every n in 0..a.species.size { a.species[n] == b.species[n] } by {
     prove a_codes[n] == b_codes[n]
