@@ -62,13 +62,14 @@ pub type OpenRefusal = envelope.OpenRefusal
 pub type Region {
   pub readonly traps: Size,
   pub readonly days: Size,
-  // Each has room for whole words of days, so that growing by a day seldom has to visit them.
+  // Each species has room for this many days, so that growing by a day seldom has to visit them.
+  room: Size,
   by_code: Map<Int, Presence>,
   guesses: Guesses,
-}
+} where days <= room
   claim every _, each_species in @by_code {
     each_species.traps == @traps
-      and each_species.days == (@days + 63) / 64 * 64
+      and each_species.days == @room
       and each_species.is_valid()
       and each_species.ends_by(@days)
   }
@@ -79,7 +80,7 @@ pub fn Region.new(traps: Size, days: Size) -> Region {
   claim result.species_count() == 0
   claim every species: Species { not result.knows(species) }
 
-  Region { traps, days, by_code: Map(), guesses: Guesses.new() }
+  Region { traps, days, room: days, by_code: Map(), guesses: Guesses.new() }
 }
 
 // Returns the region that was saved as these bytes.
@@ -139,8 +140,7 @@ fn Region.of_contents(take contents: Contents) -> Region {
     prove every i in 0..n { all[i].code < species.code }
     spec before = region
     _ = region.add_species(species.code)
-    region.by_code[species.code] =
-      presence_of(species.runs, region.traps, region.days, room: region.days.round_up(64))
+    region.by_code[species.code] = presence_of(species.runs, region.traps, region.days, region.room)
 
     // Only this species has changed.
     prove every s: Species {
@@ -183,23 +183,26 @@ pub fn Region.grow(edit self, traps: Int, days: Int) fails Refusal {
 
   if traps < @traps or days < @days { fail :smaller_total }
   if max(traps, days) > Size.largest() { fail :total_too_large }
-  if traps > @traps or days > @days.round_up(64) {
+
+  room = if days <= @room { @room } else { max(days, min(2 * @room, Size.largest())).round_up(64) }
+  if traps > @traps or room > @room {
     spec before = @by_code
     for at in 0..@by_code.size {
       invariant @by_code.size == before.size and every i in 0..before.size {
         @by_code.key_at(i) == before.key_at(i)
           and if i < at {
-            @by_code.value_at(i).is_grown_from(before.value_at(i), traps, days.round_up(64))
+            @by_code.value_at(i).is_grown_from(before.value_at(i), traps, room)
           } else {
             identical(@by_code.value_at(i), before.value_at(i))
           }
       }
 
-      @by_code.value_at(at).grow(traps, days.round_up(64))
+      @by_code.value_at(at).grow(traps, room)
     }
   }
 
   @traps = traps
+  @room = room
   @days = days
 }
 
@@ -213,7 +216,7 @@ pub fn Region.add_species(edit self, code: Int) -> Species {
   claim every s: Species, t: Int, d: Int { @holds(s, t, d) == (old self).holds(s, t, d) }
 
   if not @by_code.has(code) {
-    @by_code[code] = Presence.new(@traps, @days.round_up(64))
+    @by_code[code] = Presence.new(@traps, @room)
     @guesses.learn_last(@by_code)
   }
 
