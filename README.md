@@ -1,7 +1,8 @@
 # trapbits
 A Stet package that stores which species turned up in which insect trap on which day, as one bit
 each. It counts the days that a species was seen, finds its first detection in a region, and lists
-the traps that were occupied in a week, 64 days at a time and without allocating.
+the traps that were occupied in a week, 64 days at a time and without allocating. A region can be
+saved as bytes, opened again, and given more traps and days.
 
 Add it to your project with `stet add PATH/TO/THIS/FOLDER survey/trapbits`.
 
@@ -28,6 +29,31 @@ fn main() {
 }
 ```
 
+The package reads and writes no files, so keeping the bytes is up to you. This carries a survey into
+its next year:
+
+```stet
+import io
+import survey/trapbits { Region }
+
+fn main() {
+  var region = Region.new(traps: 5000, days: 365)
+  moth = region.add_species(1001)
+  region.set(moth, trap: 17, day: 63)
+  io.save("survey.trapbits", region.save())
+
+  var opened = Region.open(io.read("survey.trapbits"))
+  opened.grow(traps: opened.traps + 200, days: opened.days + 365)
+  opened.set(moth, trap: 5100, day: 400)
+  for species in opened.species() {
+    seen = opened.days_seen(species, trap: 17, days: opened.season())
+    Console.print("{Int(species)}: {seen} at trap 17")  // 1001: 1 at trap 17
+  }
+
+  io.save("survey.trapbits", opened.save())
+}
+```
+
 demo/main.stet is a longer example. Build and run it with
 `stet build demo/main.stet -o tmp/demo && tmp/demo`.
 
@@ -38,6 +64,10 @@ Traps are numbered from 0, and so are days, from the season's start. A range of 
 | Call | What it does |
 |-|-|
 | `Region.new(traps, days)` | Makes a region with that many traps and days, which can't be negative. |
+| `Region.open(bytes)` | Returns the region that was saved as those bytes. |
+| `save()` | Returns the region as bytes. |
+| `grow(traps, days)` | Raises the totals to these. The new traps and days come last, and have no sightings. |
+| `species()` | Lists the species in ascending order of code, including those with no sightings. |
 | `add_species(code)` | Returns the `Species` with that code, which may be any Int. If the region already has it, nothing changes. |
 | `set(species, trap, day)` | Records a sighting. With `is_present: false`, it takes one back. |
 | `was_present(species, trap, day)` | Says whether there's a sighting. |
@@ -47,10 +77,25 @@ Traps are numbered from 0, and so are days, from the season's start. A range of 
 
 The last five fail with a `Refusal` if a day is outside the season, a count of days is negative, the
 trap or the species is unknown, or the buffer doesn't have room for all of the region's traps.
+`grow` fails with `smaller_total` if either total is below the present one, or else with
+`total_too_large` if one is over 2^56, which is the most that `Region.new` takes too.
 
 A `Species` is its code: `Int(species)` reads that back, and two species are equal just when their
 codes are. It works in every region to which its code has been added, and any other refuses it as
 `unknown_species`. Each region's sightings are its own.
+
+## Saved bytes
+Two regions save to the same bytes just when they have the same traps, days, species and sightings.
+[FORMAT.md](FORMAT.md) describes the bytes for an archive, and later versions have to open them.
+
+`Region.open` fails with an `OpenRefusal`, which is `not_a_region`, `later_version` or `damaged`.
+Bytes that are cut short, added to or changed in one byte are refused before anything is allocated.
+They're `not_a_region` if the harm is in the first eight, and otherwise `damaged`.
+
+The checksum catches accidents, and not forgery. Bytes that were made on purpose are either refused
+or give a sound region, but **that region can be too large for memory, which ends the program.** A
+few dozen bytes can ask for 2^56 days, and each species takes a bit for each day. Open bytes that
+you don't trust in a process whose memory is limited.
 
 ## Speed and memory
 A species has a bit for each day on which it was seen, at each trap where it lives. Those traps may
@@ -74,6 +119,9 @@ seven digits. On one core of a 2.1 GHz Xeon, its records take about 23 MB, and i
 | Count the days seen at each trap, in each year and in all ten | 66 ms |
 | Find the first detection in each year and month | 0.4 ms |
 | List the occupied traps in each week | 13 ms |
+| Record them in a region that grows by a day each morning | 125 ms |
+| Save it, as 21.5 MB | 250 ms |
+| Open it | 320 ms |
 
 Recording is quickest day by day, with each day's sightings in any order. Going backward or one trap
 at a time, it takes three or four times as long, and in no order at all about fifteen.
@@ -87,6 +135,14 @@ A rare species pays for that in time, since a late day moves the later days' bit
 traps. Across this region, a sighting entered backward takes about 3 µs if its species has 200, and
 35 µs if it has 1,000.
 
+A species is saved in at most about 16 bytes a sighting, and never in much more than a bit for each
+trap and day. Opening records the sightings again by day, so an opened region has the speed and size
+of one that was recorded that way. While they run, saving and opening each hold a working copy of
+the bytes or two, and about 60 bytes more for each sighting that has no others near it.
+
+Growing by days costs next to nothing. After growing by traps, a species' records are copied when
+it's first seen beyond its stretch, so add traps in batches where you can.
+
 bench/main.stet times single queries, on a species that's at all of those traps all year:
 
 | Query | By words | One day at a time |
@@ -96,8 +152,8 @@ bench/main.stet times single queries, on a species that's at all of those traps 
 | Traps occupied in a week | 3 µs | 90 µs |
 
 ## What's proved
-These hold for any number of traps, days and species, after any calls in any order. A caller has
-nothing to establish first.
+These hold for any number of traps, days and species, after any calls in any order, in regions that
+were made, opened or grown. A caller has nothing to establish first.
 - `set` records what it's told, and changes no other day, trap or species. `was_present` gives what
   was last set, so the order in which different sightings are entered changes no answer.
 - `days_seen` equals the count made one day at a time, wherever the range starts and ends.
@@ -106,10 +162,20 @@ nothing to establish first.
 - `occupied_traps` lists just the traps that had the species in the range, once each and in order,
   and leaves the rest of the buffer alone.
 - Those three give the same answers as the day-by-day loops in plain.stet.
-- A call is refused in just the cases above, which include any day past the season's end. Its
-  `Refusal` names the first fault, in the order that NOTES.md gives, and it changes nothing.
+- `set`, `grow` and the queries are refused in just the cases above, which include any day past the
+  season's end. The `Refusal` names the first fault, in the order that NOTES.md gives, and the call
+  changes nothing.
 - `add_species` returns the species with the code that it's given, and adds no other. It changes no
   record, and a new species starts with none. If the region has the code, it changes nothing at all.
+- `species` lists just the species that were added, once each and in ascending order of code.
+- `grow` gives the region the new totals, and loses, moves or invents no species or sighting.
+- What `save` returns always opens, as a region with the same traps, days, species and sightings. So
+  it gives the same answers.
+- Two regions save to the same bytes just when they have the same traps, days, species and
+  sightings.
+- Saved bytes that are cut short, added to or changed in one byte are never opened.
+- Bytes are `not_a_region` just if they don't start with the format's signature, and
+  `later_version` just if they have a higher version and the right size and checksum.
 - `week_from` gives seven days from its first, and `season` gives all of the region's days.
 - The four queries never allocate or free memory.
 - Nothing panics, and every call ends.
@@ -117,10 +183,12 @@ nothing to establish first.
 The claims are on the public calls in trapbits.stet. proved.stet draws on them, as a caller would,
 to prove that no sighting is lost, that one region's species never passes for a different one in
 another, that no first detection is made up, that a trap is listed just if its count isn't 0, and
-that the counts of a season's two parts add up. The lemmas are in proofs/.
+that the counts of a season's two parts add up. It also proves the rules above that take several
+calls, about saving and then opening or comparing. The lemmas are in proofs/.
 
 The proofs stop here:
-- They don't cover running out of memory, which `add_species` and `set` can do in a huge region.
+- They don't cover running out of memory, which `add_species`, `set`, `grow`, `save` and `open` can
+  do in a huge region.
 - That queries never allocate or free is checked in this package's build. To have it checked in
   yours, put those claims on your own function, as test/caller.sh does. JavaScript isn't checked.
 - A negative size for `Region.new` is the caller's mistake, and panics in the caller.
@@ -134,13 +202,21 @@ The proofs stop here:
   sizes leave out a list's spare capacity.
 - A species keeps at most 256 scattered traps before they become a stretch. That affects only speed
   and memory.
+- A rare species that's recorded before its region gains traps takes at most twice the size of one
+  that's recorded after (tests/orders.tests).
+- Daily growth is at most twice the work and size of recording at full size (test/daily_growth.sh,
+  test/ten_years.stet).
+- The sizes of saved bytes and of opened regions are as given above (tests/sizes.tests,
+  test/ten_years.stet).
+- FORMAT.md's example is what's saved, byte for byte (tests/saving.tests).
+- Forged bytes only open if they're just what saving that region gives (tests/damage.tests).
 - Nearly all of a checklist's codes are found at the first guess. That affects only speed.
 - Each refusal's message names its own fault.
 - The built package, with its vector instructions, gives a list of Bools' answers at 5,000 traps and
   ten years (test/full_size.stet).
 - A project that adds the package can prove its own claims, `must not panic`, and that its queries
-  never allocate or free (test/caller.sh).
+  never allocate or free (test/caller.sh). slow/caller_saves.sh does that for saving and growing.
 
-Other tests compare the queries with the day-by-day loops, with sets of sightings in one region and
-in two, and with lists of Bools for generated surveys in several orders. The times and sizes under
-"Speed and memory" are measured by hand.
+Other tests compare the queries with the day-by-day loops, with sets of sightings in one region, in
+two and in one that's grown and reopened, and with lists of Bools for generated surveys in several
+orders. The times and other sizes under "Speed and memory" are measured by hand.

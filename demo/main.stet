@@ -1,4 +1,4 @@
-// Follows a moth as it spreads along a line of eight traps, in a season of 100 days.
+// Follows a moth as it spreads along a line of eight traps, in a season of 100 days and the next.
 
 import trapbits { Days, Region, week_from }
 
@@ -29,4 +29,12 @@ fn main() {
   _ = region.days_seen(moth, 0, Days { first: 98, count: 7 }) catch refusal {
     Console.print("Days 98 to 104 are refused: {refusal}")
   }
+
+  // A real survey would keep these bytes in a file.
+  saved = region.save()
+  var reopened = Region.open(saved)
+  reopened.grow(traps: 10, days: 200)
+  reopened.set(moth, trap: 9, day: 150)
+  seen = reopened.days_seen(moth, trap: 0, days: reopened.season())
+  Console.print("Opened from {saved.size} bytes and grown, trap 0 still has {seen} days")
 }

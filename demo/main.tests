@@ -12,5 +12,6 @@ test "the demo follows the moth's spread" {
     "Week from day 70: traps [1, 2, 3]",
     "Week from day 77: traps [4]",
     "Days 98 to 104 are refused: a day is past the season's end",
+    "Opened from 56 bytes and grown, trap 0 still has 3 days",
   ]
 }
