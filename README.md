@@ -190,7 +190,7 @@ The proofs stop here:
 - They don't cover running out of memory, which `add_species`, `set`, `grow`, `save` and `open` can
   do in a huge region.
 - That queries never allocate or free is checked in this package's build. To have it checked in
-  yours, put those claims on your own function, as test/caller.sh does. JavaScript isn't checked.
+  yours, put those claims on your own function, as slow/caller.sh does. JavaScript isn't checked.
 - A negative size for `Region.new` is the caller's mistake, and panics in the caller.
 - They say nothing of time, of how much memory the records take, or of the wording of a refusal.
 
@@ -215,7 +215,7 @@ The proofs stop here:
 - The built package, with its vector instructions, gives a list of Bools' answers at 5,000 traps and
   ten years (test/full_size.stet).
 - A project that adds the package can prove its own claims, `must not panic`, and that its queries
-  never allocate or free (test/caller.sh). slow/caller_saves.sh does that for saving and growing.
+  never allocate or free (slow/caller.sh, which is run by hand).
 
 Other tests compare the queries with the day-by-day loops, with sets of sightings in one region, in
 two and in one that's grown and reopened, and with lists of Bools for generated surveys in several

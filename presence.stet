@@ -56,7 +56,7 @@ pub type Presence {
 // claim on the Region that holds a Presence, and not on the Presence itself.
 //
 // Neither this nor any `proved require` may call a `fn` that isn't `spec`. The package would still
-// be proved, but a caller's `must not panic` wouldn't. test/caller.sh checks that.
+// be proved, but a caller's `must not panic` wouldn't. slow/caller.sh checks that.
 pub spec fn Presence.is_valid(self) -> Bool {
   @is_laid_out() and @is_anywhere_valid() and @is_open_day_valid()
 }

@@ -1,6 +1,9 @@
 #!/bin/sh
 # Adds the package to a new project, whose own claims and `must not panic` then have to be proved.
 # That can fail while all of the package's own proofs pass.
+#
+# With no cached proofs it takes minutes, so the gate doesn't run it. Run it from the package's
+# folder after any change to a claim or a proof.
 set -e
 
 package=$(pwd)
@@ -15,7 +18,7 @@ must not panic
 
 import survey/trapbits { Days, Region, Species }
 
-// Makes every call, with two species.
+// Makes every query, with two species.
 pub fn first_moth(traps: Size, days: Size, trap: Int, day: Int) -> Int? {
   claim succeeds == (0 <= trap < traps and 0 <= day < days)
   claim if succeeds { result == day }
@@ -32,6 +35,17 @@ pub fn first_moth(traps: Size, days: Size, trap: Int, day: Int) -> Int? {
   prove region.holds(moth, trap, day)
   prove every t: Int, d: Int { region.holds(moth, t, d) == (t == trap and d == day) }
   region.first_detection(moth, region.season())
+}
+
+// Carries a region into its next year, by way of its bytes.
+pub fn next_year(region: Region, species: Species, trap: Int, day: Int) -> Region {
+  claim succeeds == (region.days + 365 <= 1 << 56)
+  claim if succeeds { result.holds(species, trap, day) == region.holds(species, trap, day) }
+
+  var opened = Region.open(region.save())
+  opened.grow(opened.traps, opened.days + 365)
+  _ = opened.species()
+  opened
 }
 
 // The package's own claims about memory aren't checked in a caller's build, but these are.
@@ -51,6 +65,7 @@ fn main() {
   var region = Region.new(traps: 5, days: 100), buffer = List.filled(5, 0)
   moth = region.add_species(1001)
   ask_everything(region, moth, region.season(), edit buffer)
+  _ = next_year(region, moth, trap: 0, day: 0)
 }
 END
 
