@@ -113,15 +113,15 @@ seven digits. On one core of a 2.1 GHz Xeon, its records take about 23 MB, and i
 
 | Part | Time |
 |-|-:|
-| Record 29 million sightings, day by day | 117 ms |
-| Take back one in a hundred | 12 ms |
+| Record 29 million sightings, day by day | 95 ms |
+| Take back one in a hundred | 11 ms |
 | Take back a common species' whole year | 3 ms |
-| Count the days seen at each trap, in each year and in all ten | 66 ms |
-| Find the first detection in each year and month | 0.4 ms |
-| List the occupied traps in each week | 13 ms |
-| Record them in a region that grows by a day each morning | 125 ms |
-| Save it, as 21.5 MB | 250 ms |
-| Open it | 320 ms |
+| Count the days seen at each trap, in each year and in all ten | 53 ms |
+| Find the first detection in each year and month | 0.3 ms |
+| List the occupied traps in each week | 11 ms |
+| Record them in a region that grows by a day each morning | 100 ms |
+| Save it, as 21.5 MB | 190 ms |
+| Open it | 240 ms |
 
 Recording is quickest day by day, with each day's sightings in any order. Going backward or one trap
 at a time, it takes three or four times as long, and in no order at all about fifteen.
