@@ -29,6 +29,36 @@ pub fn bits_between(low: Size, high: Size) -> u64 {
 
 pub fn is_set(word: u64, bit: Bit) -> Bool { (word >> bit) & 1 == 1 }
 
+// Returns the word with each bit that's set widened upward, to `width` bits in a row. Each pass
+// doubles the width, so there are six at most.
+pub fn widen_bits(word: u64, width: Size) -> u64 {
+  require 1 <= width <= 64
+  claim every bit in 0..64 {
+    has_bit(result, bit) == has_bit_in(word, bit + 1 - width, bit + 1)
+  }
+
+  var wide = word, done = 1
+  while done < width {
+    invariant 1 <= done <= width
+    invariant every bit in 0..64 {
+      has_bit(wide, bit) == has_bit_in(word, bit + 1 - done, bit + 1)
+    }
+
+    decreases width - done
+
+    step = min(done, width - done)
+    wide |= wide <<% step
+    done += step
+  }
+
+  wide
+}
+
+// Whether any bit in `low..high` is set.
+pub spec fn has_bit_in(word: u64, low: Int, high: Int) -> Bool {
+  any bit in low..high { has_bit(word, bit) }
+}
+
 // For each byte, the numbers of the bits that it has set, in order and then padded.
 const bit_numbers: List<[u8; 8]> = List.filled_by(256, byte => {
   var numbers = [u8(0); 8], left = u64(byte)

@@ -10,3 +10,13 @@ test "a word's bits are listed, and nothing around them changes" (word: u64, oth
     expect out == before[..start] + expected.map(bit => 100 + bit) + before[end..]
   }
 }
+
+test "each bit is widened upward, as far as the word goes" (word: u64, a: Bit, b: Bit) {
+  for bits in [word, only_bit(a) | only_bit(b)] {
+    var expected = u64(0)
+    for width in 1..=64 {
+      expected |= bits <<% (width - 1)
+      expect widen_bits(bits, width) == expected
+    }
+  }
+}

@@ -27,6 +27,24 @@ fn Presence.plain_first_day(self, from: Size, to: Size) -> Int? {
   none
 }
 
+fn Presence.plain_lifting_day(self, from: Size, to: Size, wait: Size) -> Int? {
+  require from + wait <= to <= @days
+  proved require @is_valid()
+  claim @is_lifting_day(result, from, to, wait)
+
+  var quiet_days = 0
+  for day in from..to {
+    invariant 0 <= quiet_days <= min(wait, day - from) and @is_quiet(day - quiet_days, day)
+    invariant quiet_days == day - from or @is_anywhere(day - quiet_days - 1)
+    invariant every end in from + wait..day { not @is_quiet(end - wait, end) }
+
+    if quiet_days == wait { return day }
+    quiet_days = if @plain_is_anywhere(day) { 0 } else { quiet_days + 1 }
+  }
+
+  if quiet_days == wait { to } else { none }
+}
+
 fn Presence.plain_list_occupied(self, from: Size, to: Size, edit found: [Int]) -> Size {
   require from <= to <= @days, found.size >= @traps
   proved require @is_valid()

@@ -9,7 +9,7 @@
 
 part plain, proofs/presence
 
-import ./bits { all_bits, bits_below, bits_from, is_set, only_bit }
+import ./bits { all_bits, bits_below, bits_from, is_set, only_bit, widen_bits }
 import ./grid { Grid, are_places }
 import ./ranked { Rank, RankedSet }
 
@@ -154,6 +154,18 @@ pub spec fn Presence.days_held(self, trap: Int, from: Int, to: Int) -> Int {
 // Whether any trap had the species on this day.
 pub spec fn Presence.is_anywhere(self, day: Int) -> Bool {
   any trap in 0..@traps { @holds(trap, day) }
+}
+
+// Whether no trap had the species on any day in `from..to`.
+pub spec fn Presence.is_quiet(self, from: Int, to: Int) -> Bool {
+  every day in from..to { not @is_anywhere(day) }
+}
+
+// Whether `found` is the day after the first `wait` quiet days in a row in `from..to`, or is none
+// because there aren't so many in a row.
+pub spec fn Presence.is_lifting_day(self, found: Int?, from: Int, to: Int, wait: Int) -> Bool {
+  (if found is some(day) { from + wait <= day <= to and @is_quiet(day - wait, day) })
+    and every day in from + wait..(found else to + 1) { not @is_quiet(day - wait, day) }
 }
 
 // Whether this trap had the species on any day in `from..to`.
@@ -539,6 +551,35 @@ proof fn Presence.scan_finds_first_day(self, from: Size, to: Size, n: Int, mask:
   spec stop = 64 * n + seen.trailing_zeros()
   claim if seen != 0 { from <= stop < to and @is_marked(stop) }
   claim every day in max(from, 64 * n)..min(stop, to) { not @is_marked(day) }
+}
+
+// Returns the day after the first `wait` quiet days in a row in `from..to`, if there are so many.
+pub fn Presence.lifting_day(self, from: Size, to: Size, wait: Size) -> Int? {
+  require from + wait <= to <= @days
+  proved require @is_valid()
+  claim same as Presence.plain_lifting_day
+  claim @is_lifting_day(result, from, to, wait)
+
+  if wait == 0 { return from }
+
+  // The wait's last day, if there's no catch after the words that have been read.
+  var last = from + wait - 1, mask = bits_from(from % 64)
+  for n in from / 64..(to + 63) / 64 {
+    seen = @anywhere[n] & mask
+    if last < 64 * n + 64 {
+      // The wait can't end on a catch, or fewer than `wait` days after one.
+      ends = bits_from(last - 64 * n) & ~widen_bits(seen, min(wait, 64))
+      if ends != 0 {
+        day = 64 * n + ends.trailing_zeros() + 1
+        return if day <= to { day } else { none }
+      }
+    }
+
+    if seen != 0 { last = 64 * n + 63 - seen.leading_zeros() + wait }
+    mask = all_bits
+  }
+
+  none
 }
 
 // Writes the traps that had the species on any day in `from..to` at the start of `found`, in order,

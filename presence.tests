@@ -32,6 +32,23 @@ test "the queries agree with the day-by-day loops" (changes: Changes, a: Day, b:
   expect found == plain_found
 }
 
+test "the lifting day agrees with the day-by-day loop" (gaps: List<u8>, a: Day, b: Day) {
+  set_time_limit(120s)
+
+  // The gaps between catches are short, about a word long, or longer.
+  var presence = Presence.new(traps: 1, days), day = -1
+  longest = each(4, 16, 70, 256)
+  for gap in gaps {
+    day += 1 + Int(gap) % longest
+    if day < days { presence.set(0, day, true) }
+  }
+
+  (from, to) = (min(a, b), max(a, b) + 1)
+  for wait in [0, 1, 2, 3, 7, 30, 63, 64, 65, to - from].filter(wait => wait <= to - from) {
+    expect presence.lifting_day(from, to, wait) == presence.plain_lifting_day(from, to, wait)
+  }
+}
+
 // Checks the answers for a species that was seen once at each of these traps, on `day_at(trap)`.
 fn Presence.expect_seen_once_at(self, homes: [Int]) {
   for trap in homes {
