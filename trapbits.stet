@@ -312,6 +312,38 @@ pub fn Region.first_detection(self, species: Species, days: Days) -> Int? fails 
   @by_code.value_at(at).first_day(days.first, days.first + days.count)
 }
 
+// Returns the day on which a quarantine can be lifted: the day after the first `wait` days in a
+// row, from day `from` on, on which no trap had the species.
+//
+// If that wait isn't over by the season's end, this fails with `past_season_end`, since nothing is
+// known of later days.
+pub fn Region.lifting_day(self, species: Species, from: Int, wait: Int) -> Int fails Refusal {
+  claim never allocates
+  claim never frees
+
+  spec shortest = Days { first: from, count: wait }
+  claim succeeds
+    == (@knows(species)
+      and @covers(shortest)
+      and any day in from + wait..@days + 1 { @is_quiet(species, day - wait, day) })
+  claim if fails refusal {
+    refusal == (@refusal(species, shortest) else :past_season_end)
+  }
+
+  claim if succeeds {
+    from + wait <= result <= @days and @is_quiet(species, result - wait, result)
+  }
+
+  // No such wait was over any earlier.
+  claim if succeeds {
+    every day in from + wait..result { not @is_quiet(species, day - wait, day) }
+  }
+
+  at = @position(species)
+  @check_days(Days { first: from, count: wait })
+  @by_code.value_at(at).lifting_day(from, @days, wait) else fail :past_season_end
+}
+
 // Writes the traps that had a species on any of these days at the start of `buffer`, in ascending
 // order, and returns how many there are.
 //
@@ -389,6 +421,13 @@ pub spec fn Region.refusal_at(self, species: Species, trap: Int, days: Days) -> 
 // Whether the region has a record of this species in this trap on this day.
 pub spec fn Region.holds(self, species: Species, trap: Int, day: Int) -> Bool {
   @knows(species) and @by_code[Int(species)].holds(trap, day)
+}
+
+// Whether no trap had this species on any day in `from..to`.
+pub spec fn Region.is_quiet(self, species: Species, from: Int, to: Int) -> Bool {
+  every day in from..to {
+    every trap in 0..@traps { not @holds(species, trap, day) }
+  }
 }
 
 // Whether the two regions have the same traps, days, species and sightings.
