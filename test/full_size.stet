@@ -12,6 +12,7 @@ const surveys = [
   (20_000, false),
   (2_000_000, false),
   (30, true),
+  (300, true),
   (3000, true),
   (2_000_000, true),
 ]
@@ -61,11 +62,32 @@ fn Survey.check(self, days: Days) {
   if buffer[..count] != occupied { panic("wrong traps in {days}") }
 }
 
+// Asks from every day of the season, about every wait up to two words long, and some longer ones.
+fn Survey.check_lifting_days(self) {
+  is_caught = List.filled_by(season_days, day => @is_seen.any(history => history[day]))
+  for wait in List.filled_by(130, n => n) + [365, season_days] {
+    for from in 0..=season_days {
+      var day = from, quiet_days = 0
+      while quiet_days < wait and day < season_days {
+        quiet_days = if is_caught[day] { 0 } else { quiet_days + 1 }
+        day += 1
+      }
+
+      expected = if quiet_days == wait { some(day) } else { none }
+      found = some(@region.lifting_day(@species, from, wait)) catch :past_season_end { none }
+      if found != expected {
+        panic("wrong lifting day from day {from}, with a wait of {wait}")
+      }
+    }
+  }
+}
+
 fn main() {
   var rng = random.new(1)
   for (sightings, is_day_by_day) in surveys {
     survey = random_survey(edit rng, sightings, is_day_by_day)
     survey.check(survey.region.season())
+    survey.check_lifting_days()
     for week in 0..season_days / 7 { survey.check(week_from(7 * week)) }
     for _ in 0..10 {
       first = rng.below(season_days)

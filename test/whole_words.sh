@@ -3,10 +3,10 @@
 # about one. It uses the work that `stet eval` counts, which doesn't vary as times do.
 set -e
 
-# Species 0 is in every trap of its own on every day. Species 1 has had all but the last day's
-# sightings taken back, so a search for it can't stop early.
+# Species 0 is in every trap of its own on each of 641 days. Species 1 has had all but the last
+# day's sightings taken back, so a search for it can't stop early. Species 2 is never seen.
 survey='fn survey(homes: Int) -> Region {
-  var region = Region.new(traps: 256, days: 641)
+  var region = Region.new(traps: 256, days: 704)
   for species in [region.add_species(0), region.add_species(1)] {
     for day in 0..641 {
       for n in 0..homes { region.set(species, n * 256 / homes, day) }
@@ -17,6 +17,7 @@ survey='fn survey(homes: Int) -> Region {
     for trap in 0..256 { region.set(Species(1), trap, day, is_present: false) }
   }
 
+  _ = region.add_species(2)
   region
 }'
 
@@ -29,12 +30,16 @@ work() {
   } | stet eval trapbits.stet --cost | awk '$1 == "cost:" { print $2 }'
 }
 
-# Four traps are kept scattered, and 256 are a stretch.
+# Four traps are kept scattered, and 256 are a stretch. A lifting day is asked for across quiet
+# days, and across days that each start the wait again. The quiet wait has an extra 64 days, since
+# up to there each doubling of a wait adds a step.
 for homes in 4 256; do
   for query in \
     'days_seen(Species(0), 0, days)' \
     'first_detection(Species(1), days)' \
-    'occupied_traps(Species(1), days, edit buffer)'
+    'occupied_traps(Species(1), days, edit buffer)' \
+    'lifting_day(Species(2), from: 0, wait: 64 + days.count)' \
+    'lifting_day(Species(0), from: 640 - days.count, wait: 1)'
   do
     set -- $(work "$homes" "$query")
     [ $# -eq 5 ]

@@ -63,6 +63,19 @@ fn Model.expect_answers(self, region: Region, code: Int, days: Days) {
   }
 }
 
+fn Model.expect_lifting_day(self, region: Region, code: Int, from: Int, wait: Int) {
+  var start = from
+  for day in @seen.keys().filter(it => it.code == code).map(it => it.day).sorted() {
+    if start <= day < start + wait { start = day + 1 }
+  }
+
+  if start + wait <= @days {
+    expect region.lifting_day(Species(code), from, wait) == start + wait
+  } else {
+    expect region.lifting_day(Species(code), from, wait) fails :past_season_end
+  }
+}
+
 test "a survey that's carried on agrees with a set of sightings" (steps: List<Step>, cut: u16) {
   set_time_limit(120s)
   var region = Region.new(traps: 1, days: 1), model = Model {}
@@ -75,5 +88,6 @@ test "a survey that's carried on agrees with a set of sightings" (steps: List<St
   for code in model.added {
     model.expect_answers(region, code, Days { first: 0, count: model.days })
     model.expect_answers(region, code, Days { first, count: model.days - first })
+    for wait in [0, 1, 7, 30, 64, 100] { model.expect_lifting_day(region, code, first, wait) }
   }
 }
