@@ -9,7 +9,7 @@
 
 part plain, proofs/presence
 
-import ./bits { all_bits, bits_below, bits_from, is_set, only_bit, widen_bits }
+import ./bits { all_bits, bits_below, bits_from, has_bit_in, is_set, only_bit, widen_bits }
 import ./grid { Grid, are_places }
 import ./ranked { Rank, RankedSet }
 
@@ -565,14 +565,21 @@ pub fn Presence.lifting_day(self, from: Size, to: Size, wait: Size) -> Int? {
   // The wait's last day, if there's no catch after the words that have been read.
   var last = from + wait - 1, mask = bits_from(from % 64)
   for n in from / 64..(to + 63) / 64 {
+    invariant mask == bits_from(max(from - 64 * n, 0))
+    invariant @is_still_waiting(from, wait, 64 * n, last)
+
     seen = @anywhere[n] & mask
+    prove @is_word_of_catches(seen, from, n)
     if last < 64 * n + 64 {
       // The wait can't end on a catch, or fewer than `wait` days after one.
       ends = bits_from(last - 64 * n) & ~widen_bits(seen, min(wait, 64))
+      proof @word_ends_waits(from, wait, n, last, seen, ends)
       if ends != 0 {
         day = 64 * n + ends.trailing_zeros() + 1
         return if day <= to { day } else { none }
       }
+    } else {
+      proof @word_ends_waits(from, wait, n, last, seen, 0)
     }
 
     if seen != 0 { last = 64 * n + 63 - seen.leading_zeros() + wait }

@@ -341,6 +341,10 @@ pub fn Region.lifting_day(self, species: Species, from: Int, wait: Int) -> Int f
 
   at = @position(species)
   @check_days(Days { first: from, count: wait })
+  prove every day in from + wait..@days + 1 {
+    @is_quiet(species, day - wait, day) == @by_code.value_at(at).is_quiet(day - wait, day)
+  }
+
   @by_code.value_at(at).lifting_day(from, @days, wait) else fail :past_season_end
 }
 

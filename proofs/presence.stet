@@ -68,3 +68,48 @@ proof fn Presence.slots_list_traps(self, end: Size, from: Size, to: Size) {
     @grid.one_more_slot(0, first, last)
   }
 }
+
+// Whether no wait is over by day `now`, and the one that's running then would end on day `last`.
+spec fn Presence.is_still_waiting(self, from: Int, wait: Int, now: Int, last: Int) -> Bool {
+  start = last + 1 - wait
+  now <= last
+    and (start == from or from < start <= now and @is_anywhere(start - 1))
+    and @is_quiet(start, now)
+    and every day in from + wait..now + 1 { not @is_quiet(day - wait, day) }
+}
+
+// Whether `seen` has just the days of word n, from day `from` on, that aren't quiet.
+spec fn Presence.is_word_of_catches(self, seen: u64, from: Int, n: Int) -> Bool {
+  every day in 64 * n..64 * n + 64 {
+    has_bit(seen, day - 64 * n) == (from <= day and @is_anywhere(day))
+  }
+}
+
+// The lowest bit of `ends` is the first wait's last day. If there's none, the wait starts again
+// after the word's last catch.
+proof fn Presence.word_ends_waits(
+  self,
+  from: Size,
+  wait: Size,
+  n: Size,
+  last: Int,
+  seen: u64,
+  ends: u64,
+) {
+  require wait > 0, from < 64 * n + 64
+  require @is_still_waiting(from, wait, 64 * n, last), @is_word_of_catches(seen, from, n)
+  require every bit in 0..64 {
+    has_bit(ends, bit)
+      == (last <= 64 * n + bit and not has_bit_in(seen, bit + 1 - min(wait, 64), bit + 1))
+  }
+
+  spec stop = 64 * n + ends.trailing_zeros() + 1
+  spec next = if seen == 0 { last } else { 64 * n + 63 - seen.leading_zeros() + wait }
+  claim every day in from + wait..stop { not @is_quiet(day - wait, day) }
+  claim if ends != 0 { from + wait <= stop and @is_quiet(stop - wait, stop) }
+  claim if ends == 0 { @is_still_waiting(from, wait, 64 * n + 64, next) }
+
+  prove every day in 64 * n + 1..64 * n + 65 {
+    has_bit(ends, day - 1 - 64 * n) == (from + wait <= day and @is_quiet(day - wait, day))
+  }
+}
