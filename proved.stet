@@ -83,6 +83,46 @@ pub fn lists_a_trap_if_seen(region: Region, species: Species, trap: Int, days: D
   buffer[..count].has(trap) == (seen > 0)
 }
 
+// A quarantine is never lifted on the strength of a day that had a catch, or that the season
+// doesn't have.
+pub fn lifts_only_after_quiet_days(
+  region: Region,
+  species: Species,
+  from: Int,
+  wait: Int,
+  trap: Int,
+  days_before: Int,
+) -> Bool {
+  require 0 <= trap < region.traps, 1 <= days_before <= wait
+  claim result
+
+  lifting = region.lifting_day(species, from, wait) catch _ { return true }
+  day = lifting - days_before
+  from <= day and not (region.was_present(species, trap, day) catch _ { return false })
+}
+
+// Growers are never kept waiting: the query agrees with a caller who goes one day at a time and
+// starts again after each catch, and is refused only if that caller is.
+pub fn lifts_as_found_by_day(region: Region, species: Species, from: Size, wait: Size) -> Bool {
+  require from <= region.days
+  claim if region.knows(species) { succeeds and result }
+
+  found = some(region.lifting_day(species, from, wait)) catch :past_season_end { none }
+  var start = from
+  for day in from..region.days {
+    invariant from <= start <= day <= start + wait and region.is_quiet(species, start, day)
+    invariant start == from or not region.is_quiet(species, start - 1, start)
+    invariant every end in from + wait..day { not region.is_quiet(species, end - wait, end) }
+
+    if day - start == wait { return found == day }
+    if region.first_detection(species, Days { first: day, count: 1 }) is not none {
+      start = day + 1
+    }
+  }
+
+  found == if region.days - start == wait { some(region.days) } else { none }
+}
+
 // No day is dropped or counted twice where one report ends and the next begins.
 pub fn counts_add_up(region: Region, species: Species, trap: Int, cut: Size) -> Bool {
   claim if succeeds { result }

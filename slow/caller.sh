@@ -18,7 +18,7 @@ must not panic
 
 import survey/trapbits { Days, Region, Species }
 
-// Makes every query, with two species.
+// Makes the queries about a range of days, with two species.
 pub fn first_moth(traps: Size, days: Size, trap: Int, day: Int) -> Int? {
   claim succeeds == (0 <= trap < traps and 0 <= day < days)
   claim if succeeds { result == day }
@@ -35,6 +35,17 @@ pub fn first_moth(traps: Size, days: Size, trap: Int, day: Int) -> Int? {
   prove region.holds(moth, trap, day)
   prove every t: Int, d: Int { region.holds(moth, t, d) == (t == trap and d == day) }
   region.first_detection(moth, region.season())
+}
+
+// Asks when a quarantine that starts with the only catch can be lifted.
+pub fn lift_after(days: Size, day: Size, wait: Size) -> Int {
+  claim if succeeds and wait > 0 { result > day + wait }
+
+  var region = Region.new(traps: 1, days)
+  moth = region.add_species(1001)
+  region.set(moth, trap: 0, day)
+  prove region.holds(moth, 0, day)
+  region.lifting_day(moth, from: day, wait)
 }
 
 // Carries a region into its next year, by way of its bytes.
@@ -57,10 +68,12 @@ pub fn ask_everything(region: Region, species: Species, days: Days, edit buffer:
   _ = region.days_seen(species, trap: 0, days: days)
   _ = region.first_detection(species, days)
   _ = region.occupied_traps(species, days, edit buffer)
+  _ = region.lifting_day(species, from: days.first, wait: days.count)
 }
 
 fn main() {
   _ = first_moth(traps: 5, days: 100, trap: Env.args().size, day: 70)
+  _ = lift_after(days: 100, day: 10, wait: 30)
 
   var region = Region.new(traps: 5, days: 100), buffer = List.filled(5, 0)
   moth = region.add_species(1001)
