@@ -56,12 +56,27 @@ fn occupied_by_day(region: Region, species: Species, days: Days, edit buffer: [I
   count
 }
 
+fn lifting_by_day(region: Region, species: Species, from: Int, wait: Int) -> Int {
+  var start = from, day = from
+  while day - start < wait {
+    if first_by_day(region, species, Days { first: day, count: 1 }) is not none { start = day + 1 }
+    day += 1
+  }
+
+  day
+}
+
 fn main() {
   var region = Region.new(traps, season_days), rng = random.new(1), buffer = List.filled(traps, 0)
   common = add_random_species(edit region, edit rng, code: 1001, arrival: 0, one_in: 50)
   newcomer = add_random_species(edit region, edit rng, code: 2002, arrival: 3600, one_in: 1000)
 
+  // This one is caught every day for nine years, so its wait starts again as often as it can.
+  pest = region.add_species(3003)
+  for day in 0..3288 { region.set(pest, trap: rng.below(traps), day) }
+
   season = region.season()
+  waits = timing.inputs([30])
   some_traps = timing.inputs(List.filled_by(4096, _ => rng.below(traps)))
   seasons = timing.inputs([season])
   weeks = timing.inputs(List.filled_by(season_days / 7, n => week_from(7 * n)))
@@ -76,6 +91,9 @@ fn main() {
       weeks,
       days => occupied_by_day(region, common, days, edit buffer),
     )
+
+    bench.time("lifting_day", waits, wait => region.lifting_day(pest, from: 0, wait))
+    bench.time("lifting, by day", waits, wait => lifting_by_day(region, pest, from: 0, wait))
   })
 
   Console.print(report.text())
