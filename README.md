@@ -1,8 +1,8 @@
 # trapbits
 A Stet package that stores which species turned up in which insect trap on which day, as one bit
-each. It counts the days that a species was seen, finds its first detection in a region, and lists
-the traps that were occupied in a week, 64 days at a time and without allocating. A region can be
-saved as bytes, opened again, and given more traps and days.
+each. It counts the days that a species was seen, finds its first detection in a region, lists the
+traps that were occupied in a week, and says when a quarantine can be lifted, 64 days at a time and
+without allocating. A region can be saved as bytes, opened again, and given more traps and days.
 
 Add it to your project with `stet add PATH/TO/THIS/FOLDER survey/trapbits`.
 
@@ -26,6 +26,10 @@ fn main() {
   var buffer = List.filled(region.traps, 0)  // Make this once, and reuse it.
   count = region.occupied_traps(moth, week_from(63), edit buffer)
   Console.print("occupied: {buffer[..count]}")  // occupied: [17, 4200]
+
+  // The last catch is on day 66, so days 67 to 96 are the 30 quiet ones.
+  lifting = region.lifting_day(moth, from: 63, wait: 30)
+  Console.print("quarantine lifts on day {lifting}")  // quarantine lifts on day 97
 }
 ```
 
@@ -74,11 +78,17 @@ Traps are numbered from 0, and so are days, from the season's start. A range of 
 | `days_seen(species, trap, days)` | Counts the days with a sighting at that trap. |
 | `first_detection(species, days)` | Returns the earliest day with a sighting at any trap, or none. |
 | `occupied_traps(species, days, edit buffer)` | Writes the traps with a sighting at the start of `buffer`, in ascending order, and returns how many. |
+| `lifting_day(species, from, wait)` | Returns the day after the first `wait` quiet days in a row that begin on or after day `from`. A day is quiet if no trap has a sighting on it. |
 
-The last five fail with a `Refusal` if a day is outside the season, a count of days is negative, the
+The last six fail with a `Refusal` if a day is outside the season, a count of days is negative, the
 trap or the species is unknown, or the buffer doesn't have room for all of the region's traps.
 `grow` fails with `smaller_total` if either total is below the present one, or else with
 `total_too_large` if one is over 2^56, which is the most that `Region.new` takes too.
+
+**`lifting_day` fails with `past_season_end` if the wait isn't over by the season's end,** whether it
+starts too late or catches push it there. Grow the region to get an answer. A day inside the season
+with nothing recorded is quiet, so a lifting day that's still to come only stands if nothing more is
+caught. A wait of 0 lifts on day `from`, and a negative one is refused as `negative_count`.
 
 A `Species` is its code: `Int(species)` reads that back, and two species are equal just when their
 codes are. It works in every region to which its code has been added, and any other refuses it as
@@ -147,9 +157,10 @@ bench/main.stet times single queries, on a species that's at all of those traps 
 
 | Query | By words | One day at a time |
 |-|-:|-:|
-| Days seen at a trap, in ten years | 0.2 µs | 20 µs |
-| First detection, late in the tenth year | 0.02 µs | 55,000 µs |
-| Traps occupied in a week | 3 µs | 90 µs |
+| Days seen at a trap, in ten years | 0.1 µs | 14 µs |
+| First detection, late in the tenth year | 0.01 µs | 37,000 µs |
+| Traps occupied in a week | 2 µs | 145 µs |
+| Lifting day, after nine years with one catch a day | 0.2 µs | 26,000 µs |
 
 ## What's proved
 These hold for any number of traps, days and species, after any calls in any order, in regions that
@@ -161,7 +172,9 @@ were made, opened or grown. A caller has nothing to establish first.
   none only if there's no such day.
 - `occupied_traps` lists just the traps that had the species in the range, once each and in order,
   and leaves the rest of the buffer alone.
-- Those three give the same answers as the day-by-day loops in plain.stet.
+- `lifting_day` returns the earliest day that comes right after a whole wait, begun on or after the
+  starting day, in which no trap had the species. That wait lies inside the season.
+- Those four give the same answers as the day-by-day loops in plain.stet.
 - `set`, `grow` and the queries are refused in just the cases above, which include any day past the
   season's end. The `Refusal` names the first fault, in the order that NOTES.md gives, and the call
   changes nothing.
@@ -177,14 +190,15 @@ were made, opened or grown. A caller has nothing to establish first.
 - Bytes are `not_a_region` just if they don't start with the format's signature, and
   `later_version` just if they have a higher version and the right size and checksum.
 - `week_from` gives seven days from its first, and `season` gives all of the region's days.
-- The four queries never allocate or free memory.
+- The five queries never allocate or free memory.
 - Nothing panics, and every call ends.
 
 The claims are on the public calls in trapbits.stet. proved.stet draws on them, as a caller would,
 to prove that no sighting is lost, that one region's species never passes for a different one in
-another, that no first detection is made up, that a trap is listed just if its count isn't 0, and
-that the counts of a season's two parts add up. It also proves the rules above that take several
-calls, about saving and then opening or comparing. The lemmas are in proofs/.
+another, that no first detection is made up, that a trap is listed just if its count isn't 0, that
+the counts of a season's two parts add up, and that a quarantine is lifted neither early nor late.
+It also proves the rules above that take several calls, about saving and then opening or comparing.
+The lemmas are in proofs/.
 
 The proofs stop here:
 - They don't cover running out of memory, which `add_species`, `set`, `grow`, `save` and `open` can
@@ -196,7 +210,8 @@ The proofs stop here:
 
 ## What's only tested
 - The queries work on whole words: a week or 64 days is about as much work as one day
-  (test/whole_words.sh).
+  (test/whole_words.sh). For `lifting_day` that's the days that it passes over. Each doubling of the
+  wait, up to 64 days, adds a step for each word.
 - No order of entry more than doubles the size of a species with up to 1,000 sightings
   (tests/orders.tests), and 300 with 201 each take under 100 MB (test/late_records.stet). Those
   sizes leave out a list's spare capacity.
