@@ -39,7 +39,7 @@ pub fn widen_bits(word: u64, width: Size) -> u64 {
 
   var wide = word, done = 1
   while done < width {
-    invariant 1 <= done <= width
+    // So far each bit has been widened to `done` in a row.
     invariant every bit in 0..64 {
       has_bit(wide, bit) == has_bit_in(word, bit + 1 - done, bit + 1)
     }

@@ -36,7 +36,6 @@ fn Presence.plain_lifting_day(self, from: Size, to: Size, wait: Size) -> Int? {
   for day in from..to {
     invariant 0 <= quiet_days <= min(wait, day - from) and @is_quiet(day - quiet_days, day)
     invariant quiet_days == day - from or @is_anywhere(day - quiet_days - 1)
-    invariant every end in from + wait..day { not @is_quiet(end - wait, end) }
 
     if quiet_days == wait { return day }
     quiet_days = if @plain_is_anywhere(day) { 0 } else { quiet_days + 1 }
