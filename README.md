@@ -172,12 +172,12 @@ were made, opened or grown. A caller has nothing to establish first.
   none only if there's no such day.
 - `occupied_traps` lists just the traps that had the species in the range, once each and in order,
   and leaves the rest of the buffer alone.
-- `lifting_day` returns the earliest day that comes right after a whole wait, begun on or after the
-  starting day, in which no trap had the species. That wait lies inside the season.
-- Those four give the same answers as the day-by-day loops in plain.stet.
-- `set`, `grow` and the queries are refused in just the cases above, which include any day past the
-  season's end. The `Refusal` names the first fault, in the order that NOTES.md gives, and the call
-  changes nothing.
+- `lifting_day` finds the first `wait` days in a row, from the starting day on, on which no trap had
+  the species, and returns the day after them. If the season ends before they do, it's refused.
+- Those four queries give the same answers as the day-by-day loops in plain.stet.
+- `set`, `grow` and the queries are refused in just the cases under "Calls", which include asking
+  about a day past the season's end. The `Refusal` names the first fault, in the order that NOTES.md
+  gives. A refused call changes nothing.
 - `add_species` returns the species with the code that it's given, and adds no other. It changes no
   record, and a new species starts with none. If the region has the code, it changes nothing at all.
 - `species` lists just the species that were added, once each and in ascending order of code.
@@ -186,26 +186,28 @@ were made, opened or grown. A caller has nothing to establish first.
   it gives the same answers.
 - Two regions save to the same bytes just when they have the same traps, days, species and
   sightings.
-- Saved bytes that are cut short, added to or changed in one byte are never opened.
+- Saved bytes that are cut short, added to at the end or changed in one byte are never opened.
 - Bytes are `not_a_region` just if they don't start with the format's signature, and
   `later_version` just if they have a higher version and the right size and checksum.
 - `week_from` gives seven days from its first, and `season` gives all of the region's days.
-- The five queries never allocate or free memory.
+- `was_present` and the other four queries never allocate or free memory.
 - Nothing panics, and every call ends.
 
-The claims are on the public calls in trapbits.stet. proved.stet draws on them, as a caller would,
-to prove that no sighting is lost, that one region's species never passes for a different one in
-another, that no first detection is made up, that a trap is listed just if its count isn't 0, that
-the counts of a season's two parts add up, and that a quarantine is lifted neither early nor late.
-It also proves the rules above that take several calls, about saving and then opening or comparing.
-The lemmas are in proofs/.
+The claims are on the public calls in trapbits.stet, and the lemmas are in proofs/. proved.stet has
+the rules that take several calls, such as those about saving and then opening, and that a species
+from one region never passes for a different one in another.
 
 The proofs stop here:
+- They're about what was recorded. A day with no record counts as a day with no catch, even if no
+  trap was checked or the day is still to come.
+- Of other damage to saved bytes, such as several changed bytes or some added in the middle, they
+  only say that it's refused if it leaves the signature, the size or the checksum wrong.
+- They cover saving and opening with this version of the package, and not with a later one.
 - They don't cover running out of memory, which `add_species`, `set`, `grow`, `save` and `open` can
-  do in a huge region.
+  do. That ends the program.
 - That queries never allocate or free is checked in this package's build. To have it checked in
   yours, put those claims on your own function, as slow/caller.sh does. JavaScript isn't checked.
-- A negative size for `Region.new` is the caller's mistake, and panics in the caller.
+- A size for `Region.new` that's negative or over 2^56 isn't refused, and panics in the caller.
 - They say nothing of time, of how much memory the records take, or of the wording of a refusal.
 
 ## What's only tested
