@@ -1,12 +1,5 @@
 # Notes
 
-## Open question
-**Should a lifting day be forecast when the wait runs past the season's end?** The ticket says that
-the answer is always a day, and that for a species that isn't seen again it's the starting day plus
-the wait. But rule 5 and SPEC.md refuse a question about days past the end, and no trap can have a
-record of those. Rule 5 is kept, so such a call is refused as `past_season_end`. To get the forecast
-today, grow the region first.
-
 ## Rules that must always hold
 1. The number of days that a species was seen at a trap is what I'd get by counting one day at a
    time, wherever my range starts and ends.
@@ -55,5 +48,6 @@ today, grow the region first.
   trap, a start before the season, a negative count, an end past the season's, a small buffer.
 - A day that was never recorded counts as absent, whether or not the trap was checked.
 - Recording a sighting twice, or taking back one that isn't there, changes nothing and isn't refused.
+- A wait that runs past the season's end is refused, since no trap can have a record of those days.
 - A wait that ends on the season's last day is answered, so a lifting day can be the day after that.
 - A wait of 0 is answered if it starts in the season or right at its end, as a range of no days is.

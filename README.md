@@ -86,9 +86,10 @@ trap or the species is unknown, or the buffer doesn't have room for all of the r
 `total_too_large` if one is over 2^56, which is the most that `Region.new` takes too.
 
 **`lifting_day` fails with `past_season_end` if the wait isn't over by the season's end,** whether it
-starts too late or catches push it there. Grow the region to get an answer. A day inside the season
-with nothing recorded is quiet, so a lifting day that's still to come only stands if nothing more is
-caught. A wait of 0 lifts on day `from`, and a negative one is refused as `negative_count`.
+starts too late or catches push it there. For a forecast, grow a copy of the region and ask that,
+since growing can't be undone. A day inside the season with nothing recorded is quiet, so a lifting
+day that's still to come only stands if nothing more is caught. A wait of 0 lifts on day `from`, and
+a negative one is refused as `negative_count`.
 
 A `Species` is its code: `Int(species)` reads that back, and two species are equal just when their
 codes are. It works in every region to which its code has been added, and any other refuses it as
