@@ -25,6 +25,8 @@
 17. The lifting day is what I'd find by going one day at a time, and starting the wait again after
     each catch.
 18. No trap had the species during the wait that ends just before the lifting day.
+19. Saving or opening a survey of many species takes at most about three times its saved bytes
+    beyond the region itself, however the sightings are spaced.
 
 ## Other rules
 - A region holds its own traps. A trap that lies in two regions is recorded in both.

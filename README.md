@@ -148,8 +148,11 @@ traps. Across this region, a sighting entered backward takes about 3 µs if its 
 
 A species is saved in at most about 16 bytes a sighting, and never in much more than a bit for each
 trap and day. Opening records the sightings again by day, so an opened region has the speed and size
-of one that was recorded that way. While they run, saving and opening each hold a working copy of
-the bytes or two, and about 60 bytes more for each sighting that has no others near it.
+of one that was recorded that way.
+
+**Beyond the region itself, saving or opening takes at most about three times the saved bytes,**
+counting those bytes. That goes however the sightings are spaced, and for one species as for many.
+Each may also hold a list of the region's traps or species, at about 16 bytes an item.
 
 Growing by days costs next to nothing. After growing by traps, a species' records are copied when
 it's first seen beyond its stretch, so add traps in batches where you can.
@@ -226,6 +229,8 @@ The proofs stop here:
   test/ten_years.stet).
 - The sizes of saved bytes and of opened regions are as given above (tests/sizes.tests,
   test/ten_years.stet).
+- Saving and opening keep within the memory that's given above (tests/working_memory.tests,
+  test/large_surveys.sh).
 - FORMAT.md's example is what's saved, byte for byte (tests/saving.tests).
 - Forged bytes only open if they're just what saving that region gives (tests/damage.tests).
 - Nearly all of a checklist's codes are found at the first guess. That affects only speed.

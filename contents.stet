@@ -3,123 +3,157 @@
 part proofs/contents
 
 import leb128
-import ./runs { Run, are_tidy, are_valid }
+import ./presence { Presence }
+import ./runs { PackedRuns, Run, are_tidy, record_run, run_bytes, runs_bytes, shows }
+import ./steps { make_room }
 
-pub data Contents { traps: Size, days: Size, species: List<SavedSpecies> }
+// What comes before the species.
+pub data Header { traps: Size, days: Size, species_count: Size }
 
-pub data SavedSpecies { code: Int, runs: List<Run> }
-
-// Returns whether saving a region could have made these.
-pub fn Contents.is_valid(self) -> Bool {
-  claim result == @is_tidy()
-
-  for n, species in @species {
-    if n > 0 and species.code <= @species[n - 1].code { return false }
-    if not are_valid(species.runs, @traps, @days) { return false }
-  }
-
-  true
-}
-
-pub fn Contents.write(self) -> List<u8> {
+pub fn Header.write(self) -> List<u8> {
   claim result == @bytes()
 
   var out = List<u8>()
   leb128.put(edit out, u64(@traps))
   leb128.put(edit out, u64(@days))
-  leb128.put(edit out, u64(@species.size))
-  spec head = out
-  for n, species in @species {
-    invariant out == head + list_bytes(@species[..n])
-
-    write_species(edit out, species)
-  }
-
+  leb128.put(edit out, u64(@species_count))
   out
 }
 
-fn write_species(edit out: List<u8>, species: SavedSpecies) {
-  claim out == old out + species.bytes()
-
-  leb128.put(edit out, leb128.zigzag(species.code))
-  leb128.put(edit out, u64(species.runs.size))
-  spec head = out
+pub fn write_species(edit out: List<u8>, code: Int, packed: PackedRuns) {
+  claim out == old out + SavedSpecies { code, runs: packed.runs }.bytes()
 
   // The package's own proof finds this unaided, but a caller's needs it.
-  prove Int(leb128.zigzag(species.code)) == code_number(species.code)
-  for n, run in species.runs {
-    invariant out == head + runs_bytes(species.runs[..n])
-
-    write_run(edit out, run)
-  }
+  prove Int(leb128.zigzag(code)) == code_number(code)
+  make_room(edit out, 2 * leb128.max_size + packed.bytes.size)
+  leb128.put(edit out, leb128.zigzag(code))
+  leb128.put(edit out, u64(packed.count))
+  out.extend(packed.bytes)
 }
 
-fn write_run(edit out: List<u8>, run: Run) {
-  claim out == old out + run_bytes(run)
-
-  leb128.put(edit out, u64(run.day))
-  leb128.put(edit out, u64(run.trap))
-  leb128.put(edit out, u64(run.bits.size))
-  out.extend(run.bits)
-}
-
-// Returns the contents that `write` turns into just these bytes, or none if there aren't any.
+// Returns whether saving a region could have made these bytes.
 //
 // A count may be a lie, so nothing is allocated for an item until it has been read.
-pub fn Contents.read(bytes: [u8]) -> Contents? {
+pub fn are_valid(bytes: [u8]) -> Bool {
   claim every it: Contents {
-    if bytes == it.bytes() { result == it }
+    if bytes == it.bytes() { result == it.is_tidy() }
   }
 
-  var at: Size = 0, species = List<SavedSpecies>()
-  traps = try read_size(bytes, edit at)
-  days = try read_size(bytes, edit at)
-  count = try read_size(bytes, edit at)
-  for n in 0..count {
+  var at: Size = 0, last_code: Int? = none
+  header = Header.read(bytes, edit at) else return false
+  for n in 0..header.species_count {
     invariant every it: Contents {
       if bytes == it.bytes() {
-        count == it.species.size
-          and species == it.species[..n]
-          and is_at(bytes, at, list_bytes(it.species[n..]))
-          and at + list_bytes(it.species[n..]).size == bytes.size
+        are_left(bytes, at, it.species[n..])
+          and Contents { ..it, species: it.species[..n] }.is_tidy()
+          and last_code == if n > 0 { some(it.species[n - 1].code) } else { none }
       }
     }
 
-    prove every it: Contents {
-      if n < it.species.size {
-        list_bytes(it.species[n..]) == it.species[n].bytes() + list_bytes(it.species[n + 1..])
-      }
-    }
-
-    species.push(try read_species(bytes, edit at))
+    proof species_comes_next(bytes, at, n)
+    code = check_species(bytes, edit at, header.traps, header.days) else return false
+    if last_code is some(last) and code <= last { return false }
+    last_code = code
   }
 
-  if at == bytes.size { Contents { traps, days, species } } else { none }
+  at == bytes.size
 }
 
-fn read_species(bytes: [u8], edit at: Size) -> SavedSpecies? {
+// Passes over a species, and returns its code if its runs keep the format's rules.
+fn check_species(bytes: [u8], edit at: Size, traps: Size, days: Size) -> Int? {
   spec start = old at
   claim every it: SavedSpecies {
-    if is_at(bytes, start, it.bytes()) { result == it and at == start + it.bytes().size }
+    if is_at(bytes, start, it.bytes()) {
+      if are_tidy(it.runs, traps, days * traps) {
+        result == it.code and at == start + it.bytes().size
+      } else {
+        result is none
+      }
+    }
   }
 
   code = try read_code(bytes, edit at)
   count = try read_size(bytes, edit at)
-  var runs = List<Run>()
+  var reach: i128 = 0
   for n in 0..count {
     invariant every it: SavedSpecies {
       if is_at(bytes, start, it.bytes()) {
         count == it.runs.size
-          and runs == it.runs[..n]
-          and is_at(bytes, at, runs_bytes(it.runs[n..]))
-          and at + runs_bytes(it.runs[n..]).size == start + it.bytes().size
+          and it.has_run_at(bytes, start, n, at)
+          and are_tidy(it.runs[..n], traps, days * traps)
+          and reach == if n > 0 { it.runs[n - 1].reach(traps) } else { 0 }
       }
     }
 
-    runs.push(try read_run(bytes, edit at))
+    proof run_comes_next(bytes, start, n, at)
+    run = try read_run(bytes, edit at)
+    if not run.is_valid(traps, days) or run.start(traps) < reach { return none }
+    reach = run.reach(traps)
   }
 
-  SavedSpecies { code, runs }
+  code
+}
+
+pub fn Header.read(bytes: [u8], edit at: Size) -> Header? {
+  proved require at == 0
+  claim every it: Contents {
+    if bytes == it.bytes() { result == it.header() and are_left(bytes, at, it.species) }
+  }
+
+  traps = try read_size(bytes, edit at)
+  days = try read_size(bytes, edit at)
+  species_count = try read_size(bytes, edit at)
+  Header { traps, days, species_count }
+}
+
+// Returns a species' code and its sightings. They're recorded day by day, so they're laid out just
+// as they would be then.
+pub fn read_species(bytes: [u8], edit at: Size, traps: Size, days: Size) -> (Int, Presence)? {
+  spec start = old at
+  claim if result is some((_, presence)) {
+    presence.traps == traps
+      and presence.days == days
+      and presence.is_valid()
+      and presence.ends_by(days)
+  }
+
+  claim every it: SavedSpecies {
+    if is_at(bytes, start, it.bytes()) and are_tidy(it.runs, traps, days * traps) {
+      result is some((code, presence))
+        and code == it.code
+        and at == start + it.bytes().size
+        and every t: Int, d: Int { presence.holds(t, d) == shows(it.runs, traps, t, d) }
+    }
+  }
+
+  code = try read_code(bytes, edit at)
+  count = try read_size(bytes, edit at)
+  var presence = Presence.new(traps, days)
+  for n in 0..count {
+    invariant presence.traps == traps
+      and presence.days == days
+      and presence.is_valid()
+      and presence.ends_by(days)
+    invariant every it: SavedSpecies {
+      if is_at(bytes, start, it.bytes()) {
+        count == it.runs.size
+          and it.has_run_at(bytes, start, n, at)
+          and every t: Int, d: Int { presence.holds(t, d) == shows(it.runs[..n], traps, t, d) }
+      }
+    }
+
+    proof run_comes_next(bytes, start, n, at)
+    run = try read_run(bytes, edit at)
+    if not run.is_valid(traps, days) { return none }
+    record_run(edit presence, run)
+    prove every it: SavedSpecies, t: Int, d: Int {
+      if is_at(bytes, start, it.bytes()) {
+        presence.holds(t, d) == shows(it.runs[..n + 1], traps, t, d)
+      }
+    }
+  }
+
+  (code, presence)
 }
 
 fn read_run(bytes: [u8], edit at: Size) -> Run? {

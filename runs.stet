@@ -5,8 +5,10 @@
 
 part proofs/runs
 
+import leb128
 import ./grid { are_places }
 import ./presence { Presence }
+import ./steps { make_room }
 
 // This many empty bytes end a run. Saying where the next one starts seldom takes more.
 const gap_bytes = 8
@@ -17,37 +19,71 @@ pub data Run { day: Size, trap: Size, bits: List<u8> }
 // A region can have more cells than an Int can count.
 fn cell_at(traps: Size, trap: Size, day: Size) -> i128 { i128(day) * traps + trap }
 
-fn Run.start(self, traps: Size) -> i128 { cell_at(traps, @trap, @day) }
+pub fn Run.start(self, traps: Size) -> i128 { cell_at(traps, @trap, @day) }
 
 // The first cell that's too far on to join this run.
-fn Run.reach(self, traps: Size) -> i128 { @start(traps) + 8 * (@bits.size + gap_bytes) }
+pub fn Run.reach(self, traps: Size) -> i128 { @start(traps) + 8 * (@bits.size + gap_bytes) }
 
-pub fn runs_of(presence: Presence, days: Size) -> List<Run> {
+// Runs in the form in which they're saved. A list of Runs can take fifteen times the memory.
+pub type PackedRuns {
+  pub readonly count: Size = 0,
+  pub readonly bytes: List<u8> = [],
+  pub readonly runs: ProofOnly<List<Run>> = proof_only([]),
+}
+  claim @count == @runs.size <= @bytes.size and @bytes == runs_bytes(@runs)
+
+fn PackedRuns.push(edit self, run: Run) {
+  claim @runs == old @runs + [run]
+
+  write_run(edit @bytes, run)
+  @count += 1
+  @runs = proof_only(@runs + [run])
+}
+
+fn write_run(edit out: List<u8>, run: Run) {
+  claim out == old out + run_bytes(run)
+
+  make_room(edit out, 3 * leb128.max_size + run.bits.size)
+  leb128.put(edit out, u64(run.day))
+  leb128.put(edit out, u64(run.trap))
+  leb128.put(edit out, u64(run.bits.size))
+  out.extend(run.bits)
+}
+
+// The runs that have been found so far. Only the last can still gain sightings.
+type Packer { earlier: PackedRuns = PackedRuns {}, last: Run? = none }
+  claim if @last is none { @earlier.count == 0 }
+
+pub fn runs_of(presence: Presence, days: Size) -> PackedRuns {
   proved require presence.is_valid(), days <= presence.days, presence.ends_by(days)
-  claim are_tidy(result, presence.traps, days * presence.traps)
-  claim every t: Int, d: Int { shows(result, presence.traps, t, d) == presence.holds(t, d) }
+  claim are_tidy(result.runs, presence.traps, days * presence.traps)
+  claim every t: Int, d: Int {
+    shows(result.runs, presence.traps, t, d) == presence.holds(t, d)
+  }
 
   traps = presence.traps
-  var runs = List<Run>(), from: Size = 0
+  var packer = Packer {}, from: Size = 0
   while presence.first_day(from, days) is some(day) {
-    invariant from <= days and are_tidy(runs, traps, from * traps)
+    invariant from <= days and are_tidy(packer.runs(), traps, from * traps)
     invariant every t: Int, d: Int {
-      shows(runs, traps, t, d) == (d < from and presence.holds(t, d))
+      shows(packer.runs(), traps, t, d) == (d < from and presence.holds(t, d))
     }
 
-    add_day(edit runs, traps, day, presence.occupied(day, day + 1))
+    packer.add_day(traps, day, presence.occupied(day, day + 1))
     from = day + 1
   }
 
-  runs
+  if packer.last is some(run) { packer.earlier.push(run) }
+  packer.earlier
 }
 
 // Adds a day that's after all of those in the runs.
-fn add_day(edit runs: List<Run>, traps: Size, day: Size, seen: [Int]) {
-  proved require are_places(seen, traps), are_tidy(runs, traps, day * traps)
-  claim are_tidy(runs, traps, (day + 1) * traps)
+fn Packer.add_day(edit self, traps: Size, day: Size, seen: [Int]) {
+  proved require are_places(seen, traps), are_tidy(@runs(), traps, day * traps)
+  claim are_tidy(@runs(), traps, (day + 1) * traps)
   claim every t: Int, d: Int {
-    shows(runs, traps, t, d) == (shows(old runs, traps, t, d) or d == day and seen.has(t))
+    shows(@runs(), traps, t, d)
+      == (shows((old self).runs(), traps, t, d) or d == day and seen.has(t))
   } by {
     cells_differ(traps, t, d, d * traps + t - day * traps, day)
   }
@@ -55,33 +91,38 @@ fn add_day(edit runs: List<Run>, traps: Size, day: Size, seen: [Int]) {
   var done: Size = 0
   while done < seen.size {
     invariant done <= seen.size
-    invariant are_tidy(runs, traps, day * traps + if done < seen.size { seen[done] } else { traps })
+    invariant are_tidy(
+      @runs(),
+      traps,
+      day * traps + if done < seen.size { seen[done] } else { traps },
+    )
     invariant every cell: i128 {
-      has_cell(runs, traps, cell)
-        == (has_cell(old runs, traps, cell) or seen[..done].has(cell - day * traps))
+      has_cell(@runs(), traps, cell)
+        == (has_cell((old self).runs(), traps, cell) or seen[..done].has(cell - day * traps))
     }
 
-    done += add_some(edit runs, traps, day, seen[done..])
+    done += @add_some(traps, day, seen[done..])
   }
 }
 
 // Adds at least the first of these traps, and returns how many.
-inline fn add_some(edit runs: List<Run>, traps: Size, day: Size, seen: [Int]) -> Size {
+inline fn Packer.add_some(edit self, traps: Size, day: Size, seen: [Int]) -> Size {
   proved require seen.size > 0, are_places(seen, traps)
-  proved require are_tidy(runs, traps, day * traps + seen[0])
+  proved require are_tidy(@runs(), traps, day * traps + seen[0])
   claim 0 < result <= seen.size
-  claim are_tidy(runs, traps, day * traps + seen[result - 1] + 1)
+  claim are_tidy(@runs(), traps, day * traps + seen[result - 1] + 1)
   claim every cell: i128 {
-    has_cell(runs, traps, cell)
-      == (has_cell(old runs, traps, cell) or seen[..result].has(cell - day * traps))
+    has_cell(@runs(), traps, cell)
+      == (has_cell((old self).runs(), traps, cell) or seen[..result].has(cell - day * traps))
   }
 
-  if edit runs.last() is some(run) and cell_at(traps, seen[0], day) < run.reach(traps) {
+  if edit @last is some(run) and cell_at(traps, seen[0], day) < run.reach(traps) {
     offset = Int(cell_at(traps, 0, day) - run.start(traps))
     return add_within_reach(edit run.bits, offset, seen)
   }
 
-  runs.push(Run { day, trap: seen[0], bits: [1] })
+  if @last is some(run) { @earlier.push(run) }
+  @last = Run { day, trap: seen[0], bits: [1] }
   1
 }
 
@@ -96,6 +137,7 @@ fn add_within_reach(edit bits: List<u8>, offset: Int, seen: [Int]) -> Size {
     has_bit_at(bits, k) == (has_bit_at(old bits, k) or seen[..result].has(k - offset))
   }
 
+  make_room(edit bits, gap_bytes)
   bits.grow_by(gap_bytes, 0)
   var count: Size = 0
   while seen.get(count) is some(trap) and offset + trap < 8 * bits.size {
@@ -117,19 +159,8 @@ fn add_within_reach(edit bits: List<u8>, offset: Int, seen: [Int]) -> Size {
   count
 }
 
-// Returns whether `runs_of` could have made these, in a region of this size.
-pub fn are_valid(runs: [Run], traps: Size, days: Size) -> Bool {
-  claim result == are_tidy(runs, traps, days * traps)
-
-  for n, run in runs {
-    if not run.is_valid(traps, days) { return false }
-    if n > 0 and run.start(traps) < runs[n - 1].reach(traps) { return false }
-  }
-
-  true
-}
-
-fn Run.is_valid(self, traps: Size, days: Size) -> Bool {
+// Returns whether `runs_of` could have made this run, in a region of this size.
+pub fn Run.is_valid(self, traps: Size, days: Size) -> Bool {
   claim result == @fits(traps, days * traps)
 
   last = @bits.last() else return false
@@ -141,24 +172,7 @@ fn Run.is_valid(self, traps: Size, days: Size) -> Bool {
     and not @bits.contains([u8(0); gap_bytes])
 }
 
-// Returns the sightings of valid runs, with room for this many days. They're recorded day by day,
-// so they're laid out just as they would be then.
-pub fn presence_of(runs: [Run], traps: Size, days: Size, room: Size) -> Presence {
-  proved require days <= room, are_tidy(runs, traps, days * traps)
-  claim result.traps == traps and result.days == room and result.is_valid() and result.ends_by(days)
-  claim every t: Int, d: Int { result.holds(t, d) == shows(runs, traps, t, d) }
-
-  var presence = Presence.new(traps, room)
-  for n, run in runs {
-    invariant every t: Int, d: Int { presence.holds(t, d) == shows(runs[..n], traps, t, d) }
-
-    record_run(edit presence, run)
-  }
-
-  presence
-}
-
-fn record_run(edit presence: Presence, run: Run) {
+pub fn record_run(edit presence: Presence, run: Run) {
   proved require presence.is_valid(), run.fits(presence.traps, presence.days * presence.traps)
   claim presence.traps == old presence.traps and presence.days == old presence.days
   claim presence.is_valid()

@@ -9,11 +9,14 @@ must terminate
 
 part proofs/trapbits
 
-import ./contents { Contents, SavedSpecies }
+import ./contents {
+  Contents, Header, SavedSpecies, are_left, are_valid, list_bytes, read_species, species_comes_next,
+  write_species,
+}
 import ./envelope
 import ./guesses { Guesses }
 import ./presence { Presence }
-import ./runs { are_tidy, presence_of, runs_are_unique, runs_of, shows }
+import ./runs { are_tidy, runs_are_unique, runs_of, shows }
 
 // A species is its caller's code for it, which `Int(species)` reads back. It means the same insect
 // in every region.
@@ -95,69 +98,95 @@ pub fn Region.open(bytes: [u8]) -> Region fails OpenRefusal {
   claim (fails :not_a_region) == not bytes.starts_with("TRAPBITS")
   claim (fails :later_version) == (envelope.is_whole(bytes) and bytes.load_le32(8) > 1)
 
-  contents = Contents.read(envelope.unseal(bytes)) else fail :damaged
-  if not contents.is_valid() { fail :damaged }
-  Region.of_contents(contents)
+  // Nothing is built until all of it has been checked, since damage can ask for any amount of
+  // memory.
+  contents = envelope.unseal(bytes)
+  if not are_valid(contents) { fail :damaged }
+  Region.read_contents(contents) else fail :damaged
 }
 
 // Returns the region as bytes, which depend only on its traps, days, species and sightings.
 pub fn Region.save(self) -> List<u8> {
   claim @is_saved_as(result)
 
-  contents = @contents().write()
-  envelope.seal(contents)
+  envelope.seal(@write_contents())
 }
 
-fn Region.contents(self) -> Contents {
-  claim @is_described_by(result)
+fn Region.write_contents(self) -> List<u8> {
+  claim any it: Contents { @is_described_by(it) and result == it.bytes() }
 
   all = @species()
-  species = all.map(it => SavedSpecies { code: Int(it), runs: runs_of(@by_code[Int(it)], @days) })
+  header = Header { traps: @traps, days: @days, species_count: all.size }
+  var out = header.write()
+  spec var saved = List<SavedSpecies>()
+  for n, species in all {
+    invariant saved.size == n and out == header.bytes() + list_bytes(saved)
+    invariant every i in 0..n { saved[i].code == Int(all[i]) and @has_sightings_of(saved[i]) }
+    invariant every it in saved { are_tidy(it.runs, @traps, @days * @traps) }
+
+    packed = runs_of(@by_code[Int(species)], @days)
+    write_species(edit out, Int(species), packed)
+    spec saved += [SavedSpecies { code: Int(species), runs: packed.runs }]
+  }
+
   prove every s: Species {
     if @knows(s) {
-      any it in species { it.code == Int(s) }
+      any it in saved { it.code == Int(s) }
     }
   }
 
-  // This step only makes the proof quicker.
-  prove every it in species { are_tidy(it.runs, @traps, @days * @traps) }
-
-  Contents { traps: @traps, days: @days, species }
+  spec contents = Contents { traps: @traps, days: @days, species: saved }
+  prove @is_described_by(contents) and out == contents.bytes()
+  out
 }
 
-// This takes the contents so that each species' runs are freed once they're recorded.
-fn Region.of_contents(take contents: Contents) -> Region {
-  proved require contents.is_tidy()
-  claim result.is_described_by(old contents)
+// This makes each species as it comes, so check the bytes with `are_valid` first.
+fn Region.read_contents(bytes: [u8]) -> Region? {
+  claim every it: Contents {
+    if bytes == it.bytes() and it.is_tidy() {
+      result is some(region) and region.is_described_by(it)
+    }
+  }
 
-  var region = Region.new(contents.traps, contents.days)
-  spec all = contents.species
-  proof contents.codes_ascend()
-  for n, species in take contents.species {
-    invariant region.traps == old contents.traps and region.days == old contents.days
-    invariant region.has_just(all[..n])
-
-    prove every i in 0..n { all[i].code < species.code }
-    spec before = region
-    _ = region.add_species(species.code)
-    region.by_code[species.code] = presence_of(species.runs, region.traps, region.days, region.room)
-
-    // Only this species has changed.
-    prove every s: Species {
-      region.knows(s) == (Int(s) == species.code or before.knows(s))
+  var at: Size = 0
+  header = try Header.read(bytes, edit at)
+  var region = Region.new(header.traps, header.days)
+  for n in 0..header.species_count {
+    invariant region.traps == header.traps and region.days == region.room == header.days
+    invariant every it: Contents {
+      if bytes == it.bytes() and it.is_tidy() {
+        are_left(bytes, at, it.species[n..]) and region.has_just(it.species[..n])
+      }
     }
 
-    prove every s: Species, t: Int, d: Int {
-      region.holds(s, t, d)
-        == if Int(s) == species.code {
-          shows(species.runs, region.traps, t, d)
-        } else {
-          before.holds(s, t, d)
-        }
+    proof species_comes_next(bytes, at, n)
+    (code, presence) = try read_species(bytes, edit at, header.traps, header.days)
+    prove every it: Contents {
+      if bytes == it.bytes() and it.is_tidy() {
+        code == it.species[n].code and every i in 0..n { it.species[i].code < code }
+      }
+    } by {
+      it.codes_ascend()
     }
+
+    region.put_species(code, presence)
   }
 
   region
+}
+
+fn Region.put_species(edit self, code: Int, take presence: Presence) {
+  proved require presence.traps == @traps, presence.days == @room
+  proved require presence.is_valid(), presence.ends_by(@days)
+  claim @traps == old @traps and @days == old @days and @room == old @room
+  claim every s: Species { @knows(s) == (Int(s) == code or (old self).knows(s)) }
+  claim every s: Species, t: Int, d: Int {
+    @holds(s, t, d)
+      == if Int(s) == code { (old presence).holds(t, d) } else { (old self).holds(s, t, d) }
+  }
+
+  @by_code[code] = presence
+  @guesses.learn_last(@by_code)
 }
 
 // Returns every day of the season.
@@ -215,11 +244,7 @@ pub fn Region.add_species(edit self, code: Int) -> Species {
   claim every s: Species { @knows(s) == (s == result or (old self).knows(s)) }
   claim every s: Species, t: Int, d: Int { @holds(s, t, d) == (old self).holds(s, t, d) }
 
-  if not @by_code.has(code) {
-    @by_code[code] = Presence.new(@traps, @room)
-    @guesses.learn_last(@by_code)
-  }
-
+  if not @by_code.has(code) { @put_species(code, Presence.new(@traps, @room)) }
   Species(code)
 }
 
@@ -460,10 +485,11 @@ spec fn Region.is_described_by(self, contents: Contents) -> Bool {
 spec fn Region.has_just(self, species: [SavedSpecies]) -> Bool {
   every s: Species {
     @knows(s) == any it in species { it.code == Int(s) }
+  } and every it in species { @has_sightings_of(it) }
+}
+
+spec fn Region.has_sightings_of(self, species: SavedSpecies) -> Bool {
+  every t: Int, d: Int {
+    @holds(Species(species.code), t, d) == shows(species.runs, @traps, t, d)
   }
-    and every it in species {
-      every t: Int, d: Int {
-        @holds(Species(it.code), t, d) == shows(it.runs, @traps, t, d)
-      }
-    }
 }

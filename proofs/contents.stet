@@ -2,29 +2,34 @@
 
 part of contents
 
+// Only proofs use these. The code goes a run at a time, since they'd be far larger than their
+// bytes.
+pub data Contents { traps: Size, days: Size, species: List<SavedSpecies> }
+
+pub data SavedSpecies { code: Int, runs: List<Run> }
+
+pub spec fn Contents.header(self) -> Header {
+  Header { traps: @traps, days: @days, species_count: @species.size }
+}
+
 pub spec fn Contents.bytes(self) -> [u8] {
   opaque
 
-  leb128.encoding(@traps)
-    + leb128.encoding(@days)
-    + leb128.encoding(@species.size)
-    + list_bytes(@species)
+  @header().bytes() + list_bytes(@species)
 }
 
-spec fn list_bytes(species: [SavedSpecies]) -> [u8] { species.flat_map(it => it.bytes()) }
+pub spec fn Header.bytes(self) -> [u8] {
+  leb128.encoding(@traps) + leb128.encoding(@days) + leb128.encoding(@species_count)
+}
 
-spec fn SavedSpecies.bytes(self) -> [u8] {
+pub spec fn list_bytes(species: [SavedSpecies]) -> [u8] { species.flat_map(it => it.bytes()) }
+
+pub spec fn SavedSpecies.bytes(self) -> [u8] {
   leb128.encoding(code_number(@code)) + leb128.encoding(@runs.size) + runs_bytes(@runs)
 }
 
 spec fn code_number(code: Int) -> Int {
   if code >= 0 { 2 * code } else { -2 * code - 1 }
-}
-
-spec fn runs_bytes(runs: [Run]) -> [u8] { runs.flat_map(it => run_bytes(it)) }
-
-spec fn run_bytes(run: Run) -> [u8] {
-  leb128.encoding(run.day) + leb128.encoding(run.trap) + leb128.encoding(run.bits.size) + run.bits
 }
 
 // Whether the codes are in ascending order, and each species' runs keep the format's rules.
@@ -36,6 +41,42 @@ pub spec fn Contents.is_tidy(self) -> Bool {
 // Whether `part` is what's at this offset.
 spec fn is_at(bytes: [u8], at: Int, part: [u8]) -> Bool {
   0 <= at <= bytes.size - part.size and bytes[at..at + part.size] == part
+}
+
+// Whether these species are all that's left from this offset on.
+pub spec fn are_left(bytes: [u8], at: Int, species: [SavedSpecies]) -> Bool {
+  is_at(bytes, at, list_bytes(species)) and at + list_bytes(species).size == bytes.size
+}
+
+// Passing over species n leaves those after it.
+pub proof fn species_comes_next(bytes: [u8], at: Int, n: Size) {
+  claim every it: Contents {
+    if n < it.species.size and are_left(bytes, at, it.species[n..]) {
+      is_at(bytes, at, it.species[n].bytes())
+        and are_left(bytes, at + it.species[n].bytes().size, it.species[n + 1..])
+    }
+  } by {
+    prove list_bytes(it.species[n..]) == it.species[n].bytes() + list_bytes(it.species[n + 1..])
+  }
+}
+
+// Whether this species, whose bytes begin at `start`, has its runs from n on at this offset.
+spec fn SavedSpecies.has_run_at(self, bytes: [u8], start: Int, n: Int, at: Int) -> Bool {
+  opaque
+
+  0 <= n <= @runs.size
+    and is_at(bytes, at, runs_bytes(@runs[n..]))
+    and at + runs_bytes(@runs[n..]).size == start + @bytes().size
+}
+
+// Passing over run n leaves those after it.
+proof fn run_comes_next(bytes: [u8], start: Int, n: Size, at: Int) {
+  claim every it: SavedSpecies {
+    if n < it.runs.size and it.has_run_at(bytes, start, n, at) {
+      is_at(bytes, at, run_bytes(it.runs[n]))
+        and it.has_run_at(bytes, start, n + 1, at + run_bytes(it.runs[n]).size)
+    }
+  }
 }
 
 proof fn parts_are_at(bytes: [u8], at: Int, first: [u8], second: [u8]) {

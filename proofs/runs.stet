@@ -4,6 +4,16 @@
 
 part of runs
 
+pub spec fn runs_bytes(runs: [Run]) -> [u8] { runs.flat_map(it => run_bytes(it)) }
+
+pub spec fn run_bytes(run: Run) -> [u8] {
+  leb128.encoding(run.day) + leb128.encoding(run.trap) + leb128.encoding(run.bits.size) + run.bits
+}
+
+spec fn Packer.runs(self) -> [Run] {
+  if @last is some(run) { @earlier.runs + [run] } else { @earlier.runs }
+}
+
 spec fn has_bit_at(bits: [u8], k: Int) -> Bool {
   0 <= k < 8 * bits.size and has_bit(bits[k / 8], k % 8)
 }
@@ -38,7 +48,7 @@ spec fn has_gap(bits: [u8]) -> Bool {
 }
 
 // Whether this run is tidy, and its sightings are all before the cell `end`.
-spec fn Run.fits(self, traps: Int, end: Int) -> Bool {
+pub spec fn Run.fits(self, traps: Int, end: Int) -> Bool {
   @trap < traps and is_tidy(@bits) and @first_cell(traps) + width(@bits) <= end
 }
 

@@ -70,6 +70,13 @@ test "forged contents that break a rule of the format are damaged" {
   }
 }
 
+test "damage is found before any room is made for a season that can't fit" {
+  // These have 10 traps, 2^56 days, and the code 1 twice.
+  bytes = forged([10, 128, 128, 128, 128, 128, 128, 128, 128, 1, 2, 2, 0, 2, 0])
+  expect bytes.size == 39
+  expect Region.open(bytes) fails :damaged
+}
+
 type Edit = change(u8, u8) | insert(u8, u8) | remove(u8)
 
 // More edits could forge a season that's too long for memory.

@@ -39,8 +39,11 @@ test "saving or opening takes at most three times the bytes, however sightings a
   saving = tasks.Limits { memory: 3 * saved.size + lists }
   expect tasks.isolated(limits: saving, () => region.save().size) == saved.size
 
-  // The bytes that are opened are outside the limit, and the new region is inside it.
+  // The bytes that are opened are outside the limit, and the new region is inside it. Its size
+  // leaves out the spare capacity in each species' index of days, which is up to two bits a day,
+  // and twice that while it grows.
   size = bytes.memory_size(region) else panic("a Region can be measured")
-  opening = tasks.Limits { memory: size + 2 * saved.size + lists }
+  spare = (species_count + 1) * region.days / 4
+  opening = tasks.Limits { memory: size + spare + 2 * saved.size + lists }
   expect tasks.isolated(limits: opening, () => Region.open(saved).days) == region.days
 }
