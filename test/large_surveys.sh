@@ -4,12 +4,12 @@ set -e
 
 folder=$(mktemp -d)
 trap 'rm -rf "$folder"' EXIT
-stet build test/large/survey.stet -o "$folder/survey"
+stet build bench/large.stet -o "$folder/large"
 cd "$folder"
 
 for survey in pairs singles; do
   for step in save open; do
     echo "$step $survey"
-    ./survey "$step" "$survey"
+    ./large "$step" "$survey"
   done
 done

@@ -1,7 +1,7 @@
 // Takes one step with a survey of 5,000 traps, ten years and 300 species, and checks its answers,
 // its saved bytes and this process's peak memory. test/large_surveys.sh runs it.
 //
-// Usage: survey STEP SURVEY
+// Usage: large STEP SURVEY
 
 import bytes
 import io
@@ -103,7 +103,7 @@ fn Survey.check_saved(self, region: Region, saved: [u8]) {
 }
 
 fn main() {
-  [step_name, survey_name] = Env.args() else panic("usage: survey STEP SURVEY")
+  [step_name, survey_name] = Env.args() else panic("usage: large STEP SURVEY")
   step = Step.from_name("{step_name}") else panic("STEP is one of {Step.all}")
   survey = Survey.from_name("{survey_name}") else panic("SURVEY is one of {Survey.all}")
   match step {
