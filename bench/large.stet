@@ -1,10 +1,11 @@
 // Takes one step with a survey of 5,000 traps, ten years and 300 species, and checks its answers,
 // its saved bytes and this process's peak memory. test/large_surveys.sh runs it.
 //
-// Usage: large STEP SURVEY
+// Usage: large STEP SURVEY ORDER
 
 import bytes
 import io
+import random
 import trapbits { Days, Region, week_from }
 import unix { Process }
 
@@ -15,19 +16,34 @@ const species_count = 300
 // `open` reads the file that `save` wrote.
 type Step = save | open
 
-// Each has the size of its saved bytes, and the checksum that they end with.
-table Survey | saved_size: Int | checksum: u32 {
-  pairs      | 79_635_566      | 3_995_367_876
-  singles    | 159_269_666     | 1_779_939_691
+// The order in which each day's traps are recorded.
+type Order = ascending | descending | shuffled
+
+// Each has the most that its region may take, and the size and checksum of its saved bytes.
+table Survey | most_size: Int | saved_size: Int | checksum: u32 {
+  pairs      | 6_000_000      | 79_635_566      | 3_995_367_876
+  singles    | 6_000_000      | 159_269_666     | 1_779_939_691
+  near_edges | 110_000_000    | 70_280_066      | 3_540_341_770
+  far_edge   | 130_000_000    | 77_313_566      | 4_148_163_340
+  spreading  | 770_000_000    | 13_053_566      | 1_934_626_213
 }
 
 // Returns the traps at which every species is seen on this day, in ascending order.
 fn Survey.traps_on(self, day: Int) -> List<Int> {
-  if day % 365 >= 180 { return [] }
+  if day % 365 >= 180 and self is not :spreading { return [] }
   match self {
     :pairs => List.filled_by(50, n => 200 * (n / 2) + n % 2)
     :singles => List.filled_by(50, n => 100 * n)
+    :near_edges => every_fifth_trap(day, width: 1000, stray: 3000)
+    :far_edge => every_fifth_trap(day, width: 1100, stray: 3200)
+    :spreading => [2499 - day / 2, 2500 + day / 2]
   }
+}
+
+// These are among the `width` traps from 2000 on, but day 1100 also has traps 1999 and `stray`.
+fn every_fifth_trap(day: Int, width: Int, stray: Int) -> List<Int> {
+  usual = List.filled_by(width / 5, n => 2000 + 5 * n + (-day).floor_mod(5))
+  if day == 1100 { [1999] + usual + [stray] } else { usual }
 }
 
 // Every species has `days_seen` at `trap`. In `days`, it has `occupied` traps from `first` to
@@ -35,32 +51,29 @@ fn Survey.traps_on(self, day: Int) -> List<Int> {
 data Answers { trap: Int, days_seen: Int, days: Days, occupied: Int, first: Int, last: Int }
 
 fn Survey.answers(self) -> Answers {
-  week = week_from(3646)
-  match self {
-    :pairs => Answers {
-      trap: 4800,
-      days_seen: 1803,
-      days: week,
-      occupied: 50,
-      first: 0,
-      last: 4801,
-    }
-    :singles => Answers {
-      trap: 4800,
-      days_seen: 1803,
-      days: week,
-      occupied: 50,
-      first: 0,
-      last: 4900,
-    }
+  (week, day) = (week_from(3646), Days { first: 1100, count: 1 })
+  (trap, days_seen, days, occupied, first, last) = match self {
+    :pairs => (4800, 1803, week, 50, 0, 4801)
+    :singles => (4800, 1803, week, 50, 0, 4900)
+    :near_edges => (2000, 361, day, 202, 1999, 3000)
+    :far_edge => (2000, 361, day, 222, 1999, 3200)
+    :spreading => (2500, 2, week, 8, 673, 4326)
   }
+
+  Answers { trap, days_seen, days, occupied, first, last }
 }
 
-fn Survey.recorded(self) -> Region {
-  var region = Region.new(traps, season_days)
+fn Survey.recorded(self, order: Order) -> Region {
+  var region = Region.new(traps, season_days), rng = random.new(1)
   all_species = List.filled_by(species_count, code => region.add_species(code))
   for day in 0..season_days {
-    seen = @traps_on(day)
+    var seen = @traps_on(day)
+    match order {
+      :ascending => {}
+      :descending => seen.reverse()
+      :shuffled => rng.shuffle(edit seen)
+    }
+
     for species in all_species {
       for trap in seen { region.set(species, trap, day) }
     }
@@ -84,14 +97,20 @@ fn check_peak(most: Int) {
 }
 
 fn Survey.check_region(self, region: Region) {
-  expected = @answers()
-  var buffer = List.filled(traps, 0)
+  Console.print("region: {size_of(region).with_commas()} bytes")
+  check(size_of(region) <= @most_size, "the region is within its limit")
   check(region.species().size == species_count, "it has every species")
+
+  expected = @answers()
+  each_day = List.filled_by(expected.days.count, n => @traps_on(expected.days.first + n))
+  seen = Set.of(each_day.flat_map(it => it)).keys().sorted()
+  var buffer = List.filled(traps, 0)
   for species in region.species() {
     days_seen = region.days_seen(species, expected.trap, region.season())
     occupied = region.occupied_traps(species, expected.days, edit buffer)
     (first, last) = (buffer[0], buffer[occupied - 1])
     check(Answers { ..expected, days_seen, occupied, first, last } == expected, "it answers right")
+    check(buffer[..occupied] == seen, "it lists just the traps that were recorded")
   }
 }
 
@@ -103,12 +122,13 @@ fn Survey.check_saved(self, region: Region, saved: [u8]) {
 }
 
 fn main() {
-  [step_name, survey_name] = Env.args() else panic("usage: large STEP SURVEY")
+  [step_name, survey_name, order_name] = Env.args() else panic("usage: large STEP SURVEY ORDER")
   step = Step.from_name("{step_name}") else panic("STEP is one of {Step.all}")
   survey = Survey.from_name("{survey_name}") else panic("SURVEY is one of {Survey.all}")
+  order = Order.from_name("{order_name}") else panic("ORDER is one of {Order.all}")
   match step {
     :save => {
-      region = survey.recorded()
+      region = survey.recorded(order)
       saved = region.save()
       io.save("survey.trapbits", saved)
       survey.check_saved(region, saved)

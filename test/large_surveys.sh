@@ -7,9 +7,13 @@ trap 'rm -rf "$folder"' EXIT
 stet build bench/large.stet -o "$folder/large"
 cd "$folder"
 
-for survey in pairs singles; do
+save_and_open() {
   for step in save open; do
-    echo "$step $survey"
-    ./large "$step" "$survey"
+    echo "$step $1 $2"
+    ./large "$step" "$1" "$2"
   done
-done
+}
+
+for survey in pairs singles spreading; do save_and_open "$survey" ascending; done
+for order in ascending descending shuffled; do save_and_open near_edges "$order"; done
+save_and_open far_edge descending
