@@ -27,6 +27,10 @@
 18. No trap had the species during the wait that ends just before the lifting day.
 19. Saving or opening a survey of many species takes at most about three times its saved bytes
     beyond the region itself, however the sightings are spaced.
+20. A species takes at most about one and a half times the room that it needs for the traps from its
+    lowest to its highest.
+21. An opened region answers as quickly as one recorded day by day, in at most about twice its
+    memory, whatever the order within each day.
 
 ## Other rules
 - A region holds its own traps. A trap that lies in two regions is recorded in both.
@@ -36,7 +40,6 @@
   copies that open can always be compared by their bytes.
 - A species saves in at most about 16 bytes a sighting, and never in much more than a bit for each
   trap and day.
-- An opened region answers as quickly as one recorded day by day, in at most about twice its memory.
 - Growing by a day each morning takes at most about twice the time and memory of recording into a
   region made at full size.
 - If one new total is too small and the other too large, the refusal names the small one.

@@ -114,6 +114,11 @@ be scattered, up to about one in 32 of the region's and 256 at most. After that 
 of trap numbers, so it pays to give neighboring traps nearby numbers. `set` allocates as those grow,
 and taking a sighting back frees nothing.
 
+**A species takes at most about one and a half times the room that it needs for the traps from its
+lowest to its highest.** That goes whichever way it spreads, in whatever order each day's traps are
+entered, and in grown and opened regions too. A sighting that's taken back may keep its room until
+the region is reopened, and counts toward the lowest and highest until then.
+
 Each species also has an index, of a few bits for each day of the season and each trap number up to
 its highest. So number the traps without wide gaps, and not by a barcode. A species' code can be as
 large as you like, and takes no more memory for it.
@@ -147,8 +152,8 @@ traps. Across this region, a sighting entered backward takes about 3 µs if its 
 35 µs if it has 1,000.
 
 A species is saved in at most about 16 bytes a sighting, and never in much more than a bit for each
-trap and day. Opening records the sightings again by day, so an opened region has the speed and size
-of one that was recorded that way.
+trap and day. Opening records the sightings again by day, so an opened region has about the speed of
+one that was recorded that way, and at most about twice its size, whatever the order within each day.
 
 **Beyond the region itself, saving or opening takes at most about three times the saved bytes,**
 counting those bytes. That goes however the sightings are spaced, and for one species as for many.
@@ -229,6 +234,9 @@ The proofs stop here:
   test/ten_years.stet).
 - The sizes of saved bytes and of opened regions are as given above (tests/sizes.tests,
   test/ten_years.stet).
+- A species takes at most one and a half times the room that its traps need (tests/spreading.tests,
+  test/large_surveys.sh), and listing them is about as much work once it's opened
+  (test/opened_speed.sh).
 - Saving and opening keep within the memory that's given above (tests/working_memory.tests,
   test/large_surveys.sh).
 - FORMAT.md's example is what's saved, byte for byte (tests/saving.tests).

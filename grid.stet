@@ -11,6 +11,7 @@ import ./bits {
   only_bit, popcount_counts_bits, write_bit_numbers,
 }
 import ./ranked { Rank }
+import ./steps { make_room }
 
 // Band n has the columns from 64 * n to 64 * n + 63. The last band is the one that's usually being
 // written, so it's kept where it takes the fewest steps to reach.
@@ -233,15 +234,43 @@ pub fn Grid.insert_slot(edit self, slot: Rank) {
       == if s < slot { (old self).holds(s, c) } else { s > slot and (old self).holds(s - 1, c) }
   }
 
-  for edit band in @earlier { band.insert(slot, 0) }
-  @last.insert(slot, 0)
+  for edit band in @earlier { insert_word(edit band, slot) }
+  insert_word(edit @last, slot)
 }
 
-// Returns how many slots to add beyond those that are needed. A small grid is quick to copy, so it
-// gets none. The more bands there are to copy, the more it gets, up to doubling.
+fn insert_word(edit band: List<u64>, slot: Rank) {
+  proved require slot <= band.size
+
+  make_room(edit band, 1)
+  band.insert(slot, 0)
+}
+
+// Returns how many slots to add at one end, beyond those that are needed. A small grid is quick to
+// copy, so it gets none.
+//
+// An eighth of the slots, spare ones included, leaves each end with at most a seventh of those that
+// are needed. The allocator's rounding can take that to one and a half times, which is the limit.
 pub fn Grid.slots_to_spare(self) -> Size {
   bands = min(@earlier.size + 1, 64)
-  if @last.size <= 1024 / bands { 0 } else { min(@last.size * bands / 8, @last.size) }
+  if @last.size <= 1024 / bands { 0 } else { @last.size / 8 }
+}
+
+// Adds empty slots at each end.
+pub fn Grid.pad_slots(edit self, before: Size, after: Size) {
+  claim @slots() == before + (old self).slots() + after and @columns() == (old self).columns()
+  claim every s: Int, c: Int { @holds(s, c) == (old self).holds(s - before, c) }
+
+  for edit band in @earlier { pad(edit band, before, after) }
+  pad(edit @last, before, after)
+}
+
+fn pad(edit band: List<u64>, before: Size, after: Size) {
+  claim band.size == before + (old band).size + after
+  claim every slot, word in band { word == ((old band).get(slot - before) else 0) }
+
+  band.reserve_exact(before + after)
+  if before > 0 { band.replace_range(0, 0, List.filled(before, u64(0))) }
+  band.grow_by(after, 0)
 }
 
 // Whether these are in ascending order with no repeats, and all in `0..end`.

@@ -351,18 +351,37 @@ fn Presence.stretch_to(edit self, trap: Size) {
   proved require @is_laid_out(), @grid.slots() > 0
   claim @is_rearranged(old self) and @slot_traps.holds(trap)
 
-  spare = @spare_slots()
+  spare = @grid.slots_to_spare()
   first = @slot_traps.member(0)
   last = @slot_traps.member(@slot_traps.size - 1)
+  proof @slot_traps.members_lie_between(first, last)
   start = if trap < first { max(trap - spare, 0) } else { first }
   end = if trap > last { min(trap + 1 + spare, @traps) } else { last + 1 }
 
-  new_slots = if @stretch_start is none {
-    List.filled_by(@slot_traps.size, slot => @slot_traps.member(slot) - start)
-  } else {
-    List.filled_by(@slot_traps.size, slot => first - start + slot)
+  if @stretch_start is none { @make_stretch(start, end) } else { @widen_stretch(first, start, end) }
+}
+
+// Widens the stretch that begins at `first`, so that it has each trap in `start..end`.
+fn Presence.widen_stretch(edit self, first: Size, start: Size, end: Size) {
+  proved require @is_laid_out(), @stretch_start == first
+  proved require start <= first, first + @grid.slots() <= end <= @traps
+  claim @is_rearranged(old self) and @slot_traps.is_range(start, end)
+
+  @grid.pad_slots(before: first - start, after: end - first - @slot_traps.size)
+  @slot_traps = RankedSet.of_range(start, end)
+  @stretch_start = start
+}
+
+// Moves the scattered traps' slots into a stretch that has one for each trap in `start..end`.
+fn Presence.make_stretch(edit self, start: Size, end: Size) {
+  proved require start < end <= @traps, @is_laid_out()
+  proved require every t: Int {
+    if @slot_traps.holds(t) { start <= t < end }
   }
 
+  claim @is_rearranged(old self) and @slot_traps.is_range(start, end)
+
+  new_slots = List.filled_by(@slot_traps.size, slot => @slot_traps.member(slot) - start)
   @grid.spread_slots(end - start, new_slots)
   @slot_traps = RankedSet.of_range(start, end)
   @stretch_start = start
@@ -376,14 +395,6 @@ fn Presence.stretch_to(edit self, trap: Size) {
   }
 
   prove every slot in new_slots { before.holds(start + slot) }
-}
-
-// Returns how many slots a stretch gains beyond those that it needs. Which of them stay unused
-// depends on the order of the sightings, so a rare species gets few.
-fn Presence.spare_slots(self) -> Size {
-  spare = @grid.slots_to_spare()
-  few = @slot_traps.size / 8
-  if spare > few and @is_rare() { few } else { spare }
 }
 
 fn Presence.make_column(edit self, day: Size) {

@@ -64,6 +64,17 @@ pub proof fn RankedSet.rank_is_within_size(self, number: Int) {
   @rank_past_groups(max(number + 1, 64 * @groups.size))
 }
 
+// The members that have the lowest and highest ranks are the least and the greatest.
+pub proof fn RankedSet.members_lie_between(self, first: Int, last: Int) {
+  require @below(first) == 0, @holds(last), @below(last) == @size - 1
+  claim every number: Int {
+    if @holds(number) { first <= number <= last }
+  } by {
+    @ranks_are_in_order(number, first)
+    @ranks_are_in_order(last, number)
+  }
+}
+
 // Whether this set is `before` with the numbers in `from..to` added, all of which are new.
 pub spec fn RankedSet.is_with_range(self, before: RankedSet, from: Int, to: Int) -> Bool {
   every number: Int {

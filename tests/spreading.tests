@@ -52,16 +52,10 @@ fn recorded(each_day: [List<Int>], is_growing: Bool) -> Region {
 
 fn size_of<T: Owned>(value: T) -> Int { bytes.memory_size(value) else panic("it can be measured") }
 
-test "a species takes at most half as much again as its traps need, however it spreads" (
-  seed: u32,
-  order: Order,
-  is_growing: Bool,
-) {
-  set_time_limit(120s)
-  var rng = random.new(seed)
-  each_day = spreading(edit rng, order)
+// The last day has to have the lowest trap and the highest.
+fn expect_small(each_day: [List<Int>], is_growing: Bool) {
   last_day = each_day[season_days - 1].sorted()
-  word_for_each_trap = List.filled(last_day[2] - last_day[0] + 1, u64(0))
+  word_for_each_trap = List.filled(last_day[last_day.size - 1] - last_day[0] + 1, u64(0))
   most = size_of(List.filled(season_days / 64, word_for_each_trap)) * 3 / 2 + index_size
 
   // Unlike a size, this limit counts lists' spare capacity, and the words that are being copied.
@@ -71,4 +65,22 @@ test "a species takes at most half as much again as its traps need, however it s
 
   opened = Region.open(region.save())
   expect size_of(opened) <= most and size_of(opened) <= 2 * size_of(region)
+}
+
+test "a species takes at most half as much again as its traps need, however it spreads" (
+  seed: u32,
+  order: Order,
+  is_growing: Bool,
+) {
+  set_time_limit(120s)
+  var rng = random.new(seed)
+  expect_small(spreading(edit rng, order), is_growing)
+}
+
+test "so does one that only spreads on its last day, whether its traps are scattered or a stretch" {
+  set_time_limit(120s)
+  width = each(16, 32, 64, 90, 128, 510)
+  var each_day: List<List<Int>> = List.filled_by(season_days - 1, day => [1000 + day % width])
+  each_day.push([999, 1000 + width])
+  expect_small(each_day, is_growing: each(false, true))
 }
