@@ -1,5 +1,12 @@
 # Notes
 
+## Open question
+**Should adding traps one at a time be within five times for thinly spread species too?** One that
+lives at 256 traps or fewer may be a stretch while the region is narrow, and scattered at full size.
+300 species at every 20th of the first 3,000 traps take 0.7 s and peak at 450 MB that way, against
+0.06 s and 26 MB at full size. Keeping them scattered in regions of any width would cure that, but
+would slow their recording and listing in narrow ones, so it isn't done.
+
 ## Rules that must always hold
 1. The number of days that a species was seen at a trap is what I'd get by counting one day at a
    time, wherever my range starts and ends.
@@ -42,6 +49,8 @@
   trap and day.
 - Growing by a day each morning takes at most about twice the time and memory of recording into a
   region made at full size.
+- Growing by a trap for each trap's sheet takes at most about five times as long as at full size,
+  apart from the open question's case.
 - If one new total is too small and the other too large, the refusal names the small one.
 - Traps are numbered without wide gaps.
 - A trap is occupied if it had the species that's asked about, and not just any insect.

@@ -159,8 +159,10 @@ one that was recorded that way, and at most about twice its size, whatever the o
 counting those bytes. That goes however the sightings are spaced, and for one species as for many.
 Each may also hold a list of the region's traps or species, at about 16 bytes an item.
 
-Growing by days costs next to nothing. After growing by traps, a species' records are copied when
-it's first seen beyond its stretch, so add traps in batches where you can.
+Growing by days costs next to nothing. Adding 5,000 traps one at a time, with a catch of 300 species
+at each, takes little longer than entering those at full size. But a species at 256 traps or fewer
+may be a stretch while the region is narrow, though it's scattered at full size. Until then it takes
+a stretch's memory, and it can take over ten times as long to enter.
 
 bench/main.stet times single queries, on a species that's at all of those traps all year:
 
@@ -232,6 +234,8 @@ The proofs stop here:
   that's recorded after (tests/orders.tests).
 - Daily growth is at most twice the work and size of recording at full size (test/daily_growth.sh,
   test/ten_years.stet).
+- Adding traps one at a time, with one catch of a species on each sheet, is at most five times the
+  work of recording at full size (test/trap_growth.sh, test/trap_sheets.stet).
 - The sizes of saved bytes and of opened regions are as given above (tests/sizes.tests,
   test/ten_years.stet).
 - A species takes at most one and a half times the room that its traps need (tests/spreading.tests,

@@ -114,7 +114,7 @@ pub fn read_species(bytes: [u8], edit at: Size, traps: Size, days: Size) -> (Int
     presence.traps == traps
       and presence.days == days
       and presence.is_valid()
-      and presence.ends_by(days)
+      and presence.lies_within(traps, days)
   }
 
   claim every it: SavedSpecies {
@@ -133,7 +133,7 @@ pub fn read_species(bytes: [u8], edit at: Size, traps: Size, days: Size) -> (Int
     invariant presence.traps == traps
       and presence.days == days
       and presence.is_valid()
-      and presence.ends_by(days)
+      and presence.lies_within(traps, days)
     invariant every it: SavedSpecies {
       if is_at(bytes, start, it.bytes()) {
         count == it.runs.size

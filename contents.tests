@@ -4,7 +4,7 @@ import ./runs { runs_of }
 fn species_with(traps: Size, days: Size, sightings: [(Int, Int)]) -> List<u8> {
   var presence = Presence.new(traps, days), bytes = List<u8>()
   for (trap, day) in sightings { presence.set(trap, day, true) }
-  write_species(edit bytes, 0, runs_of(presence, days))
+  write_species(edit bytes, 0, runs_of(presence, traps, days))
   bytes
 }
 

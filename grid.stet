@@ -273,6 +273,18 @@ fn pad(edit band: List<u64>, before: Size, after: Size) {
   band.grow_by(after, 0)
 }
 
+// Drops all but these slots.
+pub fn Grid.keep_slots(edit self, slots: [Rank]) {
+  proved require every slot in slots { slot < @slots() }
+  claim @slots() == slots.size and @columns() == (old self).columns()
+  claim every s: Int, c: Int {
+    @holds(s, c) == (0 <= s < slots.size and (old self).holds(slots[s], c))
+  }
+
+  for edit band in @earlier { band = slots.map(slot => band[slot]) }
+  @last = slots.map(slot => @last[slot])
+}
+
 // Whether these are in ascending order with no repeats, and all in `0..end`.
 pub spec fn are_places(places: [Int], end: Int) -> Bool {
   every j in 0..places.size {
@@ -414,7 +426,8 @@ pub simd fn Grid.list_occupied(
   offset: Size,
   edit found: [Int],
 ) -> Size {
-  proved require to <= @columns(), @slots() <= found.size, offset + @slots() <= 1 << 56
+  proved require to <= @columns(), offset + @slots() <= 1 << 56
+  proved require @occupied_below(@slots(), from, to) <= found.size
   claim result == @occupied_below(@slots(), from, to) <= @slots()
   claim every n in 0..result { @is_nth_occupied(n, found[n] - offset, from, to) }
   claim every i in result..found.size { found[i] == (old found)[i] }
@@ -429,6 +442,7 @@ pub simd fn Grid.list_occupied(
 
     slots = @occupied(first, from, to)
     proof @word_adds_slots(slots, first, from, to)
+    proof @more_slots_list_more(min(first + 64, @slots()), @slots(), from, to)
     count = write_bit_numbers(slots, offset + first, edit found, count)
   }
 

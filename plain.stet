@@ -44,14 +44,20 @@ fn Presence.plain_lifting_day(self, from: Size, to: Size, wait: Size) -> Int? {
   if quiet_days == wait { to } else { none }
 }
 
-fn Presence.plain_list_occupied(self, from: Size, to: Size, edit found: [Int]) -> Size {
-  require from <= to <= @days, found.size >= @traps
-  proved require @is_valid()
-  claim result <= @traps and found[..result] == @occupied_below(@traps, from, to)
+fn Presence.plain_list_occupied(
+  self,
+  traps: Size,
+  from: Size,
+  to: Size,
+  edit found: [Int],
+) -> Size {
+  require from <= to <= @days, traps <= @traps, found.size >= traps
+  proved require @is_valid(), @lies_within(traps, @days)
+  claim result <= traps and found[..result] == @occupied_below(traps, from, to)
   claim every i in result..found.size { found[i] == (old found)[i] }
 
   var count: Size = 0
-  for trap in 0..@traps {
+  for trap in 0..traps {
     if @plain_is_occupied(trap, from, to) {
       found[count] = trap
       count += 1

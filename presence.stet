@@ -12,11 +12,14 @@ part plain, proofs/presence
 import ./bits { all_bits, bits_below, bits_from, has_bit_in, is_set, only_bit, widen_bits }
 import ./grid { Grid, are_places }
 import ./ranked { Rank, RankedSet }
+import ./steps { step_for }
 
 // Slots are given out one at a time to this many traps at most, since each moves the later ones.
 const most_scattered = 256
 
-fn scatter_limit(traps: Size) -> Int { min(1 + traps / 32, most_scattered) }
+// This goes by the same steps as a growing region's room for traps, so that a region has the same
+// limit whether it was made, grown or opened.
+fn scatter_limit(traps: Size) -> Int { min(1 + step_for(traps) / 32, most_scattered) }
 
 // A species is rare until it has this many sightings. A rare one takes longer to record out of
 // order, so that it needn't take more room.
@@ -109,10 +112,10 @@ pub spec fn Presence.holds(self, trap: Int, day: Int) -> Bool {
     and @grid.holds(@slot_traps.below(trap), @column_days.below(day))
 }
 
-// Whether every sighting is before this day.
-pub spec fn Presence.ends_by(self, end: Int) -> Bool {
+// Whether every sighting is among this many traps and days.
+pub spec fn Presence.lies_within(self, traps: Int, days: Int) -> Bool {
   every trap: Int, day: Int {
-    if @holds(trap, day) { day < end }
+    if @holds(trap, day) { trap < traps and day < days }
   }
 }
 
@@ -198,7 +201,7 @@ pub fn Presence.new(traps: Size, days: Size) -> Presence {
 }
 
 pub fn Presence.grow(edit self, traps: Size, days: Size) {
-  proved require @traps <= traps, @days <= days, @is_valid(), @ends_by(@days)
+  proved require @traps <= traps, @days <= days, @is_valid(), @lies_within(@traps, @days)
   claim @is_grown_from(old self, traps, days)
 
   has_higher_limit = scatter_limit(traps) > scatter_limit(@traps)
@@ -213,37 +216,41 @@ pub fn Presence.grow(edit self, traps: Size, days: Size) {
   prove every d: Int { @is_marked(d) == (old self).is_marked(d) }
 
   // A stretch that was cheap in a narrow region could spread across a wide one for a few sightings.
-  if has_higher_limit
-      and @stretch_start is not none
-      and @occupied(0, days).size <= scatter_limit(traps) {
-    self = @entered_afresh()
+  if has_higher_limit and @stretch_start is not none {
+    homes = @occupied(0, days)
+    if homes.size <= scatter_limit(traps) { @scatter(homes) }
   }
 }
 
-// Returns the same sightings, laid out as if they had just been recorded day by day.
-fn Presence.entered_afresh(self) -> Presence {
-  proved require @is_valid(), @ends_by(@days)
-  claim result.traps == @traps and result.days == @days and result.is_valid()
-  claim every t: Int, d: Int { result.holds(t, d) == @holds(t, d) }
-
-  var fresh = Presence.new(@traps, @days), from: Size = 0
-  while @first_day(from, @days) is some(day) {
-    invariant every t: Int, d: Int { fresh.holds(t, d) == (d < from and @holds(t, d)) }
-
-    seen = @occupied(day, day + 1)
-    spec before = fresh
-    for n, trap in seen {
-      invariant every t: Int, d: Int {
-        fresh.holds(t, d) == (before.holds(t, d) or d == day and seen[..n].has(t))
-      }
-
-      fresh.set(trap, day, true)
-    }
-
-    from = day + 1
+// Leaves a slot for just these traps, which have all of the sightings.
+fn Presence.scatter(edit self, homes: [Int]) {
+  proved require @is_valid(), are_places(homes, @traps)
+  proved require every trap in homes { @slot_traps.holds(trap) }
+  proved require every t: Int, d: Int {
+    if @holds(t, d) { homes.has(t) }
   }
 
-  fresh
+  claim @is_grown_from(old self, old @traps, old @days)
+
+  var kept = RankedSet.new()
+  for n, trap in homes {
+    invariant every t: Int { kept.holds(t) == homes[..n].has(t) }
+
+    kept.add(trap)
+  }
+
+  proof kept.all_are_below(@traps)
+  old_slots = List.filled_by(kept.size, slot => @slot_traps.rank(kept.member(slot)))
+  prove every t: Int {
+    if kept.holds(t) { old_slots[kept.below(t)] == @slot_traps.below(t) }
+  }
+
+  @grid.keep_slots(old_slots)
+  @slot_traps = kept
+  @stretch_start = none
+  @open.day = no_day
+  prove @is_rearranged(old self)
+  prove every d: Int { @is_anywhere(d) == (old self).is_anywhere(d) }
 }
 
 pub fn Presence.has(self, trap: Size, day: Size) -> Bool {
@@ -601,14 +608,15 @@ pub fn Presence.lifting_day(self, from: Size, to: Size, wait: Size) -> Int? {
 }
 
 // Writes the traps that had the species on any day in `from..to` at the start of `found`, in order,
-// and returns how many there are.
-pub fn Presence.list_occupied(self, from: Size, to: Size, edit found: [Int]) -> Size {
-  require from <= to <= @days, found.size >= @traps
-  proved require @is_valid()
+// and returns how many there are. All of the sightings have to be among the first `traps`.
+pub fn Presence.list_occupied(self, traps: Size, from: Size, to: Size, edit found: [Int]) -> Size {
+  require from <= to <= @days, traps <= @traps, found.size >= traps
+  proved require @is_valid(), @lies_within(traps, @days)
   claim same as Presence.plain_list_occupied
-  claim result <= @traps and found[..result] == @occupied_below(@traps, from, to)
+  claim result <= traps and found[..result] == @occupied_below(traps, from, to)
   claim every i in result..found.size { found[i] == (old found)[i] }
 
+  proof @spare_traps_are_empty(traps, @traps, from, to)
   @write_occupied(from, to, edit found)
 }
 
@@ -620,17 +628,20 @@ pub fn Presence.occupied(self, from: Size, to: Size) -> List<Int> {
   claim every trap: Int { result.has(trap) == @is_occupied(trap, from, to) }
 
   var found = List.filled(@slot_traps.size, 0)
+  proof @slots_list_traps(@traps, from, to)
   count = @write_occupied(from, to, edit found)
   found.truncate(count)
   found
 }
 
 inline fn Presence.write_occupied(self, from: Size, to: Size, edit found: [Int]) -> Size {
-  proved require from <= to <= @days, found.size >= @grid.slots(), @is_valid()
-  claim result <= @grid.slots() and found[..result] == @occupied_below(@traps, from, to)
+  proved require from <= to <= @days, @is_valid()
+  proved require found.size >= @occupied_below(@traps, from, to).size
+  claim result <= found.size and found[..result] == @occupied_below(@traps, from, to)
   claim every i in result..found.size { found[i] == (old found)[i] }
 
   columns = (@column_days.rank(from), @column_days.rank(to))
+  proof @slots_list_traps(@traps, from, to)
   count = @grid.list_occupied(columns.0, columns.1, offset: @stretch_start else 0, edit found)
   if @stretch_start is none {
     spec slots = found
@@ -647,6 +658,5 @@ inline fn Presence.write_occupied(self, from: Size, to: Size, edit found: [Int])
       and @grid.is_nth_occupied(n, @slot_traps.below(found[n]), columns.0, columns.1)
   }
 
-  proof @slots_list_traps(@traps, from, to)
   count
 }

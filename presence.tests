@@ -27,8 +27,8 @@ test "the queries agree with the day-by-day loops" (changes: Changes, a: Day, b:
 
   expect presence.first_day(from, to) == presence.plain_first_day(from, to)
   var found = List.filled(traps, -1), plain_found = List.filled(traps, -1)
-  expect presence.list_occupied(from, to, edit found)
-    == presence.plain_list_occupied(from, to, edit plain_found)
+  expect presence.list_occupied(traps, from, to, edit found)
+    == presence.plain_list_occupied(traps, from, to, edit plain_found)
   expect found == plain_found
 }
 
@@ -58,7 +58,7 @@ fn Presence.expect_seen_once_at(self, homes: [Int]) {
   var found = List.filled(@traps, -1)
   for (from, to) in [(0, @days), (60, 67)] {
     expected = homes.filter(trap => from <= day_at(trap) < to)
-    count = @list_occupied(from, to, edit found)
+    count = @list_occupied(@traps, from, to, edit found)
     expect found[..count] == expected.sorted()
     expect @first_day(from, to) == expected.map(day_at).min()
   }
@@ -67,11 +67,11 @@ fn Presence.expect_seen_once_at(self, homes: [Int]) {
 fn day_at(trap: Int) -> Size { trap % days }
 
 test "a wide region keeps 256 scattered traps, and makes a stretch of them at the next" {
-  // Below 8,160 traps the limit comes from the region's width.
-  (width, limit) = each((8159, 255), (8160, 256), (8192, 256), (20_000, 256))
+  // Up to 7,168 traps the limit comes from the region's width.
+  (width, limit) = each((7168, 225), (7169, 256), (8192, 256), (20_000, 256))
 
   // These are in no order. The one that's too many lies before, among or after the others.
-  var homes = List.filled_by(limit, i => 100 + 31 * (i * 101 % 256))
+  var homes = List.filled_by(limit, i => 100 + 27 * (i * 101 % 256))
   var presence = Presence.new(width, days)
   for trap in homes { presence.set(trap, day_at(trap), true) }
   expect presence.stretch_start is none and presence.slot_traps.size == limit

@@ -54,14 +54,11 @@ fn write_run(edit out: List<u8>, run: Run) {
 type Packer { earlier: PackedRuns = PackedRuns {}, last: Run? = none }
   claim if @last is none { @earlier.count == 0 }
 
-pub fn runs_of(presence: Presence, days: Size) -> PackedRuns {
-  proved require presence.is_valid(), days <= presence.days, presence.ends_by(days)
-  claim are_tidy(result.runs, presence.traps, days * presence.traps)
-  claim every t: Int, d: Int {
-    shows(result.runs, presence.traps, t, d) == presence.holds(t, d)
-  }
+pub fn runs_of(presence: Presence, traps: Size, days: Size) -> PackedRuns {
+  proved require presence.is_valid(), days <= presence.days, presence.lies_within(traps, days)
+  claim are_tidy(result.runs, traps, days * traps)
+  claim every t: Int, d: Int { shows(result.runs, traps, t, d) == presence.holds(t, d) }
 
-  traps = presence.traps
   var packer = Packer {}, from: Size = 0
   while presence.first_day(from, days) is some(day) {
     invariant from <= days and are_tidy(packer.runs(), traps, from * traps)

@@ -17,6 +17,7 @@ import ./envelope
 import ./guesses { Guesses }
 import ./presence { Presence }
 import ./runs { are_tidy, runs_are_unique, runs_of, shows }
+import ./steps { step_for }
 
 // A species is its caller's code for it, which `Int(species)` reads back. It means the same insect
 // in every region.
@@ -65,16 +66,17 @@ pub type OpenRefusal = envelope.OpenRefusal
 pub type Region {
   pub readonly traps: Size,
   pub readonly days: Size,
-  // Each species has room for this many days, so that growing by a day seldom has to visit them.
-  room: Size,
+  // Each species has room for this many traps and days, so that growing seldom has to visit them.
+  trap_room: Size,
+  day_room: Size,
   by_code: Map<Int, Presence>,
   guesses: Guesses,
-} where days <= room
+} where traps <= trap_room and days <= day_room
   claim every _, each_species in @by_code {
-    each_species.traps == @traps
-      and each_species.days == @room
+    each_species.traps == @trap_room
+      and each_species.days == @day_room
       and each_species.is_valid()
-      and each_species.ends_by(@days)
+      and each_species.lies_within(@traps, @days)
   }
 
 // Returns a region with this many traps, a season of this many days, and no species yet.
@@ -83,7 +85,7 @@ pub fn Region.new(traps: Size, days: Size) -> Region {
   claim result.species_count() == 0
   claim every species: Species { not result.knows(species) }
 
-  Region { traps, days, room: days, by_code: Map(), guesses: Guesses.new() }
+  Region { traps, days, trap_room: traps, day_room: days, by_code: Map(), guesses: Guesses.new() }
 }
 
 // Returns the region that was saved as these bytes.
@@ -124,7 +126,7 @@ fn Region.write_contents(self) -> List<u8> {
     invariant every i in 0..n { saved[i].code == Int(all[i]) and @has_sightings_of(saved[i]) }
     invariant every it in saved { are_tidy(it.runs, @traps, @days * @traps) }
 
-    packed = runs_of(@by_code[Int(species)], @days)
+    packed = runs_of(@by_code[Int(species)], @traps, @days)
     write_species(edit out, Int(species), packed)
     spec saved += [SavedSpecies { code: Int(species), runs: packed.runs }]
   }
@@ -152,7 +154,8 @@ fn Region.read_contents(bytes: [u8]) -> Region? {
   header = try Header.read(bytes, edit at)
   var region = Region.new(header.traps, header.days)
   for n in 0..header.species_count {
-    invariant region.traps == header.traps and region.days == region.room == header.days
+    invariant region.traps == region.trap_room == header.traps
+    invariant region.days == region.day_room == header.days
     invariant every it: Contents {
       if bytes == it.bytes() and it.is_tidy() {
         are_left(bytes, at, it.species[n..]) and region.has_just(it.species[..n])
@@ -176,9 +179,10 @@ fn Region.read_contents(bytes: [u8]) -> Region? {
 }
 
 fn Region.put_species(edit self, code: Int, take presence: Presence) {
-  proved require presence.traps == @traps, presence.days == @room
-  proved require presence.is_valid(), presence.ends_by(@days)
-  claim @traps == old @traps and @days == old @days and @room == old @room
+  proved require presence.traps == @trap_room, presence.days == @day_room
+  proved require presence.is_valid(), presence.lies_within(@traps, @days)
+  claim @traps == old @traps and @days == old @days
+  claim @trap_room == old @trap_room and @day_room == old @day_room
   claim every s: Species { @knows(s) == (Int(s) == code or (old self).knows(s)) }
   claim every s: Species, t: Int, d: Int {
     @holds(s, t, d)
@@ -213,25 +217,33 @@ pub fn Region.grow(edit self, traps: Int, days: Int) fails Refusal {
   if traps < @traps or days < @days { fail :smaller_total }
   if max(traps, days) > Size.largest() { fail :total_too_large }
 
-  room = if days <= @room { @room } else { max(days, min(2 * @room, Size.largest())).round_up(64) }
-  if traps > @traps or room > @room {
+  // Room for traps goes up in smaller steps, since it decides how many can stay scattered.
+  trap_room = if traps <= @trap_room { @trap_room } else { step_for(traps) }
+  day_room = if days <= @day_room {
+    @day_room
+  } else {
+    max(days, min(2 * @day_room, Size.largest())).round_up(64)
+  }
+
+  if trap_room > @trap_room or day_room > @day_room {
     spec before = @by_code
     for at in 0..@by_code.size {
       invariant @by_code.size == before.size and every i in 0..before.size {
         @by_code.key_at(i) == before.key_at(i)
           and if i < at {
-            @by_code.value_at(i).is_grown_from(before.value_at(i), traps, room)
+            @by_code.value_at(i).is_grown_from(before.value_at(i), trap_room, day_room)
           } else {
             identical(@by_code.value_at(i), before.value_at(i))
           }
       }
 
-      @by_code.value_at(at).grow(traps, room)
+      @by_code.value_at(at).grow(trap_room, day_room)
     }
   }
 
+  @trap_room = trap_room
+  @day_room = day_room
   @traps = traps
-  @room = room
   @days = days
 }
 
@@ -244,7 +256,7 @@ pub fn Region.add_species(edit self, code: Int) -> Species {
   claim every s: Species { @knows(s) == (s == result or (old self).knows(s)) }
   claim every s: Species, t: Int, d: Int { @holds(s, t, d) == (old self).holds(s, t, d) }
 
-  if not @by_code.has(code) { @put_species(code, Presence.new(@traps, @room)) }
+  if not @by_code.has(code) { @put_species(code, Presence.new(@trap_room, @day_room)) }
   Species(code)
 }
 
@@ -397,7 +409,7 @@ pub fn Region.occupied_traps(self, species: Species, days: Days, edit buffer: [I
   at = @position(species)
   @check_days(days)
   if buffer.size < @traps { fail :small_buffer }
-  @by_code.value_at(at).list_occupied(days.first, days.first + days.count, edit buffer)
+  @by_code.value_at(at).list_occupied(@traps, days.first, days.first + days.count, edit buffer)
 }
 
 inline fn Region.position(self, species: Species) -> Int fails Refusal {

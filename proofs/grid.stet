@@ -53,6 +53,17 @@ pub proof fn Grid.one_more_slot(self, slot: Int, from: Int, to: Int) {
     == @occupied_below(slot, from, to) + Int(@is_occupied(slot, from, to))
 }
 
+proof fn Grid.more_slots_list_more(self, fewer: Size, more: Size, from: Int, to: Int) {
+  require fewer <= more
+  decreases more
+  claim @occupied_below(fewer, from, to) <= @occupied_below(more, from, to)
+
+  if fewer < more {
+    @more_slots_list_more(fewer, more - 1, from, to)
+    @one_more_slot(more - 1, from, to)
+  }
+}
+
 // A word with a bit for each occupied slot from `first` on ranks them as the grid does.
 proof fn Grid.word_adds_slots(self, word: u64, first: Size, from: Rank, to: Rank) {
   require first < @slots()

@@ -69,6 +69,15 @@ proof fn Presence.slots_list_traps(self, end: Size, from: Size, to: Size) {
   }
 }
 
+// The traps beyond those that have sightings add nothing to a list.
+proof fn Presence.spare_traps_are_empty(self, traps: Size, end: Size, from: Size, to: Size) {
+  require traps <= end, @lies_within(traps, @days)
+  decreases end
+  claim @occupied_below(end, from, to) == @occupied_below(traps, from, to)
+
+  if traps < end { @spare_traps_are_empty(traps, end - 1, from, to) }
+}
+
 // Whether no wait is over by day `now`, and the one that's running then would end on day `last`.
 spec fn Presence.is_still_waiting(self, from: Int, wait: Int, now: Int, last: Int) -> Bool {
   start = last + 1 - wait

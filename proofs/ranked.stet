@@ -75,6 +75,18 @@ pub proof fn RankedSet.members_lie_between(self, first: Int, last: Int) {
   }
 }
 
+pub proof fn RankedSet.all_are_below(self, end: Size) {
+  require every number: Int {
+    if @holds(number) { number < end }
+  }
+
+  claim @below(end) == @size
+
+  spec past = max(end, 64 * @groups.size)
+  @rank_past_groups(past)
+  if @below(end) < @size { @rank_has_member(@below(end), past) }
+}
+
 // Whether this set is `before` with the numbers in `from..to` added, all of which are new.
 pub spec fn RankedSet.is_with_range(self, before: RankedSet, from: Int, to: Int) -> Bool {
   every number: Int {

@@ -1,5 +1,6 @@
 // Gives regions more traps and days.
 
+import bytes
 import trapbits { Days, Refusal, Region, week_from }
 import ./helpers { moth, small_region }
 
@@ -59,4 +60,46 @@ test "a common species whose days have whole words gains no sightings in the new
   for trap in 0..31 {
     expect region.days_seen(moth, trap, region.season()) == if trap < 30 { 100 } else { 1 }
   }
+}
+
+test "a buffer only needs room for the region's traps, however many a species has room for" {
+  var region = Region.new(traps: 0, days: 1280)
+  _ = region.add_species(Int(moth))
+  for trap in 0..200 {
+    region.grow(traps: trap + 1, days: 1280)
+    for day in 0..1280 by 64 { region.set(moth, trap, day + trap % 64) }
+
+    var buffer = List.filled(trap + 1, 0)
+    expect region.occupied_traps(moth, region.season(), edit buffer) == trap + 1
+    expect buffer == List.filled_by(trap + 1, n => n)
+    expect region.set(moth, trap + 1, day: 0) fails :unknown_trap
+  }
+}
+
+test "a grown region keeps the same traps scattered as it does once it's reopened" {
+  set_time_limit(120s)
+
+  // The limit for scattered traps is 33 at 1,024 traps, and 41 just after.
+  (traps, homes) = (each(1000, 1024, 1025, 1280), each(32, 33, 34, 41, 42))
+  var region = Region.new(traps: 0, days: 200)
+  _ = region.add_species(Int(moth))
+  for trap in 0..traps {
+    region.grow(trap + 1, days: 200)
+    if trap % 20 == 0 and trap / 20 < homes {
+      for day in reverse 0..5 * trap / 21 { region.set(moth, trap, day) }
+      region.set(moth, trap, day: 199)
+    }
+  }
+
+  opened = Region.open(region.save())
+  for trap in 0..traps {
+    seen = if trap % 20 == 0 and trap / 20 < homes { 5 * trap / 21 + 1 } else { 0 }
+    expect opened.days_seen(moth, trap, opened.season()) == seen
+  }
+
+  expect size_of(opened) <= 2 * size_of(region) and size_of(region) <= 2 * size_of(opened)
+}
+
+fn size_of(region: Region) -> Int {
+  bytes.memory_size(region) else panic("a Region can be measured")
 }
