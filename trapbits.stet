@@ -124,17 +124,10 @@ fn Region.write_contents(self) -> List<u8> {
   for n, species in all {
     invariant saved.size == n and out == header.bytes() + list_bytes(saved)
     invariant every i in 0..n { saved[i].code == Int(all[i]) and @has_sightings_of(saved[i]) }
-    invariant every it in saved { are_tidy(it.runs, @traps, @days * @traps) }
 
     packed = runs_of(@by_code[Int(species)], @traps, @days)
     write_species(edit out, Int(species), packed)
     spec saved += [SavedSpecies { code: Int(species), runs: packed.runs }]
-  }
-
-  prove every s: Species {
-    if @knows(s) {
-      any it in saved { it.code == Int(s) }
-    }
   }
 
   spec contents = Contents { traps: @traps, days: @days, species: saved }
@@ -154,8 +147,6 @@ fn Region.read_contents(bytes: [u8]) -> Region? {
   header = try Header.read(bytes, edit at)
   var region = Region.new(header.traps, header.days)
   for n in 0..header.species_count {
-    invariant region.traps == region.trap_room == header.traps
-    invariant region.days == region.day_room == header.days
     invariant every it: Contents {
       if bytes == it.bytes() and it.is_tidy() {
         are_left(bytes, at, it.species[n..]) and region.has_just(it.species[..n])

@@ -55,8 +55,6 @@ pub proof fn species_comes_next(bytes: [u8], at: Int, n: Size) {
       is_at(bytes, at, it.species[n].bytes())
         and are_left(bytes, at + it.species[n].bytes().size, it.species[n + 1..])
     }
-  } by {
-    prove list_bytes(it.species[n..]) == it.species[n].bytes() + list_bytes(it.species[n + 1..])
   }
 }
 

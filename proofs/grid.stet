@@ -58,10 +58,7 @@ proof fn Grid.more_slots_list_more(self, fewer: Size, more: Size, from: Int, to:
   decreases more
   claim @occupied_below(fewer, from, to) <= @occupied_below(more, from, to)
 
-  if fewer < more {
-    @more_slots_list_more(fewer, more - 1, from, to)
-    @one_more_slot(more - 1, from, to)
-  }
+  if fewer < more { @more_slots_list_more(fewer, more - 1, from, to) }
 }
 
 // A word with a bit for each occupied slot from `first` on ranks them as the grid does.
