@@ -260,13 +260,24 @@ pub fn Grid.pad_slots(edit self, before: Size, after: Size) {
   claim @slots() == before + (old self).slots() + after and @columns() == (old self).columns()
   claim every s: Int, c: Int { @holds(s, c) == (old self).holds(s - before, c) }
 
-  for edit band in @earlier { pad(edit band, before, after) }
+  for n, edit band in @earlier {
+    // The package's own proof finds this unaided, but a caller's needs it.
+    invariant every i in 0..n { is_padded(@earlier[i], (old @earlier)[i], before, after) }
+
+    pad(edit band, before, after)
+  }
+
   pad(edit @last, before, after)
 }
 
+// Whether `wider` is this band with this many empty words at each end.
+spec fn is_padded(wider: [u64], band: [u64], before: Int, after: Int) -> Bool {
+  wider.size == before + band.size + after
+    and every slot, word in wider { word == (band.get(slot - before) else 0) }
+}
+
 fn pad(edit band: List<u64>, before: Size, after: Size) {
-  claim band.size == before + (old band).size + after
-  claim every slot, word in band { word == ((old band).get(slot - before) else 0) }
+  claim is_padded(band, old band, before, after)
 
   band.reserve_exact(before + after)
   if before > 0 { band.replace_range(0, 0, List.filled(before, u64(0))) }
