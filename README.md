@@ -153,7 +153,8 @@ traps. Across this region, a sighting entered backward takes about 3 µs if its 
 
 A species is saved in at most about 16 bytes a sighting, and never in much more than a bit for each
 trap and day. Opening records the sightings again by day, so an opened region has about the speed of
-one that was recorded that way, and at most about twice its size, whatever the order within each day.
+one that was recorded that way, and at most about twice its size, whatever the order within each
+day.
 
 **Beyond the region itself, saving or opening takes at most about three times the saved bytes,**
 counting those bytes. That goes however the sightings are spaced, and for one species as for many.
@@ -234,8 +235,9 @@ The proofs stop here:
   that's recorded after (tests/orders.tests).
 - Daily growth is at most twice the work and size of recording at full size (test/daily_growth.sh,
   test/ten_years.stet).
-- Adding traps one at a time, with one catch of a species on each sheet, is at most five times the
-  work of recording at full size (test/trap_growth.sh, test/trap_sheets.stet).
+- Adding traps one at a time is at most five times the work of recording at full size, for species
+  that are spread across the region with one catch a trap (test/trap_growth.sh,
+  test/trap_sheets.stet).
 - The sizes of saved bytes and of opened regions are as given above (tests/sizes.tests,
   test/ten_years.stet).
 - A species takes at most one and a half times the room that its traps need (tests/spreading.tests,

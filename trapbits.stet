@@ -169,6 +169,7 @@ fn Region.read_contents(bytes: [u8]) -> Region? {
   region
 }
 
+// Gives a new code these sightings.
 fn Region.put_species(edit self, code: Int, take presence: Presence) {
   proved require presence.traps == @trap_room, presence.days == @day_room
   proved require presence.is_valid(), presence.lies_within(@traps, @days)
