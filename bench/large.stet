@@ -3,11 +3,11 @@
 //
 // Usage: large STEP SURVEY ORDER
 
-import bytes
 import io
 import random
 import trapbits { Days, Region, week_from }
 import unix { Process }
+import /test/support/checks { check, size_of }
 
 const traps = 5000
 const season_days = 3653
@@ -80,14 +80,6 @@ fn Survey.recorded(self, order: Order) -> Region {
   }
 
   region
-}
-
-fn check(is_true: Bool, what: Str) {
-  if not is_true { panic("it isn't true that {what}") }
-}
-
-fn size_of(region: Region) -> Int {
-  bytes.memory_size(region) else panic("a Region can be measured")
 }
 
 fn check_peak(most: Int) {

@@ -3,9 +3,9 @@
 // Usage: survey ROUNDS [ORDER [CODES]]. The sightings are made up once, before the clock starts, so
 // a run of no rounds shows how much of the memory is theirs and not the package's.
 
-import bytes
 import random
 import trapbits { Days, Region, Species, week_from }
+import /test/support/checks { size_of }
 
 const traps = 5000
 const season_days = 3653
@@ -198,10 +198,6 @@ fn run_round(survey: Survey, edit watch: Stopwatch) -> [Int; 3] {
   occupied_traps = report_occupied_traps(region, all_species)
   watch.lap("occupied_traps")
   [days_seen, first_detections, occupied_traps]
-}
-
-fn size_of(region: Region) -> Int {
-  bytes.memory_size(region) else panic("a Region can be measured")
 }
 
 // Grows the survey day by day, saves it and opens it. Returns the sizes of those three in bytes.

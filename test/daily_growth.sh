@@ -1,7 +1,8 @@
 #!/bin/sh
 # Checks that growing by a day each morning is at most twice the work of recording into a region
-# that was made at full size. It uses the work that `stet eval` counts, as whole_words.sh does.
+# that was made at full size.
 set -e
+. test/support/cost.sh
 
 # Of 300 species, just one is seen each day, so growth that visited them all would stand out.
 survey='fn survey(is_growing: Bool) -> Int {
@@ -15,8 +16,7 @@ survey='fn survey(is_growing: Bool) -> Int {
   region.days
 }'
 
-set -- $(printf '%s\n' "$survey" 'survey(false)' 'survey(true)' |
-  stet eval trapbits.stet --cost | awk '$1 == "cost:" { print $2 }')
+set -- $(costs "$survey" 'survey(false)' 'survey(true)')
 [ $# -eq 2 ]
 echo "$1 at full size, $2 growing"
 [ "$2" -le $((2 * $1)) ]

@@ -1,9 +1,9 @@
 // Enters 300 rare species across 5,000 traps and ten years in several orders, and checks the
 // answers and the size of the records.
 
-import bytes
 import random
 import trapbits { Days, Region, Species }
+import /test/support/checks { check, occupied, size_of }
 
 const traps = 5000
 const season_days = 3653
@@ -12,23 +12,18 @@ const most_bytes = 100_000_000
 
 data Sighting { code: Int, trap: Int, day: Int }
 
-fn check(order: Str, sightings: [Sighting]) {
-  var region = Region.new(traps, season_days), buffer = List.filled(traps, 0)
+fn check_order(order: Str, sightings: [Sighting]) {
+  var region = Region.new(traps, season_days)
   for code in 0..species_count { _ = region.add_species(code) }
   for it in sightings { region.set(Species(it.code), it.trap, it.day) }
 
   moth = Species(0)
-  count = region.occupied_traps(moth, Days { first: 9, count: 10 }, edit buffer)
-  if region.days_seen(moth, trap: 0, days: region.season()) != 2
-      or region.first_detection(moth, Days { first: 1, count: season_days - 1 }) != 9
-      or buffer[..count] != [0, 1237]
-      or not sightings.all(it => region.was_present(Species(it.code), it.trap, it.day)) {
-    panic("{order}: a wrong answer")
-  }
-
-  size = bytes.memory_size(region) else panic("a Region can be measured")
-  Console.print("{order}: {size.with_commas()} bytes")
-  if size > most_bytes { panic("{order}: the records are too large") }
+  Console.print("{order}: {size_of(region).with_commas()} bytes")
+  check(size_of(region) <= most_bytes, "the records take at most 100 MB")
+  check(region.days_seen(moth, 0, region.season()) == 2, "trap 0 has two days")
+  check(region.first_detection(moth, Days { first: 1, count: 3652 }) == 9, "day 9 is next")
+  check(occupied(region, moth, Days { first: 9, count: 10 }) == [0, 1237], "it's at two traps")
+  check(sightings.all(it => region.was_present(Species(it.code), it.trap, it.day)), "none is lost")
 }
 
 fn main() {
@@ -48,10 +43,10 @@ fn main() {
     sightings.push(Sighting { code, trap: code, day: code % 18 + 9 })
   }
 
-  check("by day, with one late", sightings)
+  check_order("by day, with one late", sightings)
   sightings.sort_by(it => -it.day)
-  check("backward", sightings)
+  check_order("backward", sightings)
   var rng = random.new(1)
   rng.shuffle(edit sightings)
-  check("shuffled", sightings)
+  check_order("shuffled", sightings)
 }

@@ -1,8 +1,8 @@
 #!/bin/sh
 # Checks that listing occupied traps is about as much work in an opened region as in the one that
-# was saved, though opening enters each day's traps in the opposite order. It uses the work that
-# `stet eval` counts, as whole_words.sh does.
+# was saved, though opening enters each day's traps in the opposite order.
 set -e
+. test/support/cost.sh
 
 survey='fn survey(is_opened: Bool, weeks: Int) -> Int {
   var region = Region.new(traps: 5000, days: 1101), buffer = List.filled(5000, 0), total = 0
@@ -18,8 +18,8 @@ survey='fn survey(is_opened: Bool, weeks: Int) -> Int {
   total
 }'
 
-set -- $(printf '%s\n' "$survey" 'survey(false, 0)' 'survey(false, 100)' 'survey(true, 0)' \
-  'survey(true, 100)' | stet eval trapbits.stet --cost | awk '$1 == "cost:" { print $2 }')
+set -- $(costs "$survey" 'survey(false, 0)' 'survey(false, 100)' 'survey(true, 0)' \
+  'survey(true, 100)')
 [ $# -eq 4 ]
 recorded=$(($2 - $1)) opened=$(($4 - $3))
 echo "$recorded as recorded, $opened once opened"

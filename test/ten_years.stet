@@ -1,26 +1,12 @@
 // Saves, opens and grows surveys of 5,000 traps and ten years, and checks their answers and sizes.
 
-import bytes
 import trapbits { Days, Region, Species }
+import /test/support/checks { check, occupied, size_of }
 
 const traps = 5000
 const season_days = 3653
 
 data Sighting { code: Int, trap: Int, day: Int }
-
-fn check(is_true: Bool, what: Str) {
-  if not is_true { panic("it isn't true that {what}") }
-}
-
-fn size_of(region: Region) -> Int {
-  bytes.memory_size(region) else panic("a Region can be measured")
-}
-
-fn occupied(region: Region, species: Species, days: Days) -> List<Int> {
-  var buffer = List.filled(traps, 0)
-  count = region.occupied_traps(species, days, edit buffer)
-  copy buffer[..count]
-}
 
 fn region_with(sightings: [Sighting]) -> Region {
   var region = Region.new(traps, season_days)

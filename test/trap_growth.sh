@@ -1,8 +1,9 @@
 #!/bin/sh
-# Checks that growing by a trap for each trap's sheet is at most five times the work of recording at
-# full size, however thinly the species are spread. It uses the work that `stet eval` counts, as
-# whole_words.sh does.
+# Compares growing by a trap for each trap's sheet with recording at full size, however thinly the
+# species are spread. Growing may be five times the work with one catch a sheet, and twelve times
+# with ten.
 set -e
+. test/support/cost.sh
 
 # Each species lives at about one trap in `one_in`, either evenly or at random, and has
 # `catches` on each of those traps' sheets.
@@ -31,8 +32,7 @@ survey='fn survey(is_growing: Bool, species: Int, one_in: Int, is_even: Bool, ca
 
 # Takes the survey's last four arguments, and how many times the work growing may be.
 compare() {
-  set -- "$1" "$2" $(printf '%s\n' "$survey" "survey(false, $1)" "survey(true, $1)" |
-    stet eval trapbits.stet --cost | awk '$1 == "cost:" { print $2 }')
+  set -- "$1" "$2" $(costs "$survey" "survey(false, $1)" "survey(true, $1)")
   [ $# -eq 4 ]
   echo "$1: $3 at full size, $4 growing"
   [ "$4" -le $(($2 * $3)) ]

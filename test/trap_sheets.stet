@@ -3,14 +3,11 @@
 
 import trapbits { Days, Region, Species }
 import unix { Process }
+import /test/support/checks { check, occupied }
 
 const traps = 5000
 const season_days = 3653
 const species_count = 300
-
-fn check(is_true: Bool, what: Str) {
-  if not is_true { panic("it isn't true that {what}") }
-}
 
 // The time that this process has run for, and its peak memory.
 data Usage { micros: Int, peak: Int }
@@ -21,9 +18,7 @@ fn usage() -> Usage {
 }
 
 fn traps_on(region: Region, day: Int) -> List<Int> {
-  var buffer = List.filled(region.traps, 0)
-  count = region.occupied_traps(Species(0), Days { first: day, count: 1 }, edit buffer)
-  copy buffer[..count]
+  occupied(region, Species(0), Days { first: day, count: 1 })
 }
 
 fn refuses_trap(edit region: Region, trap: Int) -> Bool {

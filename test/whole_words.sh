@@ -1,7 +1,8 @@
 #!/bin/sh
 # Checks that the queries work on whole words: asking about 64 days is about as much work as asking
-# about one. It uses the work that `stet eval` counts, which doesn't vary as times do.
+# about one.
 set -e
+. test/support/cost.sh
 
 # Species 0 is in every trap of its own on each of 641 days. Species 1 has had all but the last
 # day's sightings taken back, so a search for it can't stop early. Species 2 is never seen.
@@ -23,11 +24,10 @@ survey='fn survey(homes: Int) -> Region {
 
 # Prints the work of making the survey, and then that plus the query's, for each number of days.
 work() {
-  {
-    echo "$survey"
-    echo "var region = survey($1); var buffer = List.filled(256, 0)"
-    for count in 1 7 64 640; do echo "  days = Days { first: 0, count: $count }; region.$2"; done
-  } | stet eval trapbits.stet --cost | awk '$1 == "cost:" { print $2 }'
+  queries=$(for count in 1 7 64 640; do
+    echo "  days = Days { first: 0, count: $count }; region.$2"
+  done)
+  costs "$survey" "var region = survey($1); var buffer = List.filled(256, 0)" "$queries"
 }
 
 # Four traps are kept scattered, and 256 are a stretch. A lifting day is asked for across quiet

@@ -1,8 +1,8 @@
 // Gives regions more traps and days.
 
-import bytes
 import trapbits { Days, Refusal, Region, week_from }
 import ./helpers { moth, small_region }
+import /test/support/checks { size_of }
 
 test "a grown region's rules follow its new size" {
   var region = small_region(), buffer = List.filled(12, 0)
@@ -98,8 +98,4 @@ test "a grown region keeps the same traps scattered as it does once it's reopene
   }
 
   expect size_of(opened) <= 2 * size_of(region) and size_of(region) <= 2 * size_of(opened)
-}
-
-fn size_of(region: Region) -> Int {
-  bytes.memory_size(region) else panic("a Region can be measured")
 }

@@ -1,8 +1,8 @@
 // Enters a rare species' sightings in different orders, and compares each result with going by day.
 
-import bytes
 import random
 import trapbits { Days, Region, Species }
+import /test/support/checks { size_of }
 
 const traps = 3000
 const season_days = 3653
@@ -46,10 +46,6 @@ fn region_with(sightings: [Sighting]) -> Region {
   _ = region.add_species(Int(moth))
   for it in sightings { region.set(moth, it.trap, it.day) }
   region
-}
-
-fn size_of(region: Region) -> Int {
-  bytes.memory_size(region) else panic("a Region can be measured")
 }
 
 fn answers(region: Region, days: Days) -> (Int?, List<(Int, Int)>) {

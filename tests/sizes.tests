@@ -1,9 +1,9 @@
 // Checks how many bytes a species is saved in, and how much room it takes once it's opened.
 
-import bytes
 import random
 import trapbits { Region }
 import ./helpers { moth }
+import /test/support/checks { size_of }
 
 // Returns a region whose sightings are these gaps apart, going by day, and how many there are.
 fn region_with(traps: Size, days: Size, next_gap: fn() -> Int) -> (Region, Int) {
@@ -28,7 +28,7 @@ fn expect_small(region: Region, sightings: Int) {
 
   opened = Region.open(saved)
   expect opened.save() == saved
-  expect bytes.memory_size(opened) == bytes.memory_size(region)
+  expect size_of(opened) == size_of(region)
 }
 
 test "a species takes at most 16 bytes a sighting or a bit a cell, in a region of any shape" {

@@ -1,11 +1,11 @@
 // Records species that spread at random, and compares their memory with a plain table of bits for
 // just the traps from the lowest to the highest.
 
-import bytes
 import random
 import tasks
 import trapbits { Region }
 import ./helpers { moth }
+import /test/support/checks { size_of }
 
 const traps = 3000
 const season_days = 1280
@@ -49,8 +49,6 @@ fn recorded(each_day: [List<Int>], is_growing: Bool) -> Region {
 
   region
 }
-
-fn size_of<T: Owned>(value: T) -> Int { bytes.memory_size(value) else panic("it can be measured") }
 
 // The last day has to have the lowest trap and the highest.
 fn expect_small(each_day: [List<Int>], is_growing: Bool) {

@@ -1,9 +1,9 @@
 // Saves and opens generated surveys under a limit on memory, which counts lists' spare capacity.
 
-import bytes
 import random
 import tasks
 import trapbits { Region }
+import /test/support/checks { size_of }
 
 // Sightings come `clump` cells in a row, with up to `longest_gap` empty cells after each clump.
 data Spacing { clump: Int, longest_gap: Int }
@@ -42,8 +42,7 @@ test "saving or opening takes at most three times the bytes, however sightings a
   // The bytes that are opened are outside the limit, and the new region is inside it. Its size
   // leaves out the spare capacity in each species' index of days, which is up to two bits a day,
   // and twice that while it grows.
-  size = bytes.memory_size(region) else panic("a Region can be measured")
   spare = (species_count + 1) * region.days / 4
-  opening = tasks.Limits { memory: size + spare + 2 * saved.size + lists }
+  opening = tasks.Limits { memory: size_of(region) + spare + 2 * saved.size + lists }
   expect tasks.isolated(limits: opening, () => Region.open(saved).days) == region.days
 }
