@@ -165,7 +165,7 @@ at each, takes little longer than entering those at full size. But a species at 
 may be a stretch while the region is narrow, though it's scattered at full size. Until then it takes
 a stretch's memory, and it can take over ten times as long to enter.
 
-bench/main.stet times single queries, on a species that's at all of those traps all year:
+bench/queries.stet times single queries, on a species that's at all of those traps all year:
 
 | Query | By words | One day at a time |
 |-|-:|-:|

@@ -5,7 +5,7 @@
 
 import random
 import trapbits { Days, Region, Species, week_from }
-import /test/support/checks { size_of }
+import /test_support/checks { size_of }
 
 const traps = 5000
 const season_days = 3653

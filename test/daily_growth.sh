@@ -2,7 +2,7 @@
 # Checks that growing by a day each morning is at most twice the work of recording into a region
 # that was made at full size.
 set -e
-. test/support/cost.sh
+. test_support/cost.sh
 
 # Of 300 species, just one is seen each day, so growth that visited them all would stand out.
 survey='fn survey(is_growing: Bool) -> Int {

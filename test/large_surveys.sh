@@ -4,13 +4,13 @@ set -e
 
 folder=$(mktemp -d)
 trap 'rm -rf "$folder"' EXIT
-stet build bench/large.stet -o "$folder/large"
+stet build test_support/large_survey.stet -o "$folder/large_survey"
 cd "$folder"
 
 save_and_open() {
   for step in save open; do
     echo "$step $1 $2"
-    ./large "$step" "$1" "$2"
+    ./large_survey "$step" "$1" "$2"
   done
 }
 

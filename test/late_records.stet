@@ -3,7 +3,7 @@
 
 import random
 import trapbits { Days, Region, Species }
-import /test/support/checks { check, occupied, size_of }
+import /test_support/checks { check, occupied, size_of }
 
 const traps = 5000
 const season_days = 3653

@@ -2,7 +2,7 @@
 # Checks that listing occupied traps is about as much work in an opened region as in the one that
 # was saved, though opening enters each day's traps in the opposite order.
 set -e
-. test/support/cost.sh
+. test_support/cost.sh
 
 survey='fn survey(is_opened: Bool, weeks: Int) -> Int {
   var region = Region.new(traps: 5000, days: 1101), buffer = List.filled(5000, 0), total = 0

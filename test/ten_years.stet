@@ -1,7 +1,7 @@
 // Saves, opens and grows surveys of 5,000 traps and ten years, and checks their answers and sizes.
 
 import trapbits { Days, Region, Species }
-import /test/support/checks { check, occupied, size_of }
+import /test_support/checks { check, occupied, size_of }
 
 const traps = 5000
 const season_days = 3653

@@ -3,7 +3,7 @@
 # species are spread. Growing may be five times the work with one catch a sheet, and twelve times
 # with ten.
 set -e
-. test/support/cost.sh
+. test_support/cost.sh
 
 # Each species lives at about one trap in `one_in`, either evenly or at random, and has
 # `catches` on each of those traps' sheets.

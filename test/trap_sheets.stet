@@ -3,7 +3,7 @@
 
 import trapbits { Days, Region, Species }
 import unix { Process }
-import /test/support/checks { check, occupied }
+import /test_support/checks { check, occupied }
 
 const traps = 5000
 const season_days = 3653

@@ -2,7 +2,7 @@
 # Checks that the queries work on whole words: asking about 64 days is about as much work as asking
 # about one.
 set -e
-. test/support/cost.sh
+. test_support/cost.sh
 
 # Species 0 is in every trap of its own on each of 641 days. Species 1 has had all but the last
 # day's sightings taken back, so a search for it can't stop early. Species 2 is never seen.

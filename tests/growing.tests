@@ -2,7 +2,7 @@
 
 import trapbits { Days, Refusal, Region, week_from }
 import ./helpers { moth, small_region }
-import /test/support/checks { size_of }
+import /test_support/checks { size_of }
 
 test "a grown region's rules follow its new size" {
   var region = small_region(), buffer = List.filled(12, 0)

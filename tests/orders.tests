@@ -2,7 +2,7 @@
 
 import random
 import trapbits { Days, Region, Species }
-import /test/support/checks { size_of }
+import /test_support/checks { size_of }
 
 const traps = 3000
 const season_days = 3653

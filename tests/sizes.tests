@@ -3,7 +3,7 @@
 import random
 import trapbits { Region }
 import ./helpers { moth }
-import /test/support/checks { size_of }
+import /test_support/checks { size_of }
 
 // Returns a region whose sightings are these gaps apart, going by day, and how many there are.
 fn region_with(traps: Size, days: Size, next_gap: fn() -> Int) -> (Region, Int) {

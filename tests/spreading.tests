@@ -5,7 +5,7 @@ import random
 import tasks
 import trapbits { Region }
 import ./helpers { moth }
-import /test/support/checks { size_of }
+import /test_support/checks { size_of }
 
 const traps = 3000
 const season_days = 1280

@@ -3,7 +3,7 @@
 import random
 import tasks
 import trapbits { Region }
-import /test/support/checks { size_of }
+import /test_support/checks { size_of }
 
 // Sightings come `clump` cells in a row, with up to `longest_gap` empty cells after each clump.
 data Spacing { clump: Int, longest_gap: Int }

@@ -1,13 +1,13 @@
 // Takes one step with a survey of 5,000 traps, ten years and 300 species, and checks its answers,
 // its saved bytes and this process's peak memory. test/large_surveys.sh runs it.
 //
-// Usage: large STEP SURVEY ORDER
+// Usage: large_survey STEP SURVEY ORDER
 
 import io
 import random
 import trapbits { Days, Region, week_from }
 import unix { Process }
-import /test/support/checks { check, size_of }
+import /test_support/checks { check, size_of }
 
 const traps = 5000
 const season_days = 3653
@@ -114,7 +114,8 @@ fn Survey.check_saved(self, region: Region, saved: [u8]) {
 }
 
 fn main() {
-  [step_name, survey_name, order_name] = Env.args() else panic("usage: large STEP SURVEY ORDER")
+  [step_name, survey_name, order_name] =
+    Env.args() else panic("usage: large_survey STEP SURVEY ORDER")
   step = Step.from_name("{step_name}") else panic("STEP is one of {Step.all}")
   survey = Survey.from_name("{survey_name}") else panic("SURVEY is one of {Survey.all}")
   order = Order.from_name("{order_name}") else panic("ORDER is one of {Order.all}")
