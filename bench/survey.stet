@@ -13,12 +13,14 @@ const years = 10
 const species_count = 300
 
 // The order in which sightings are recorded. The first two go day by day, and differ within a day.
-type Order = by_species | by_trap | backward | trap_histories | shuffled
+type BenchOrder = by_species | by_trap | backward | trap_histories | shuffled
 
 // The species' codes count up from 0, or are scattered and have seven digits.
 type Codes = from_zero | scattered
 
-data Sighting { code: u32, trap: u16, day: u16 }
+// There are 29 million of these, so they're smaller than the tests' sightings. Otherwise reading
+// them would be much of what's timed.
+data PackedSighting { code: u32, trap: u16, day: u16 }
 
 // A species flies on the same days of each year, and each trap in its range then catches it on one
 // day in `one_in`.
@@ -28,9 +30,9 @@ data Habits { first_day: Int, days: Int, first_trap: Int, traps: Int, one_in: In
 data Survey {
   codes: List<Int>,
   each_year: List<Days>,
-  sightings: List<Sighting>,
-  mistakes: List<Sighting>,
-  misidentified: List<Sighting>,
+  sightings: List<PackedSighting>,
+  mistakes: List<PackedSighting>,
+  misidentified: List<PackedSighting>,
 }
 
 // Cuts the season into this many nearly equal parts, and returns part n.
@@ -55,14 +57,14 @@ fn add_catches(
   code: Int,
   habits: Habits,
   day: Int,
-  edit out: List<Sighting>,
+  edit out: List<PackedSighting>,
 ) {
   log_of_miss = (1.0 - 1.0 / F64(habits.one_in)).ln()
   var trap = habits.first_trap
   loop {
     trap += ((1.0 - rng.float()).ln() / log_of_miss).to_int_clamped(0, traps)
     if trap >= habits.first_trap + habits.traps { return }
-    out.push(Sighting { code: u32(code), trap: u16(trap), day: u16(day) })
+    out.push(PackedSighting { code: u32(code), trap: u16(trap), day: u16(day) })
     trap += 1
   }
 }
@@ -74,8 +76,8 @@ fn make_codes(kind: Codes) -> List<Int> {
   codes.keys()
 }
 
-fn random_survey(order: Order, codes: [Int]) -> Survey {
-  var rng = random.new(1), sightings = List<Sighting>(), today = List<Sighting>()
+fn random_survey(order: BenchOrder, codes: [Int]) -> Survey {
+  var rng = random.new(1), sightings = List<PackedSighting>(), today = List<PackedSighting>()
   all_habits = List.filled_by(species_count, species => random_habits(edit rng, species))
   sightings.reserve(32_000_000)
   each_year = List.filled_by(years, n => period(n, years))
@@ -93,7 +95,7 @@ fn random_survey(order: Order, codes: [Int]) -> Survey {
     }
   }
 
-  var mistakes = List<Sighting>()
+  var mistakes = List<PackedSighting>()
   for sighting in sightings {
     if rng.below(100) == 0 { mistakes.push(sighting) }
   }
@@ -111,18 +113,18 @@ fn random_survey(order: Order, codes: [Int]) -> Survey {
   Survey { codes, each_year, sightings, mistakes, misidentified }
 }
 
-fn record(edit region: Region, sightings: [Sighting]) {
+fn record(edit region: Region, sightings: [PackedSighting]) {
   for it in sightings { region.set(Species(it.code), it.trap, it.day) }
 }
 
-fn take_back(edit region: Region, sightings: [Sighting]) {
+fn take_back(edit region: Region, sightings: [PackedSighting]) {
   for it in sightings {
     region.set(Species(it.code), it.trap, it.day, is_present: false)
   }
 }
 
 // Records sightings that come day by day, in a region that grows by a day each morning.
-fn record_growing(edit region: Region, sightings: [Sighting]) {
+fn record_growing(edit region: Region, sightings: [PackedSighting]) {
   var rest = sightings
   for day in 0..season_days {
     region.grow(traps, day + 1)
@@ -216,8 +218,8 @@ fn carry_on(survey: Survey, edit watch: Stopwatch) -> [Int; 3] {
 fn main() {
   args = Env.args()
   rounds = (args.get(0) else "20").to_int() else panic("ROUNDS has to be a number")
-  order =
-    Order.from_name("{args.get(1) else "by_species"}") else panic("ORDER is one of {Order.all}")
+  order = BenchOrder.from_name("{args.get(1) else "by_species"}")
+    else panic("ORDER is one of {BenchOrder.all}")
   codes =
     Codes.from_name("{args.get(2) else "from_zero"}") else panic("CODES is one of {Codes.all}")
   survey = random_survey(order, make_codes(codes))

@@ -2,21 +2,17 @@
 // answers and the size of the records.
 
 import random
-import trapbits { Days, Region, Species }
+import trapbits { Days, Species }
 import /test_support/checks { check, occupied, size_of }
+import /test_support/sightings { Sighting, rare_survey, region_with }
 
 const traps = 5000
 const season_days = 3653
 const species_count = 300
 const most_bytes = 100_000_000
 
-data Sighting { code: Int, trap: Int, day: Int }
-
 fn check_order(order: Str, sightings: [Sighting]) {
-  var region = Region.new(traps, season_days)
-  for code in 0..species_count { _ = region.add_species(code) }
-  for it in sightings { region.set(Species(it.code), it.trap, it.day) }
-
+  region = region_with(traps, season_days, sightings)
   moth = Species(0)
   Console.print("{order}: {size_of(region).with_commas()} bytes")
   check(size_of(region) <= most_bytes, "the records take at most 100 MB")
@@ -27,18 +23,7 @@ fn check_order(order: Str, sightings: [Sighting]) {
 }
 
 fn main() {
-  var sightings = List<Sighting>()
-  for code in 0..species_count {
-    for i in 0..200 {
-      sightings.push(Sighting {
-        code,
-        trap: (1237 * i + 17 * code) % traps,
-        day: 18 * i + code % 18,
-      })
-    }
-  }
-
-  sightings.sort_by(it => it.day)
+  var sightings = rare_survey()
   for code in 0..species_count {
     sightings.push(Sighting { code, trap: code, day: code % 18 + 9 })
   }

@@ -2,31 +2,17 @@
 
 import trapbits { Days, Region, Species }
 import /test_support/checks { check, occupied, size_of }
+import /test_support/sightings { rare_survey, region_with }
 
 const traps = 5000
 const season_days = 3653
 
-data Sighting { code: Int, trap: Int, day: Int }
-
-fn region_with(sightings: [Sighting]) -> Region {
-  var region = Region.new(traps, season_days)
-  for it in sightings { region.set(region.add_species(it.code), it.trap, it.day) }
-  region
-}
-
 fn check_rare_species() {
-  var sightings = List<Sighting>()
-  for code in 0..300 {
-    for i in 0..200 {
-      trap = (1237 * i + 17 * code) % traps
-      sightings.push(Sighting { code, trap, day: 18 * i + code % 18 })
-    }
-  }
-
-  sightings.sort_by(it => it.day)
-  saved = region_with(sightings).save()
+  sightings = rare_survey()
+  saved = region_with(traps, season_days, sightings).save()
   check(saved.size <= 1_000_000, "the rare species save in 1 MB")
-  check(saved == region_with(sightings.reversed()).save(), "going backward saves the same")
+  backward = region_with(traps, season_days, sightings.reversed())
+  check(saved == backward.save(), "going backward saves the same")
 
   opened = Region.open(saved)
   moth = Species(0)

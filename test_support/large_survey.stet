@@ -7,7 +7,8 @@ import io
 import random
 import trapbits { Days, Region, week_from }
 import unix { Process }
-import /test_support/checks { check, size_of }
+import ./checks { check, size_of }
+import ./orders { TrapOrder, reorder_traps }
 
 const traps = 5000
 const season_days = 3653
@@ -15,9 +16,6 @@ const species_count = 300
 
 // `open` reads the file that `save` wrote.
 type Step = save | open
-
-// The order in which each day's traps are recorded.
-type Order = ascending | descending | shuffled
 
 // Each has the most that its region may take, and the size and checksum of its saved bytes.
 table Survey | most_size: Int | saved_size: Int | checksum: u32 {
@@ -63,17 +61,12 @@ fn Survey.answers(self) -> Answers {
   Answers { trap, days_seen, days, occupied, first, last }
 }
 
-fn Survey.recorded(self, order: Order) -> Region {
+fn Survey.recorded(self, order: TrapOrder) -> Region {
   var region = Region.new(traps, season_days), rng = random.new(1)
   all_species = List.filled_by(species_count, code => region.add_species(code))
   for day in 0..season_days {
     var seen = @traps_on(day)
-    match order {
-      :ascending => {}
-      :descending => seen.reverse()
-      :shuffled => rng.shuffle(edit seen)
-    }
-
+    reorder_traps(edit rng, edit seen, order)
     for species in all_species {
       for trap in seen { region.set(species, trap, day) }
     }
@@ -118,7 +111,7 @@ fn main() {
     Env.args() else panic("usage: large_survey STEP SURVEY ORDER")
   step = Step.from_name("{step_name}") else panic("STEP is one of {Step.all}")
   survey = Survey.from_name("{survey_name}") else panic("SURVEY is one of {Survey.all}")
-  order = Order.from_name("{order_name}") else panic("ORDER is one of {Order.all}")
+  order = TrapOrder.from_name("{order_name}") else panic("ORDER is one of {TrapOrder.all}")
   match step {
     :save => {
       region = survey.recorded(order)

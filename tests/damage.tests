@@ -2,7 +2,7 @@
 
 import crc
 import trapbits { OpenRefusal, Region }
-import ./helpers { small_region }
+import /test_support/sightings { small_region }
 
 fn refusal_of(bytes: [u8]) -> OpenRefusal? {
   _ = Region.open(bytes) catch refusal { return refusal }

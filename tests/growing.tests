@@ -1,7 +1,7 @@
 // Gives regions more traps and days.
 
 import trapbits { Days, Refusal, Region, week_from }
-import ./helpers { moth, small_region }
+import /test_support/sightings { moth, small_region }
 import /test_support/checks { size_of }
 
 test "a grown region's rules follow its new size" {

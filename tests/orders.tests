@@ -1,17 +1,15 @@
 // Enters a rare species' sightings in different orders, and compares each result with going by day.
 
 import random
-import trapbits { Days, Region, Species }
+import trapbits { Days, Region }
 import /test_support/checks { size_of }
+import /test_support/orders { Order, reordered }
+import /test_support/sightings { Sighting, moth, region_with }
 
 const traps = 3000
 const season_days = 3653
-const moth = Species(1001)
 
-data Sighting { trap: Int, day: Int }
-
-// `outward` starts at the middle of the species' traps, so that they keep spreading both ways.
-type Order = one_late | backward | by_trap | by_trap_backward | outward | shuffled
+type OtherOrder = Order where it is not :by_day
 
 // Returns up to 1,000 sightings by day, in some stretch of the traps and of the days.
 fn rare_sightings(edit rng: random.Rng) -> List<Sighting> {
@@ -26,28 +24,6 @@ fn rare_sightings(edit rng: random.Rng) -> List<Sighting> {
   sightings.sorted_by(it => it.day)
 }
 
-fn reordered(edit rng: random.Rng, by_day: [Sighting], order: Order) -> List<Sighting> {
-  var sightings = copy by_day
-  middle = by_day.sum(it => it.trap) / by_day.size
-  match order {
-    :one_late => sightings.push(sightings.remove(rng.below(by_day.size)))
-    :backward => sightings.reverse()
-    :by_trap => sightings.sort_by(it => it.trap)
-    :by_trap_backward => sightings.sort_by(it => -it.trap)
-    :outward => sightings.sort_by(it => (it.trap - middle).abs())
-    :shuffled => rng.shuffle(edit sightings)
-  }
-
-  sightings
-}
-
-fn region_with(sightings: [Sighting]) -> Region {
-  var region = Region.new(traps, season_days)
-  _ = region.add_species(Int(moth))
-  for it in sightings { region.set(moth, it.trap, it.day) }
-  region
-}
-
 fn answers(region: Region, days: Days) -> (Int?, List<(Int, Int)>) {
   var buffer = List.filled(traps, 0)
   count = region.occupied_traps(moth, days, edit buffer)
@@ -56,8 +32,8 @@ fn answers(region: Region, days: Days) -> (Int?, List<(Int, Int)>) {
 }
 
 fn expect_same_as_by_day(edit rng: random.Rng, sightings: [Sighting], order: Order) {
-  by_day = region_with(sightings)
-  other = region_with(reordered(edit rng, sightings, order))
+  by_day = region_with(traps, season_days, sightings)
+  other = region_with(traps, season_days, reordered(edit rng, sightings, order))
   expect size_of(other) <= 2 * size_of(by_day)
 
   first = rng.below(season_days)
@@ -68,7 +44,7 @@ fn expect_same_as_by_day(edit rng: random.Rng, sightings: [Sighting], order: Ord
 
 test "no order changes a rare species' answers, or more than doubles its size" (
   seed: u32,
-  order: Order,
+  order: OtherOrder,
 ) {
   set_time_limit(120s)
   var rng = random.new(seed)
@@ -101,7 +77,7 @@ test "entering a rare species' sightings before the region gains traps doesn't d
   for total in narrow..=traps by each(1, traps - narrow) { grown.grow(total, season_days) }
   for it in later { grown.set(moth, it.trap, it.day) }
 
-  full = region_with(early + later)
+  full = region_with(traps, season_days, early + later)
   expect size_of(grown) <= 2 * size_of(full)
   expect answers(grown, full.season()) == answers(full, full.season())
 }

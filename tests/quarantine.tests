@@ -1,7 +1,7 @@
 // Asks when a quarantine can be lifted.
 
 import trapbits { Region, Species }
-import ./helpers { moth }
+import /test_support/sightings { moth }
 
 const beetle = Species(2002)
 

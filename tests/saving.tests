@@ -2,7 +2,7 @@
 
 import codec
 import trapbits { Days, Region, Species }
-import ./helpers { moth, small_region, small_sightings }
+import /test_support/sightings { moth, small_region, small_sightings }
 
 test "an opened region gives the same answers, and has records of its own" {
   original = small_region()

@@ -2,7 +2,7 @@
 
 import random
 import trapbits { Region }
-import ./helpers { moth }
+import /test_support/sightings { moth }
 import /test_support/checks { size_of }
 
 // Returns a region whose sightings are these gaps apart, going by day, and how many there are.

@@ -4,8 +4,9 @@
 import random
 import tasks
 import trapbits { Region }
-import ./helpers { moth }
 import /test_support/checks { size_of }
+import /test_support/orders { TrapOrder, reorder_traps }
+import /test_support/sightings { moth }
 
 const traps = 3000
 const season_days = 1280
@@ -13,10 +14,8 @@ const season_days = 1280
 // The indexes of traps and days, and a region's other fields, take less than this.
 const index_size = 2500
 
-type Order = ascending | descending | shuffled
-
 // Returns each day's traps. The ends of the species' range creep outward, and one may jump once.
-fn spreading(edit rng: random.Rng, order: Order) -> List<List<Int>> {
+fn spreading(edit rng: random.Rng, order: TrapOrder) -> List<List<Int>> {
   var low = 1000, high = low + rng.below(600 >> rng.below(6))
   creeps = [0, 1, 5, 25]
   (down, up) = (creeps[rng.below(4)], creeps[rng.below(4)])
@@ -27,12 +26,7 @@ fn spreading(edit rng: random.Rng, order: Order) -> List<List<Int>> {
     if day == jump_day { (low, high) = (low + min(jump, 0), high + max(jump, 0)) }
 
     var seen: List<Int> = [low, low + rng.below(high - low + 1), high]
-    match order {
-      :ascending => {}
-      :descending => seen.reverse()
-      :shuffled => rng.shuffle(edit seen)
-    }
-
+    reorder_traps(edit rng, edit seen, order)
     seen
   })
 }
@@ -67,7 +61,7 @@ fn expect_small(each_day: [List<Int>], is_growing: Bool) {
 
 test "a species takes at most half as much again as its traps need, however it spreads" (
   seed: u32,
-  order: Order,
+  order: TrapOrder,
   is_growing: Bool,
 ) {
   set_time_limit(120s)

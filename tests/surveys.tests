@@ -3,13 +3,11 @@
 
 import random
 import trapbits { Days, Region, Species }
-
-data Sighting { trap: Int, day: Int }
+import /test_support/orders { Order, reordered }
+import /test_support/sightings { Sighting }
 
 // `is_seen` has a list of days for each trap.
 data Survey { region: Region, species: Species, is_seen: List<List<Bool>> }
-
-type Order = by_day | by_day_with_late_reports | backward | by_trap | shuffled
 
 fn Survey.new(traps: Size, days: Size) -> Survey {
   var region = Region.new(traps, days)
@@ -64,30 +62,26 @@ fn random_sightings(edit rng: random.Rng, traps: Int, days: Int, order: Order) -
   })
 
   sightings.retain(it => it.day % 100 < flight)
-  put_in_order(edit rng, edit sightings, traps, days, order)
-  sightings
+  as_reported(edit rng, sightings, traps, days, order)
 }
 
-fn put_in_order(
+// Puts sightings in this order. With `one_late`, three more turn up late too, from any trap.
+fn as_reported(
   edit rng: random.Rng,
-  edit sightings: List<Sighting>,
+  sightings: [Sighting],
   traps: Int,
   days: Int,
   order: Order,
-) {
-  match order {
-    :by_day => sightings.sort_by(it => it.day)
-    :by_day_with_late_reports => {
-      sightings.sort_by(it => it.day)
-      for _ in 0..3 {
-        late = Sighting { trap: rng.below(traps), day: rng.below(days) }
-        sightings.insert(rng.below(sightings.size + 1), late)
-      }
+) -> List<Sighting> {
+  var reports = reordered(edit rng, sightings, order)
+  if order is :one_late {
+    for _ in 0..3 {
+      late = Sighting { trap: rng.below(traps), day: rng.below(days) }
+      reports.insert(rng.below(reports.size + 1), late)
     }
-    :backward => sightings.sort_by(it => (-it.day, -it.trap))
-    :by_trap => sightings.sort_by(it => (it.trap, it.day))
-    :shuffled => {}
   }
+
+  reports
 }
 
 fn run_survey(seed: u32, traps: Size, days: Size, order: Order) {
@@ -131,8 +125,7 @@ test "a common species agrees with a list of Bools" {
   set_time_limit(120s)
   (traps, days) = each((100, 640), (8, 1500))
   var rng = random.new(each(0..2))
-  var sightings =
-    List.filled_by(4000, _ => Sighting { trap: rng.below(traps), day: rng.below(days) })
-  put_in_order(edit rng, edit sightings, traps, days, each(Order.all))
-  check_survey(edit rng, sightings, traps, days)
+  sightings = List.filled_by(4000, _ => Sighting { trap: rng.below(traps), day: rng.below(days) })
+  reports = as_reported(edit rng, sightings, traps, days, each(Order.all))
+  check_survey(edit rng, reports, traps, days)
 }
