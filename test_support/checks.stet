@@ -13,6 +13,18 @@ pub fn size_of<T: Owned>(value: T) -> Int {
   bytes.memory_size(value) else panic("it can be measured")
 }
 
+// What's found for one species in a range of days. `days_seen` has a count for every trap.
+pub data Answers { days_seen: List<Int>, first_detection: Int?, occupied: List<Int> }
+
+// Returns the package's answers, to compare with a model's or with another region's.
+pub fn answers(region: Region, species: Species, days: Days) -> Answers {
+  Answers {
+    days_seen: List.filled_by(region.traps, trap => region.days_seen(species, trap, days)),
+    first_detection: region.first_detection(species, days),
+    occupied: occupied(region, species, days),
+  }
+}
+
 // Returns the occupied traps. It asks with a buffer that's just large enough and with a longer one,
 // and checks that the rest of each is left alone.
 pub fn occupied(region: Region, species: Species, days: Days) -> List<Int> {

@@ -1,8 +1,8 @@
 // Gives regions more traps and days.
 
 import trapbits { Days, Refusal, Region, week_from }
-import /test_support/sightings { moth, small_region }
 import /test_support/checks { size_of }
+import /test_support/sightings { moth, small_region }
 
 test "a grown region's rules follow its new size" {
   var region = small_region(), buffer = List.filled(12, 0)

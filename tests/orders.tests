@@ -2,7 +2,7 @@
 
 import random
 import trapbits { Days, Region }
-import /test_support/checks { size_of }
+import /test_support/checks { answers, size_of }
 import /test_support/orders { Order, reordered }
 import /test_support/sightings { Sighting, moth, region_with }
 
@@ -24,13 +24,6 @@ fn rare_sightings(edit rng: random.Rng) -> List<Sighting> {
   sightings.sorted_by(it => it.day)
 }
 
-fn answers(region: Region, days: Days) -> (Int?, List<(Int, Int)>) {
-  var buffer = List.filled(traps, 0)
-  count = region.occupied_traps(moth, days, edit buffer)
-  seen = buffer[..count].map(trap => (trap, region.days_seen(moth, trap, days)))
-  (region.first_detection(moth, days), seen)
-}
-
 fn expect_same_as_by_day(edit rng: random.Rng, sightings: [Sighting], order: Order) {
   by_day = region_with(traps, season_days, sightings)
   other = region_with(traps, season_days, reordered(edit rng, sightings, order))
@@ -38,7 +31,7 @@ fn expect_same_as_by_day(edit rng: random.Rng, sightings: [Sighting], order: Ord
 
   first = rng.below(season_days)
   for days in [by_day.season(), Days { first, count: rng.below(season_days - first) }] {
-    expect answers(other, days) == answers(by_day, days)
+    expect answers(other, moth, days) == answers(by_day, moth, days)
   }
 }
 
@@ -79,5 +72,5 @@ test "entering a rare species' sightings before the region gains traps doesn't d
 
   full = region_with(traps, season_days, early + later)
   expect size_of(grown) <= 2 * size_of(full)
-  expect answers(grown, full.season()) == answers(full, full.season())
+  expect answers(grown, moth, full.season()) == answers(full, moth, full.season())
 }

@@ -1,6 +1,8 @@
 // Uses species in more than one region.
 
 import trapbits { Days, Region, Species, week_from }
+import /test_support/sighting_set { SightingSet }
+import /test_support/sightings { Sighting }
 
 fn new_region() -> Region { Region.new(traps: 10, days: 100) }
 
@@ -100,32 +102,28 @@ type Step =
   | set(RegionChoice, u8, Trap, Day, Bool)
   | copy_over(RegionChoice)
 
-// A region, beside the codes that it was given and its sightings as (code, trap, day).
-data Modeled { region: Region, added: Set<Int> = Set(), seen: Set<(Int, Int, Int)> = Set() }
+data Modeled { region: Region, model: SightingSet }
 
 fn Modeled.set(edit self, code: Int, species: Species, trap: Int, day: Int, is_present: Bool) {
-  if not @added.has(code) {
+  if not @model.codes.has(code) {
     expect @region.set(species, trap, day, is_present) fails :unknown_species
     return
   }
 
   @region.set(species, trap, day, is_present)
-  if is_present {
-    _ = @seen.add((code, trap, day))
-  } else {
-    _ = @seen.swap_remove((code, trap, day))
-  }
+  @model.set(Sighting { code, trap, day }, is_present)
 }
 
 fn Modeled.expect_model_answers(self, code: Int, species: Species) {
-  if not @added.has(code) {
+  if not @model.codes.has(code) {
     expect @region.was_present(species, 0, 0) fails :unknown_species
     return
   }
 
   for trap in 0..2 {
     for day in 0..2 {
-      expect @region.was_present(species, trap, day) == @seen.has((code, trap, day))
+      expect @region.was_present(species, trap, day)
+        == @model.seen.has(Sighting { code, trap, day })
     }
   }
 }
@@ -133,13 +131,17 @@ fn Modeled.expect_model_answers(self, code: Int, species: Species) {
 test "sightings stay under the code that was given, whichever region it came from" (
   steps: List<Step>,
 ) {
-  var regions = List.filled(2, Modeled { region: Region.new(traps: 2, days: 2) })
-  var returned = List<(Int, Species)>()
+  empty = Modeled {
+    region: Region.new(traps: 2, days: 2),
+    model: SightingSet { traps: 2, days: 2 },
+  }
+
+  var regions = List.filled(2, empty), returned = List<(Int, Species)>()
   for step in steps {
     match step {
       :add(at, choice) => {
         returned.push((codes[choice], regions[at].region.add_species(codes[choice])))
-        _ = regions[at].added.add(codes[choice])
+        _ = regions[at].model.codes.add(codes[choice])
       }
       :set(at, pick, trap, day, is_present) => if not returned.is_empty() {
         (code, species) = returned[Int(pick) % returned.size]

@@ -2,8 +2,8 @@
 
 import random
 import trapbits { Region }
-import /test_support/sightings { moth }
 import /test_support/checks { size_of }
+import /test_support/sightings { moth }
 
 // Returns a region whose sightings are these gaps apart, going by day, and how many there are.
 fn region_with(traps: Size, days: Size, next_gap: fn() -> Int) -> (Region, Int) {

@@ -2,42 +2,27 @@
 // when the species lives, and in the order that its sightings are recorded.
 
 import random
-import trapbits { Days, Region, Species }
+import trapbits { Days, Region }
+import /test_support/bool_table { BoolTable }
+import /test_support/checks { answers }
 import /test_support/orders { Order, reordered }
-import /test_support/sightings { Sighting }
+import /test_support/sightings { Sighting, moth }
 
-// `is_seen` has a list of days for each trap.
-data Survey { region: Region, species: Species, is_seen: List<List<Bool>> }
+data Survey { region: Region, model: BoolTable }
 
 fn Survey.new(traps: Size, days: Size) -> Survey {
   var region = Region.new(traps, days)
-  species = region.add_species(1001)
-  Survey { region, species, is_seen: List.filled(traps, List.filled(days, false)) }
+  _ = region.add_species(Int(moth))
+  Survey { region, model: BoolTable.new(traps, days) }
 }
 
 fn Survey.set(edit self, sighting: Sighting, is_present: Bool) {
-  @region.set(@species, sighting.trap, sighting.day, is_present)
-  @is_seen[sighting.trap][sighting.day] = is_present
+  @region.set(moth, sighting.trap, sighting.day, is_present)
+  @model.is_seen[sighting.trap][sighting.day] = is_present
 }
 
 fn Survey.expect_plain_answers(self, days: Days) {
-  var occupied = List<Int>(), first_days = List<Int>()
-  for trap, history in @is_seen {
-    seen = history[days.first..days.first + days.count]
-    expect @region.days_seen(@species, trap, days) == seen.count(it => it)
-    if seen.find(true) is some(offset) {
-      occupied.push(trap)
-      first_days.push(days.first + offset)
-    }
-  }
-
-  expect @region.first_detection(@species, days) == first_days.min()
-
-  // The part of the buffer that isn't needed has to be left alone.
-  before = List.filled_by(@region.traps + days.first % 2 * 20, i => -1 - i)
-  var buffer = copy before
-  count = @region.occupied_traps(@species, days, edit buffer)
-  expect buffer == occupied + before[occupied.size..] and count == occupied.size
+  expect answers(@region, moth, days) == @model.answers(days)
 }
 
 fn Survey.expect_plain_answers_at_random(self, edit rng: random.Rng) {
@@ -48,7 +33,9 @@ fn Survey.expect_plain_answers_at_random(self, edit rng: random.Rng) {
   }
 
   trap = rng.below(@region.traps)
-  for day, is_seen in @is_seen[trap] { expect @region.was_present(@species, trap, day) == is_seen }
+  for day, is_seen in @model.is_seen[trap] {
+    expect @region.was_present(moth, trap, day) == is_seen
+  }
 }
 
 // The species lives in one stretch of traps, and flies on some of every 100 days.
