@@ -136,6 +136,17 @@ test "a small buffer is refused, even in a week whose traps would fit" {
   expect buffer == [9, 9]
 }
 
+test "a buffer can be the middle of a longer list, and the rest of that is left alone" {
+  var region = Region.new(traps: 10, days: 100), list = List.filled(30, -1)
+  moth = region.add_species(1001)
+  for trap in 0..9 { region.set(moth, trap, day: 63) }
+  expected = List.filled(5, -1) + List.filled_by(9, trap => trap) + List.filled(16, -1)
+  expect region.occupied_traps(moth, week_from(60), edit list[5..15]) == 9
+  expect list == expected
+  expect region.occupied_traps(moth, week_from(60), edit list[15..24]) fails :small_buffer
+  expect list == expected
+}
+
 test "a season of no days has nothing in it" {
   var region = Region.new(traps: 1, days: 0), buffer = [0]
   moth = region.add_species(1001)

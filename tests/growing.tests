@@ -1,8 +1,8 @@
 // Gives regions more traps and days.
 
 import trapbits { Days, Refusal, Region, week_from }
-import /test_support/checks { size_of }
-import /test_support/sightings { moth, small_region }
+import /test_support/checks { occupied, size_of }
+import /test_support/sightings { Sighting, moth, region_with, small_region }
 
 test "a grown region's rules follow its new size" {
   var region = small_region(), buffer = List.filled(12, 0)
@@ -98,4 +98,56 @@ test "a grown region keeps the same traps scattered as it does once it's reopene
   }
 
   expect size_of(opened) <= 2 * size_of(region) and size_of(region) <= 2 * size_of(opened)
+}
+
+test "a species whose sightings were all taken back starts afresh in a grown region" {
+  var region = Region.new(traps: 10, days: 100)
+  _ = region.add_species(1001)
+  for trap in 0..10 { region.set(moth, trap, day: 5) }
+  for trap in 0..10 { region.set(moth, trap, day: 5, is_present: false) }
+  region.grow(traps: 5000, days: 100)
+  expect region.first_detection(moth, region.season()) is none
+
+  sightings = [Sighting { trap: 4999, day: 5 }, Sighting { trap: 3, day: 4 }]
+  for it in sightings { region.set(moth, it.trap, it.day) }
+  expect region.first_detection(moth, region.season()) == 4
+  expect occupied(region, moth, week_from(0)) == [3, 4999]
+  expect region.days_seen(moth, 9, region.season()) == 0
+  expect region.save().size == 40
+  expect region.save() == region_with(traps: 5000, days: 100, sightings: sightings).save()
+}
+
+test "a species that's added after growing goes by the region's totals, and not by its room" {
+  var region = Region.new(traps: 4096, days: 64)
+  region.grow(traps: 4097, days: 65)
+  pest = region.add_species(7)
+  region.set(pest, trap: 4096, day: 64)
+  if each(false, true) { region = Region.open(region.save()) }
+
+  expect region.was_present(pest, trap: 4096, day: 64)
+  expect region.set(pest, trap: 4097, day: 64) fails :unknown_trap
+  expect region.set(pest, trap: 4096, day: 65) fails :past_season_end
+
+  var buffer = List.filled(4097, 0)
+  expect region.occupied_traps(pest, week_from(58), edit buffer[..4096]) fails :small_buffer
+  expect region.occupied_traps(pest, week_from(58), edit buffer) == 1 and buffer[0] == 4096
+  expect region.lifting_day(pest, from: 60, wait: 4) == 64
+  expect region.lifting_day(pest, from: 60, wait: 5) fails :past_season_end
+  expect region.save().size == 35
+}
+
+test "a region of no traps is answered, saved and opened, and can be given its first" {
+  var region = Region.new(traps: 0, days: 100), no_buffer = List<Int>()
+  pest = region.add_species(5)
+  expect region.set(pest, trap: 0, day: 0) fails :unknown_trap
+  expect region.first_detection(pest, region.season()) is none
+  expect region.occupied_traps(pest, week_from(0), edit no_buffer) == 0
+  expect region.lifting_day(pest, from: 10, wait: 30) == 40
+  expect region.save().size == 29
+
+  var opened = Region.open(region.save())
+  expect opened.species().map(it => Int(it)) == [5]
+  opened.grow(traps: 1, days: 100)
+  opened.set(pest, trap: 0, day: 39)
+  expect opened.lifting_day(pest, from: 10, wait: 30) == 70
 }

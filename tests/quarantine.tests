@@ -108,3 +108,20 @@ test "a season of no days has only a wait of none" {
   expect region.lifting_day(moth, from: 0, wait: 0) == 0
   expect region.lifting_day(moth, from: 0, wait: 1) fails :past_season_end
 }
+
+test "a copy that's grown gives a forecast, and the original carries on apart from it" {
+  var region = Region.new(traps: 10, days: 101)
+  region.set(region.add_species(1001), trap: 0, day: 100)
+  expect region.lifting_day(moth, from: 100, wait: 30) fails :past_season_end
+
+  var forecast = copy region
+  forecast.grow(traps: 10, days: 131)
+  expect forecast.lifting_day(moth, from: 100, wait: 30) == 131
+  expect region.days == 101
+  expect region.lifting_day(moth, from: 100, wait: 30) fails :past_season_end
+
+  region.grow(traps: 10, days: 102)
+  region.set(moth, trap: 4, day: 101)
+  expect not forecast.was_present(moth, trap: 4, day: 101)
+  expect forecast.lifting_day(moth, from: 100, wait: 30) == 131
+}

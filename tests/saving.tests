@@ -2,6 +2,7 @@
 
 import codec
 import trapbits { Days, Region, Species }
+import /test_support/checks { size_of }
 import /test_support/sightings { moth, small_region, small_sightings }
 
 test "an opened region gives the same answers, and has records of its own" {
@@ -62,4 +63,26 @@ test "the furthest codes, and more cells than an Int can count, are kept" {
     expect opened.days_seen(species, 5, opened.season()) == 3
     expect [0, 256, 3652].all(day => opened.was_present(species, 5, day))
   }
+}
+
+test "a mistyped trap that's taken back leaves no trace in the bytes, or once they're opened" {
+  var region = Region.new(traps: 5000, days: 365)
+  _ = region.add_species(1001)
+  for day in 0..180 {
+    for trap in 0..200 { region.set(moth, trap, day) }
+  }
+
+  (saved, size) = (region.save(), size_of(region))
+  expect saved.size == 5125
+
+  later = Days { first: 180, count: 185 }
+  region.set(moth, trap: 4170, day: 300)
+  expect region.first_detection(moth, later) == 300
+  expect region.lifting_day(moth, from: 179, wait: 150) fails :past_season_end
+
+  region.set(moth, trap: 4170, day: 300, is_present: false)
+  expect region.first_detection(moth, later) is none
+  expect region.lifting_day(moth, from: 179, wait: 150) == 330
+  expect region.save() == saved
+  expect size_of(Region.open(region.save())) <= size
 }
