@@ -186,7 +186,7 @@ were made, opened or grown. A caller has nothing to establish first.
   and leaves the rest of the buffer alone.
 - `lifting_day` finds the first `wait` days in a row, from the starting day on, on which no trap had
   the species, and returns the day after them. If the season ends before they do, it's refused.
-- Those four queries give the same answers as the day-by-day loops in plain.stet.
+- Those four queries give the same answers as the day-by-day loops in presence/plain.stet.
 - `set`, `grow` and the queries are refused in just the cases under "Calls", which include asking
   about a day past the season's end. The `Refusal` names the first fault, in the order that NOTES.md
   gives. A refused call changes nothing.

@@ -78,6 +78,17 @@ proof fn Presence.spare_traps_are_empty(self, traps: Size, end: Size, from: Size
   if traps < end { @spare_traps_are_empty(traps, end - 1, from, to) }
 }
 
+// A scan of word n stops on its first marked day in `from..to`, or at its end.
+proof fn Presence.scan_finds_first_day(self, from: Size, to: Size, n: Int, mask: u64) {
+  require from <= to <= @days, 0 <= n < @anywhere.size
+  require every bit in 0..64 { has_bit(mask, bit) == (from <= 64 * n + bit < to) }
+
+  spec seen = @anywhere[n] & mask
+  spec stop = 64 * n + seen.trailing_zeros()
+  claim if seen != 0 { from <= stop < to and @is_marked(stop) }
+  claim every day in max(from, 64 * n)..min(stop, to) { not @is_marked(day) }
+}
+
 // Whether no wait is over by day `now`, and the one that's running then would end on day `last`.
 spec fn Presence.is_still_waiting(self, from: Int, wait: Int, now: Int, last: Int) -> Bool {
   start = last + 1 - wait
