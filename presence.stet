@@ -24,7 +24,7 @@ pub type Presence {
   // The days that have a column, which come one at a time or in whole words.
   column_days: RankedSet,
   has_single_days: Bool,
-  late_days_left: Size,
+  rarity: Rarity,
   grid: Grid,
   // A bit for each day on which any trap had the species, so that a first detection needn't read
   // the grid.
@@ -44,7 +44,7 @@ pub fn Presence.new(traps: Size, days: Size) -> Presence {
     stretch_start: none,
     column_days: RankedSet.new(),
     has_single_days: true,
-    late_days_left: 0,
+    rarity: Rarity {},
     grid: Grid.new(),
     anywhere: List.filled((days + 63) / 64, u64(0)),
     open: OpenDay {},

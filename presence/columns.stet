@@ -14,19 +14,28 @@ const rare_sightings = 1000
 // found to be rare gets this many more late days before it's counted again.
 const late_days_per_count = 31
 
+// Decides how long a species keeps its single columns.
+type Rarity { late_days_left: Size = 0 }
+
+// Notes a late day, and returns whether the species whose grid this is still passes as rare.
+fn Rarity.allows_late_day(edit self, grid: Grid) -> Bool {
+  if @late_days_left > 0 {
+    @late_days_left -= 1
+    return true
+  }
+
+  is_rare = not grid.has_bits(rare_sightings)
+  if is_rare { @late_days_left = late_days_per_count }
+  is_rare
+}
+
 fn Presence.make_column(edit self, day: Size) {
   proved require @is_laid_out(), not @column_days.holds(day)
   claim @is_rearranged(old self) and @column_days.holds(day)
   claim identical(@slot_traps, old @slot_traps)
 
-  if @has_single_days and @column_days.rank(day) < @column_days.size {
-    if @late_days_left > 0 {
-      @late_days_left -= 1
-    } else if @is_rare() {
-      @late_days_left = late_days_per_count
-    } else {
-      @give_days_whole_words()
-    }
+  if @has_single_days and @is_late(day) and not @rarity.allows_late_day(@grid) {
+    @give_days_whole_words()
   }
 
   if @has_single_days {
@@ -36,7 +45,7 @@ fn Presence.make_column(edit self, day: Size) {
   }
 }
 
-fn Presence.is_rare(self) -> Bool { not @grid.has_bits(rare_sightings) }
+fn Presence.is_late(self, day: Size) -> Bool { @column_days.rank(day) < @column_days.size }
 
 // Gives a column to this day alone.
 fn Presence.make_single_column(edit self, day: Size) {
