@@ -71,7 +71,7 @@ test "a species' runs are valid, and record just its sightings" (traps: Traps, c
 
   (_, presence) = read_species(bytes, edit at, traps, days) else panic("it passed its check")
   for day in 0..days {
-    expect presence.occupied(day, day + 1)
+    expect presence.traps_seen(day, day + 1)
       == Set.of(sightings.filter(it => it.1 == day).map(it => it.0)).keys().sorted()
   }
 }

@@ -7,8 +7,8 @@ part proofs/grid
 
 import masks
 import ./bits {
-  Bit, all_bits, bits_below, bits_from, bits_through, is_nth_bit, is_set, one_more_bit, ones_below,
-  only_bit, popcount_counts_bits, write_bit_numbers,
+  Bit, all_bits, bits_below, bits_from, bits_through, is_set, one_more_bit, ones_below, only_bit,
+  popcount_counts_bits, write_bit_numbers,
 }
 import ./ranked { Rank }
 import ./steps { make_room }
@@ -417,7 +417,7 @@ pub spec fn Grid.is_occupied(self, slot: Int, from: Int, to: Int) -> Bool {
 }
 
 // The number of slots below `end` that have a bit in the columns `from..to`.
-pub spec fn Grid.occupied_below(self, end: Int, from: Int, to: Int) -> Int {
+pub spec fn Grid.occupied_count_below(self, end: Int, from: Int, to: Int) -> Int {
   opaque
 
   range_list(0, end).count(slot => @is_occupied(slot, from, to))
@@ -425,7 +425,9 @@ pub spec fn Grid.occupied_below(self, end: Int, from: Int, to: Int) -> Int {
 
 // Whether this slot has a bit in the columns `from..to`, and so do n of the slots below it.
 pub spec fn Grid.is_nth_occupied(self, n: Int, slot: Int, from: Int, to: Int) -> Bool {
-  0 <= slot < @slots() and @is_occupied(slot, from, to) and @occupied_below(slot, from, to) == n
+  0 <= slot < @slots()
+    and @is_occupied(slot, from, to)
+    and @occupied_count_below(slot, from, to) == n
 }
 
 // Writes the slots that have a bit in the columns `from..to` at the start of `found`, in order and
@@ -438,8 +440,8 @@ pub simd fn Grid.list_occupied(
   edit found: [Int],
 ) -> Size {
   proved require to <= @columns(), offset + @slots() <= 1 << 56
-  proved require @occupied_below(@slots(), from, to) <= found.size
-  claim result == @occupied_below(@slots(), from, to) <= @slots()
+  proved require @occupied_count_below(@slots(), from, to) <= found.size
+  claim result == @occupied_count_below(@slots(), from, to) <= @slots()
   claim every n in 0..result { @is_nth_occupied(n, found[n] - offset, from, to) }
   claim every i in result..found.size { found[i] == (old found)[i] }
 
@@ -449,9 +451,9 @@ pub simd fn Grid.list_occupied(
   for first in 0..@last.size by 64 {
     // The occupied slots below `first` have been listed.
     invariant every n in 0..count { @is_nth_occupied(n, found[n] - offset, from, to) }
-    invariant count == @occupied_below(min(first, @slots()), from, to) <= min(first, @slots())
+    invariant count == @occupied_count_below(min(first, @slots()), from, to) <= min(first, @slots())
 
-    slots = @occupied(first, from, to)
+    slots = @occupied_mask(first, from, to)
     proof @word_adds_slots(slots, first, from, to)
     proof @more_slots_list_more(min(first + 64, @slots()), @slots(), from, to)
     count = write_bit_numbers(slots, offset + first, edit found, count)
@@ -462,7 +464,7 @@ pub simd fn Grid.list_occupied(
 
 // Looks at the 64 slots from `first` on, and returns a bit for each, which is set if that slot has
 // a bit in the columns `from..to`.
-inline fn Grid.occupied(self, first: Size, from: Rank, to: Rank) -> u64 {
+inline fn Grid.occupied_mask(self, first: Size, from: Rank, to: Rank) -> u64 {
   proved require first < @slots(), from < to <= @columns()
   claim every k in 0..64 { has_bit(result, k) == @is_occupied(first + k, from, to) }
 

@@ -10,7 +10,7 @@
 part presence/specs, presence/slots, presence/columns, presence/recording, presence/queries
 part presence/plain, proofs/presence
 
-import ./bits { all_bits, bits_below, bits_from, has_bit_in, is_set, only_bit, widen_bits }
+import ./bits { all_bits, bits_below, bits_from, has_bit_in, only_bit, widen_bits }
 import ./grid { Grid, are_places }
 import ./ranked { Rank, RankedSet }
 import ./steps { step_for }
@@ -29,7 +29,8 @@ pub type Presence {
   // A bit for each day on which any trap had the species, so that a first detection needn't read
   // the grid.
   anywhere: List<u64>,
-  open: OpenDay,
+  // The day that `set` can add to without finding its column.
+  current: CurrentDay,
 } where anywhere.size == (days + 63) / 64
 
 pub fn Presence.new(traps: Size, days: Size) -> Presence {
@@ -47,7 +48,7 @@ pub fn Presence.new(traps: Size, days: Size) -> Presence {
     rarity: Rarity {},
     grid: Grid.new(),
     anywhere: List.filled((days + 63) / 64, u64(0)),
-    open: OpenDay {},
+    current: CurrentDay {},
   }
 }
 
@@ -68,7 +69,7 @@ pub fn Presence.grow(edit self, traps: Size, days: Size) {
 
   // A stretch that was cheap in a narrow region could spread across a wide one for a few sightings.
   if has_higher_limit and @stretch_start is not none {
-    homes = @occupied(0, days)
+    homes = @traps_seen(0, days)
     if homes.size <= scatter_limit(traps) { @scatter(homes) }
   }
 }

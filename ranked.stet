@@ -5,7 +5,7 @@ part proofs/ranked
 import masks
 import ./bits {
   all_bits, bits_below, bits_between, first_bit_is_next, is_set, masked_popcount_counts_bits,
-  one_more_bit, ones_below, only_bit, popcount_counts_bits,
+  ones_below, only_bit, popcount_counts_bits,
 }
 
 // A number of members. Unlike a Size it has no upper limit, which would cost a test in each query.

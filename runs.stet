@@ -66,7 +66,7 @@ pub fn runs_of(presence: Presence, traps: Size, days: Size) -> PackedRuns {
       shows(packer.runs(), traps, t, d) == (d < from and presence.holds(t, d))
     }
 
-    packer.add_day(traps, day, presence.occupied(day, day + 1))
+    packer.add_day(traps, day, presence.traps_seen(day, day + 1))
     from = day + 1
   }
 

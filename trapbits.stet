@@ -16,7 +16,7 @@ import ./contents {
 import ./envelope
 import ./guesses { Guesses }
 import ./presence { Presence }
-import ./runs { are_tidy, runs_are_unique, runs_of, shows }
+import ./runs { runs_are_unique, runs_of, shows }
 import ./steps { step_for }
 
 // A species is its caller's code for it, which `Int(species)` reads back. It means the same insect

@@ -53,7 +53,7 @@ fn Presence.plain_list_occupied(
 ) -> Size {
   require from <= to <= @days, traps <= @traps, found.size >= traps
   proved require @is_valid(), @lies_within(traps, @days)
-  claim result <= traps and found[..result] == @occupied_below(traps, from, to)
+  claim result <= traps and found[..result] == @traps_seen_below(traps, from, to)
   claim every i in result..found.size { found[i] == (old found)[i] }
 
   var count: Size = 0

@@ -104,15 +104,15 @@ pub fn Presence.list_occupied(self, traps: Size, from: Size, to: Size, edit foun
   require from <= to <= @days, traps <= @traps, found.size >= traps
   proved require @is_valid(), @lies_within(traps, @days)
   claim same as Presence.plain_list_occupied
-  claim result <= traps and found[..result] == @occupied_below(traps, from, to)
+  claim result <= traps and found[..result] == @traps_seen_below(traps, from, to)
   claim every i in result..found.size { found[i] == (old found)[i] }
 
   proof @spare_traps_are_empty(traps, @traps, from, to)
   @write_occupied(from, to, edit found)
 }
 
-// Returns the same traps as a list, without needing room for all of the region's.
-pub fn Presence.occupied(self, from: Size, to: Size) -> List<Int> {
+// Returns the same traps as a new list, for a caller that has no buffer for all of the region's.
+pub fn Presence.traps_seen(self, from: Size, to: Size) -> List<Int> {
   require from <= to <= @days
   proved require @is_valid()
   claim are_places(result, @traps)
@@ -127,8 +127,8 @@ pub fn Presence.occupied(self, from: Size, to: Size) -> List<Int> {
 
 inline fn Presence.write_occupied(self, from: Size, to: Size, edit found: [Int]) -> Size {
   proved require from <= to <= @days, @is_valid()
-  proved require found.size >= @occupied_below(@traps, from, to).size
-  claim result <= found.size and found[..result] == @occupied_below(@traps, from, to)
+  proved require found.size >= @traps_seen_below(@traps, from, to).size
+  claim result <= found.size and found[..result] == @traps_seen_below(@traps, from, to)
   claim every i in result..found.size { found[i] == (old found)[i] }
 
   columns = (@column_days.rank(from), @column_days.rank(to))

@@ -5,7 +5,7 @@ part of presence
 // The day that was last recorded, if it's in the grid's last band. Sightings mostly come a day at a
 // time, and another one on this day then only has to set `bit`, in the slot that's its distance
 // from `first_trap`.
-data OpenDay { day: Int = no_day, first_trap: Size = 0, bit: u64 = 0 }
+data CurrentDay { day: Int = no_day, first_trap: Size = 0, bit: u64 = 0 }
 
 const no_day = -1
 
@@ -16,7 +16,8 @@ pub inline fn Presence.set(edit self, trap: Size, day: Size, is_present: Bool) {
 
   if not is_present {
     @remove(trap, day)
-  } else if day != @open.day or not @grid.try_add_to_last_band(trap - @open.first_trap, @open.bit) {
+  } else if day != @current.day
+      or not @grid.try_add_to_last_band(trap - @current.first_trap, @current.bit) {
     @add(trap, day)
   }
 }
@@ -60,9 +61,9 @@ inline fn Presence.add_at(edit self, slot: Rank, column: Rank, trap: ProofOnly<S
   prove every d: Int { @is_marked(d) == (d == day or (old self).is_marked(d)) }
   prove every d: Int { @is_anywhere(d) == (d == day or (old self).is_anywhere(d)) }
   if @grid.is_in_last_band(column) and @stretch_start is some(first_trap) {
-    @open = OpenDay { day, first_trap, bit: only_bit(column % 64) }
+    @current = CurrentDay { day, first_trap, bit: only_bit(column % 64) }
   } else {
-    @open.day = no_day
+    @current.day = no_day
   }
 }
 
@@ -80,6 +81,6 @@ simd fn Presence.remove(edit self, trap: Size, day: Size) {
   proof @column_shows_day(day)
   if not @grid.is_in_use(column, near: slot) {
     @anywhere[day / 64] &= ~only_bit(day % 64)
-    @open.day = no_day
+    @current.day = no_day
   }
 }

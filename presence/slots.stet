@@ -104,7 +104,7 @@ fn Presence.scatter(edit self, homes: [Int]) {
   @grid.keep_slots(old_slots)
   @slot_traps = kept
   @stretch_start = none
-  @open.day = no_day
+  @current.day = no_day
   prove @is_rearranged(old self)
   prove every d: Int { @is_anywhere(d) == (old self).is_anywhere(d) }
 }

@@ -8,7 +8,7 @@ part of presence
 // Neither this nor any `proved require` may call a `fn` that isn't `spec`. The package would still
 // be proved, but a caller's `must not panic` wouldn't. slow/caller.sh checks that.
 pub spec fn Presence.is_valid(self) -> Bool {
-  @is_laid_out() and @is_anywhere_valid() and @is_open_day_valid()
+  @is_laid_out() and @is_anywhere_valid() and @is_current_day_valid()
 }
 
 spec fn Presence.is_laid_out(self) -> Bool { @are_slots_valid() and @are_columns_valid() }
@@ -39,14 +39,14 @@ spec fn Presence.is_marked(self, day: Int) -> Bool {
   0 <= day < 64 * @anywhere.size and has_bit(@anywhere[day / 64], day % 64)
 }
 
-spec fn Presence.is_open_day_valid(self) -> Bool {
-  column = @column_days.below(@open.day)
-  @open.day == no_day
-    or @is_marked(@open.day)
-      and @column_days.holds(@open.day)
-      and @stretch_start == @open.first_trap
+spec fn Presence.is_current_day_valid(self) -> Bool {
+  column = @column_days.below(@current.day)
+  @current.day == no_day
+    or @is_marked(@current.day)
+      and @column_days.holds(@current.day)
+      and @stretch_start == @current.first_trap
       and @grid.columns() - 64 <= column
-      and every bit in 0..64 { has_bit(@open.bit, bit) == (bit == column % 64) }
+      and every bit in 0..64 { has_bit(@current.bit, bit) == (bit == column % 64) }
 }
 
 // Whether this trap had the species on this day.
@@ -124,6 +124,6 @@ pub spec fn Presence.is_occupied(self, trap: Int, from: Int, to: Int) -> Bool {
 }
 
 // The traps below `end` that had the species on any day in `from..to`.
-pub spec fn Presence.occupied_below(self, end: Int, from: Int, to: Int) -> [Int] {
+pub spec fn Presence.traps_seen_below(self, end: Int, from: Int, to: Int) -> [Int] {
   range_list(0, end).filter(trap => @is_occupied(trap, from, to))
 }

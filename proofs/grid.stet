@@ -48,15 +48,15 @@ proof fn Grid.band_shows_slot(self, slot: Int, from: Rank, to: Rank, n: Int, mas
 
 pub proof fn Grid.one_more_slot(self, slot: Int, from: Int, to: Int) {
   require 0 <= slot
-  claim @occupied_below(0, from, to) == 0
-  claim @occupied_below(slot + 1, from, to)
-    == @occupied_below(slot, from, to) + Int(@is_occupied(slot, from, to))
+  claim @occupied_count_below(0, from, to) == 0
+  claim @occupied_count_below(slot + 1, from, to)
+    == @occupied_count_below(slot, from, to) + Int(@is_occupied(slot, from, to))
 }
 
 proof fn Grid.more_slots_list_more(self, fewer: Size, more: Size, from: Int, to: Int) {
   require fewer <= more
   decreases more
-  claim @occupied_below(fewer, from, to) <= @occupied_below(more, from, to)
+  claim @occupied_count_below(fewer, from, to) <= @occupied_count_below(more, from, to)
 
   if fewer < more { @more_slots_list_more(fewer, more - 1, from, to) }
 }
@@ -66,9 +66,9 @@ proof fn Grid.word_adds_slots(self, word: u64, first: Size, from: Rank, to: Rank
   require first < @slots()
   require every k in 0..64 { has_bit(word, k) == @is_occupied(first + k, from, to) }
 
-  spec before = @occupied_below(first, from, to)
+  spec before = @occupied_count_below(first, from, to)
   spec end = min(first + 64, @slots())
-  claim @occupied_below(end, from, to) == before + word.count_ones() <= before + end - first
+  claim @occupied_count_below(end, from, to) == before + word.count_ones() <= before + end - first
   claim every k in 0..64 {
     if has_bit(word, k) {
       @is_nth_occupied(before + ones_below(word, k), first + k, from, to)
@@ -81,7 +81,7 @@ proof fn Grid.word_adds_slots(self, word: u64, first: Size, from: Rank, to: Rank
   }
 
   prove every k in 0..65 {
-    @occupied_below(min(first + k, end), from, to) == before + ones_below(word, k)
+    @occupied_count_below(min(first + k, end), from, to) == before + ones_below(word, k)
       and ones_below(word, k) <= min(k, end - first)
   } by {
     if k > 0 {

@@ -47,12 +47,12 @@ proof fn Presence.slots_list_traps(self, end: Size, from: Size, to: Size) {
   require @is_laid_out(), from <= to <= @days
   decreases end
 
-  spec traps = @occupied_below(end, from, to)
+  spec traps = @traps_seen_below(end, from, to)
   spec (first, last) = (@column_days.below(from), @column_days.below(to))
-  claim traps.size == @grid.occupied_below(@slot_traps.below(end), first, last)
+  claim traps.size == @grid.occupied_count_below(@slot_traps.below(end), first, last)
   claim every trap in 0..end {
     spec slot = @slot_traps.below(trap)
-    spec n = @grid.occupied_below(slot, first, last)
+    spec n = @grid.occupied_count_below(slot, first, last)
     if @slot_traps.holds(trap) and @grid.is_occupied(slot, first, last) {
       0 <= n < traps.size and traps[n] == trap
     }
@@ -73,7 +73,7 @@ proof fn Presence.slots_list_traps(self, end: Size, from: Size, to: Size) {
 proof fn Presence.spare_traps_are_empty(self, traps: Size, end: Size, from: Size, to: Size) {
   require traps <= end, @lies_within(traps, @days)
   decreases end
-  claim @occupied_below(end, from, to) == @occupied_below(traps, from, to)
+  claim @traps_seen_below(end, from, to) == @traps_seen_below(traps, from, to)
 
   if traps < end { @spare_traps_are_empty(traps, end - 1, from, to) }
 }
