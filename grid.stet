@@ -245,14 +245,20 @@ fn insert_word(edit band: List<u64>, slot: Rank) {
   band.insert(slot, 0)
 }
 
-// Returns how many slots to add at one end, beyond those that are needed. A small grid is quick to
-// copy, so it gets none.
+// A grid of up to this many words is only 8 KB, which is quick to copy for each new slot.
+const small_grid_words = 1024
+
+// A grid of up to this many slots counts as small however many bands it has. So a very long season
+// doesn't give spare slots to a species that lives at a handful of traps.
+const small_grid_slots = 16
+
+// Returns how many slots to add at one end, beyond those that are needed. A small grid gets none.
 //
 // An eighth of the slots, spare ones included, leaves each end with at most a seventh of those that
 // are needed. The allocator's rounding can take that to one and a half times, which is the limit.
 pub fn Grid.slots_to_spare(self) -> Size {
-  bands = min(@earlier.size + 1, 64)
-  if @last.size <= 1024 / bands { 0 } else { @last.size / 8 }
+  bands = @earlier.size + 1
+  if @last.size <= max(small_grid_words / bands, small_grid_slots) { 0 } else { @last.size / 8 }
 }
 
 // Adds empty slots at each end.

@@ -8,9 +8,16 @@ part of presence
 // Slots are given out one at a time to this many traps at most, since each moves the later ones.
 const most_scattered = 256
 
+// A species stays scattered until it has about one in this many of the region's traps. A stretch is
+// quicker to record and to list, but can have a slot for every trap. So this is about how many
+// times larger its grid can get by becoming one.
+const traps_per_scattered = 32
+
 // This goes by the same steps as a growing region's room for traps, so that a region has the same
 // limit whether it was made, grown or opened.
-fn scatter_limit(traps: Size) -> Int { min(1 + step_for(traps) / 32, most_scattered) }
+fn scatter_limit(traps: Size) -> Int {
+  min(1 + step_for(traps) / traps_per_scattered, most_scattered)
+}
 
 fn Presence.make_slot(edit self, trap: Size) {
   require trap < @traps
