@@ -5,7 +5,7 @@ part proofs/contents
 import leb128
 import ./presence { Presence }
 import ./runs { PackedRuns, Run, are_tidy, record_run, run_bytes, runs_bytes, shows }
-import ./steps { make_room }
+import ./steps { reserve_in_steps }
 
 // What comes before the species.
 pub data Header { traps: Size, days: Size, species_count: Size }
@@ -25,7 +25,7 @@ pub fn write_species(edit out: List<u8>, code: Int, packed: PackedRuns) {
 
   // The package's own proof finds this unaided, but a caller's needs it.
   prove Int(leb128.zigzag(code)) == code_number(code)
-  make_room(edit out, 2 * leb128.max_size + packed.bytes.size)
+  reserve_in_steps(edit out, 2 * leb128.max_size + packed.bytes.size)
   leb128.put(edit out, leb128.zigzag(code))
   leb128.put(edit out, u64(packed.count))
   out.extend(packed.bytes)
@@ -111,8 +111,8 @@ pub fn Header.read(bytes: [u8], edit at: Size) -> Header? {
 pub fn read_species(bytes: [u8], edit at: Size, traps: Size, days: Size) -> (Int, Presence)? {
   spec start = old at
   claim if result is some((_, presence)) {
-    presence.traps == traps
-      and presence.days == days
+    presence.trap_room == traps
+      and presence.day_room == days
       and presence.is_valid()
       and presence.lies_within(traps, days)
   }
@@ -130,8 +130,8 @@ pub fn read_species(bytes: [u8], edit at: Size, traps: Size, days: Size) -> (Int
   count = try read_size(bytes, edit at)
   var presence = Presence.new(traps, days)
   for n in 0..count {
-    invariant presence.traps == traps
-      and presence.days == days
+    invariant presence.trap_room == traps
+      and presence.day_room == days
       and presence.is_valid()
       and presence.lies_within(traps, days)
     invariant every it: SavedSpecies {
@@ -145,7 +145,7 @@ pub fn read_species(bytes: [u8], edit at: Size, traps: Size, days: Size) -> (Int
     proof run_comes_next(bytes, start, n, at)
     run = try read_run(bytes, edit at)
     if not run.is_valid(traps, days) { return none }
-    record_run(edit presence, run)
+    record_run(edit presence, traps, run)
     prove every it: SavedSpecies, t: Int, d: Int {
       if is_at(bytes, start, it.bytes()) {
         presence.holds(t, d) == shows(it.runs[..n + 1], traps, t, d)

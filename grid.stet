@@ -11,7 +11,7 @@ import ./bits {
   popcount_counts_bits, write_bit_numbers,
 }
 import ./ranked { Rank }
-import ./steps { make_room }
+import ./steps { reserve_in_steps }
 
 // Band n has the columns from 64 * n to 64 * n + 63. The last band is the one that's usually being
 // written, so it's kept where it takes the fewest steps to reach.
@@ -241,7 +241,7 @@ pub fn Grid.insert_slot(edit self, slot: Rank) {
 fn insert_word(edit band: List<u64>, slot: Rank) {
   proved require slot <= band.size
 
-  make_room(edit band, 1)
+  reserve_in_steps(edit band, 1)
   band.insert(slot, 0)
 }
 

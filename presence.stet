@@ -16,8 +16,10 @@ import ./ranked { Rank, RankedSet }
 import ./steps { step_for }
 
 pub type Presence {
-  pub readonly traps: Size,
-  pub readonly days: Size,
+  // These are the region's room (see room.stet), and may be more than its totals. A function that
+  // needs a total takes it as `traps` or `days`.
+  pub readonly trap_room: Size,
+  pub readonly day_room: Size,
   // The traps that have a slot. If they're a stretch, `stretch_start` is the first of them.
   slot_traps: RankedSet,
   stretch_start: Size?,
@@ -31,45 +33,46 @@ pub type Presence {
   anywhere: List<u64>,
   // The day that `set` can add to without finding its column.
   current: CurrentDay,
-} where anywhere.size == (days + 63) / 64
+} where anywhere.size == (day_room + 63) / 64
 
-pub fn Presence.new(traps: Size, days: Size) -> Presence {
-  claim result.traps == traps and result.days == days
+pub fn Presence.new(trap_room: Size, day_room: Size) -> Presence {
+  claim result.trap_room == trap_room and result.day_room == day_room
   claim every trap: Int, day: Int { not result.holds(trap, day) }
   claim result.is_valid()
 
   Presence {
-    traps,
-    days,
+    trap_room,
+    day_room,
     slot_traps: RankedSet.new(),
     stretch_start: none,
     column_days: RankedSet.new(),
     has_single_days: true,
     rarity: Rarity {},
     grid: Grid.new(),
-    anywhere: List.filled((days + 63) / 64, u64(0)),
+    anywhere: List.filled((day_room + 63) / 64, u64(0)),
     current: CurrentDay {},
   }
 }
 
-pub fn Presence.grow(edit self, traps: Size, days: Size) {
-  proved require @traps <= traps, @days <= days, @is_valid(), @lies_within(@traps, @days)
-  claim @is_grown_from(old self, traps, days)
+pub fn Presence.grow(edit self, trap_room: Size, day_room: Size) {
+  proved require @trap_room <= trap_room, @day_room <= day_room
+  proved require @is_valid(), @lies_within(@trap_room, @day_room)
+  claim @is_grown_from(old self, trap_room, day_room)
 
-  has_higher_limit = scatter_limit(traps) > scatter_limit(@traps)
-  @anywhere.grow_to((days + 63) / 64, 0)
-  @traps = traps
-  @days = days
+  has_higher_limit = scatter_limit(trap_room) > scatter_limit(@trap_room)
+  @anywhere.grow_to((day_room + 63) / 64, 0)
+  @trap_room = trap_room
+  @day_room = day_room
 
   // The new traps have no slots, and the new days have no sightings and aren't marked.
-  proof @slot_traps.ranks_are_in_order(old @traps, traps)
+  proof @slot_traps.ranks_are_in_order(old @trap_room, trap_room)
   prove every t: Int, d: Int { @holds(t, d) == (old self).holds(t, d) }
   prove every d: Int { @is_anywhere(d) == (old self).is_anywhere(d) }
   prove every d: Int { @is_marked(d) == (old self).is_marked(d) }
 
   // A stretch that was cheap in a narrow region could spread across a wide one for a few sightings.
   if has_higher_limit and @stretch_start is not none {
-    homes = @traps_seen(0, days)
-    if homes.size <= scatter_limit(traps) { @scatter(homes) }
+    homes = @traps_seen(0, day_room)
+    if homes.size <= scatter_limit(trap_room) { @scatter(homes) }
   }
 }

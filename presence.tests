@@ -36,7 +36,7 @@ test "the lifting day agrees with the day-by-day loop" (gaps: List<u8>, a: Day, 
   set_time_limit(120s)
 
   // The gaps between catches are short, about a word long, or longer.
-  var presence = Presence.new(traps: 1, days), day = -1
+  var presence = Presence.new(trap_room: 1, day_room: days), day = -1
   longest = each(4, 16, 70, 256)
   for gap in gaps {
     day += 1 + Int(gap) % longest
@@ -52,13 +52,13 @@ test "the lifting day agrees with the day-by-day loop" (gaps: List<u8>, a: Day, 
 // Checks the answers for a species that was seen once at each of these traps, on `day_at(trap)`.
 fn Presence.expect_seen_once_at(self, homes: [Int]) {
   for trap in homes {
-    expect @has(trap, day_at(trap)) and @count_days(trap, 0, @days) == 1
+    expect @has(trap, day_at(trap)) and @count_days(trap, 0, @day_room) == 1
   }
 
-  var found = List.filled(@traps, -1)
-  for (from, to) in [(0, @days), (60, 67)] {
+  var found = List.filled(@trap_room, -1)
+  for (from, to) in [(0, @day_room), (60, 67)] {
     expected = homes.filter(trap => from <= day_at(trap) < to)
-    count = @list_occupied(@traps, from, to, edit found)
+    count = @list_occupied(@trap_room, from, to, edit found)
     expect found[..count] == expected.sorted()
     expect @first_day(from, to) == expected.map(day_at).min()
   }
@@ -86,7 +86,7 @@ test "a wide region keeps 256 scattered traps, and makes a stretch of them at th
 
 test "a species that grows common goes over to whole words, and keeps its sightings" {
   set_time_limit(120s)
-  var presence = Presence.new(traps: 10, days: 1000)
+  var presence = Presence.new(trap_room: 10, day_room: 1000)
   for n in 0..140 {
     // Every day but the first is late.
     for trap in 0..10 { presence.set(trap, 999 - 7 * n, true) }

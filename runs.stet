@@ -8,7 +8,7 @@ part proofs/runs
 import leb128
 import ./grid { are_places }
 import ./presence { Presence }
-import ./steps { make_room }
+import ./steps { reserve_in_steps }
 
 // This many empty bytes end a run. Saying where the next one starts seldom takes more.
 const gap_bytes = 8
@@ -43,7 +43,7 @@ fn PackedRuns.push(edit self, run: Run) {
 fn write_run(edit out: List<u8>, run: Run) {
   claim out == old out + run_bytes(run)
 
-  make_room(edit out, 3 * leb128.max_size + run.bits.size)
+  reserve_in_steps(edit out, 3 * leb128.max_size + run.bits.size)
   leb128.put(edit out, u64(run.day))
   leb128.put(edit out, u64(run.trap))
   leb128.put(edit out, u64(run.bits.size))
@@ -55,7 +55,7 @@ type Packer { earlier: PackedRuns = PackedRuns {}, last: Run? = none }
   claim if @last is none { @earlier.count == 0 }
 
 pub fn runs_of(presence: Presence, traps: Size, days: Size) -> PackedRuns {
-  proved require presence.is_valid(), days <= presence.days, presence.lies_within(traps, days)
+  proved require presence.is_valid(), days <= presence.day_room, presence.lies_within(traps, days)
   claim are_tidy(result.runs, traps, days * traps)
   claim every t: Int, d: Int { shows(result.runs, traps, t, d) == presence.holds(t, d) }
 
@@ -124,7 +124,7 @@ inline fn Packer.add_some(edit self, traps: Size, day: Size, seen: [Int]) -> Siz
 }
 
 // Sets bit `offset + trap` for as many of these traps as a run can reach, and returns how many.
-// Making room once for them all is much quicker than doing it for each.
+// Lengthening the bitmap once for them all is much quicker than doing it for each.
 fn add_within_reach(edit bits: List<u8>, offset: Int, seen: [Int]) -> Size {
   proved require seen.size > 0, are_places(seen, 1 << 56), is_tidy(bits)
   proved require width(bits) <= offset + seen[0] < 8 * (bits.size + gap_bytes)
@@ -134,7 +134,7 @@ fn add_within_reach(edit bits: List<u8>, offset: Int, seen: [Int]) -> Size {
     has_bit_at(bits, k) == (has_bit_at(old bits, k) or seen[..result].has(k - offset))
   }
 
-  make_room(edit bits, gap_bytes)
+  reserve_in_steps(edit bits, gap_bytes)
   bits.grow_by(gap_bytes, 0)
   var count: Size = 0
   while seen.get(count) is some(trap) and offset + trap < 8 * bits.size {
@@ -169,11 +169,13 @@ pub fn Run.is_valid(self, traps: Size, days: Size) -> Bool {
     and not @bits.contains([u8(0); gap_bytes])
 }
 
-pub fn record_run(edit presence: Presence, run: Run) {
-  proved require presence.is_valid(), run.fits(presence.traps, presence.days * presence.traps)
-  claim presence.traps == old presence.traps and presence.days == old presence.days
+// Records a run's sightings. Its cells go by `traps`, which is the saved region's total.
+pub fn record_run(edit presence: Presence, traps: Size, run: Run) {
+  proved require presence.is_valid(), traps <= presence.trap_room
+  proved require run.fits(traps, presence.day_room * traps)
+  claim presence.trap_room == old presence.trap_room and presence.day_room == old presence.day_room
   claim presence.is_valid()
-  claim adds_bits(presence, old presence, run, 8 * run.bits.size)
+  claim adds_bits(presence, old presence, traps, run, 8 * run.bits.size)
 
   for n, byte in run.bits {
     var left = byte
@@ -181,31 +183,31 @@ pub fn record_run(edit presence: Presence, run: Run) {
     while left != 0 {
       invariant 0 <= from <= 8
       invariant every bit in 0..8 { has_bit(left, bit) == (from <= bit and has_bit(byte, bit)) }
-      invariant presence.is_valid() and adds_bits(presence, old presence, run, 8 * n + from)
+      invariant presence.is_valid() and adds_bits(presence, old presence, traps, run, 8 * n + from)
       decreases left
 
-      record_bit(edit presence, run, 8 * n + left.trailing_zeros())
+      record_bit(edit presence, traps, run, 8 * n + left.trailing_zeros())
       spec from = left.trailing_zeros() + 1
       left &= left - 1
     }
   }
 }
 
-inline fn record_bit(edit presence: Presence, run: Run, k: Size) {
-  proved require presence.is_valid(), run.fits(presence.traps, presence.days * presence.traps)
+inline fn record_bit(edit presence: Presence, traps: Size, run: Run, k: Size) {
+  proved require presence.is_valid(), traps <= presence.trap_room
+  proved require run.fits(traps, presence.day_room * traps)
   proved require has_bit_at(run.bits, k)
-  claim presence.traps == old presence.traps and presence.days == old presence.days
+  claim presence.trap_room == old presence.trap_room and presence.day_room == old presence.day_room
   claim presence.is_valid()
   claim every t: Int, d: Int {
     presence.holds(t, d)
-      == ((old presence).holds(t, d)
-        or 0 <= t < presence.traps and run.bit_for(presence.traps, t, d) == k)
+      == ((old presence).holds(t, d) or 0 <= t < traps and run.bit_for(traps, t, d) == k)
   }
 
   place = run.trap + k
-  (trap, day) = (place % presence.traps, run.day + place / presence.traps)
+  (trap, day) = (place % traps, run.day + place / traps)
 
   // That's the bit's own cell, so it's inside the season.
-  prove day * presence.traps + trap == run.day * presence.traps + place
+  prove day * traps + trap == run.day * traps + place
   presence.set(trap, day, true)
 }

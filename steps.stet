@@ -1,5 +1,5 @@
 // Sizes that go up in steps, so that what grows a little at a time is seldom copied, and yet never
-// has much room to spare.
+// has much to spare.
 
 // Returns the first step that's at least this size. From 8 on they go 10, 12, 14, 16, 20, 24 and so
 // on.
@@ -9,8 +9,8 @@ pub fn step_for(size: Size) -> Size {
   size.round_up(1 << max(size.bit_width() - 3, 0))
 }
 
-// Makes room for this many more items. A list that's left to itself doubles its room.
-pub fn make_room<T: Any>(edit list: List<T>, more: Size) {
+// Reserves capacity for this many more items. A list that's left to itself doubles its capacity.
+pub fn reserve_in_steps<T: Any>(edit list: List<T>, more: Size) {
   require list.size + more <= Size.largest()
   claim identical(list, old list)
 

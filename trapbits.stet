@@ -16,8 +16,8 @@ import ./contents {
 import ./envelope
 import ./guesses { Guesses }
 import ./presence { Presence }
+import ./room { day_room_for, trap_room_for }
 import ./runs { runs_are_unique, runs_of, shows }
-import ./steps { step_for }
 
 // A species is its caller's code for it, which `Int(species)` reads back. It means the same insect
 // in every region.
@@ -66,15 +66,15 @@ pub type OpenRefusal = envelope.OpenRefusal
 pub type Region {
   pub readonly traps: Size,
   pub readonly days: Size,
-  // Each species has room for this many traps and days, so that growing seldom has to visit them.
+  // Each species has room for this many traps and days, which may be more than the totals above.
   trap_room: Size,
   day_room: Size,
   by_code: Map<Int, Presence>,
   guesses: Guesses,
 } where traps <= trap_room and days <= day_room
   claim every _, each_species in @by_code {
-    each_species.traps == @trap_room
-      and each_species.days == @day_room
+    each_species.trap_room == @trap_room
+      and each_species.day_room == @day_room
       and each_species.is_valid()
       and each_species.lies_within(@traps, @days)
   }
@@ -171,7 +171,7 @@ fn Region.read_contents(bytes: [u8]) -> Region? {
 
 // Gives a new code these sightings.
 fn Region.put_species(edit self, code: Int, take presence: Presence) {
-  proved require presence.traps == @trap_room, presence.days == @day_room
+  proved require presence.trap_room == @trap_room, presence.day_room == @day_room
   proved require presence.is_valid(), presence.lies_within(@traps, @days)
   claim @traps == old @traps and @days == old @days
   claim @trap_room == old @trap_room and @day_room == old @day_room
@@ -209,14 +209,8 @@ pub fn Region.grow(edit self, traps: Int, days: Int) fails Refusal {
   if traps < @traps or days < @days { fail :smaller_total }
   if max(traps, days) > Size.largest() { fail :total_too_large }
 
-  // Room for traps goes up in smaller steps, since it decides how many can stay scattered.
-  trap_room = if traps <= @trap_room { @trap_room } else { step_for(traps) }
-  day_room = if days <= @day_room {
-    @day_room
-  } else {
-    max(days, min(2 * @day_room, Size.largest())).round_up(64)
-  }
-
+  trap_room = trap_room_for(traps, @trap_room)
+  day_room = day_room_for(days, @day_room)
   if trap_room > @trap_room or day_room > @day_room {
     spec before = @by_code
     for at in 0..@by_code.size {

@@ -7,11 +7,11 @@
 part of presence
 
 // A species is rare until it has this many sightings. A rare one takes longer to record out of
-// order, so that it needn't take more room.
+// order, so that it needn't take more memory.
 const rare_sightings = 1000
 
-// Counting a species' sightings takes longer than making room for a late day, so a species that's
-// found to be rare gets this many more late days before it's counted again.
+// Counting a species' sightings takes longer than making a column for a late day, so a species
+// that's found to be rare gets this many more late days before it's counted again.
 const late_days_per_count = 31
 
 // Decides how long a species keeps its single columns.

@@ -3,7 +3,7 @@
 part of presence
 
 fn Presence.plain_count_days(self, trap: Size, from: Size, to: Size) -> Int {
-  require from <= to <= @days
+  require from <= to <= @day_room
   proved require @is_valid()
 
   var count = 0
@@ -15,7 +15,7 @@ fn Presence.plain_count_days(self, trap: Size, from: Size, to: Size) -> Int {
 }
 
 fn Presence.plain_first_day(self, from: Size, to: Size) -> Int? {
-  require from <= to <= @days
+  require from <= to <= @day_room
   proved require @is_valid()
   claim if result is some(day) { from <= day < to and @is_anywhere(day) }
   claim every day in from..(result else to) { not @is_anywhere(day) }
@@ -28,7 +28,7 @@ fn Presence.plain_first_day(self, from: Size, to: Size) -> Int? {
 }
 
 fn Presence.plain_lifting_day(self, from: Size, to: Size, wait: Size) -> Int? {
-  require from + wait <= to <= @days
+  require from + wait <= to <= @day_room
   proved require @is_valid()
   claim @is_lifting_day(result, from, to, wait)
 
@@ -51,8 +51,8 @@ fn Presence.plain_list_occupied(
   to: Size,
   edit found: [Int],
 ) -> Size {
-  require from <= to <= @days, traps <= @traps, found.size >= traps
-  proved require @is_valid(), @lies_within(traps, @days)
+  require from <= to <= @day_room, traps <= @trap_room, found.size >= traps
+  proved require @is_valid(), @lies_within(traps, @day_room)
   claim result <= traps and found[..result] == @traps_seen_below(traps, from, to)
   claim every i in result..found.size { found[i] == (old found)[i] }
 
@@ -68,7 +68,7 @@ fn Presence.plain_list_occupied(
 }
 
 fn Presence.plain_is_occupied(self, trap: Size, from: Size, to: Size) -> Bool {
-  require trap < @traps, from <= to <= @days
+  require trap < @trap_room, from <= to <= @day_room
   proved require @is_valid()
   claim result == @is_occupied(trap, from, to)
 
@@ -80,11 +80,11 @@ fn Presence.plain_is_occupied(self, trap: Size, from: Size, to: Size) -> Bool {
 }
 
 fn Presence.plain_is_anywhere(self, day: Size) -> Bool {
-  require day < @days
+  require day < @day_room
   proved require @is_valid()
   claim result == @is_anywhere(day)
 
-  for trap in 0..@traps {
+  for trap in 0..@trap_room {
     if @has(trap, day) { return true }
   }
 

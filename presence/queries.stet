@@ -3,7 +3,7 @@
 part of presence
 
 pub fn Presence.has(self, trap: Size, day: Size) -> Bool {
-  require day < @days
+  require day < @day_room
   proved require @is_valid()
   claim result == @holds(trap, day)
 
@@ -14,7 +14,7 @@ pub fn Presence.has(self, trap: Size, day: Size) -> Bool {
 
 // Counts the days in `from..to` on which this trap had the species.
 pub inline fn Presence.count_days(self, trap: Size, from: Size, to: Size) -> Int {
-  proved require from <= to <= @days, @is_valid()
+  proved require from <= to <= @day_room, @is_valid()
   claim same as Presence.plain_count_days
   claim result == @days_held(trap, from, to)
 
@@ -29,7 +29,7 @@ pub inline fn Presence.count_days(self, trap: Size, from: Size, to: Size) -> Int
 }
 
 simd fn Presence.count_in_grid(self, trap: Size, from: Size, to: Size) -> Int {
-  proved require from <= to <= @days, @is_valid(), @slot_traps.holds(trap)
+  proved require from <= to <= @day_room, @is_valid(), @slot_traps.holds(trap)
   claim result == @days_held(trap, from, to)
 
   proof @columns_count_days(trap, from, to)
@@ -38,7 +38,7 @@ simd fn Presence.count_in_grid(self, trap: Size, from: Size, to: Size) -> Int {
 
 // Returns the earliest day in `from..to` on which any trap had the species.
 pub fn Presence.first_day(self, from: Size, to: Size) -> Int? {
-  require from <= to <= @days
+  require from <= to <= @day_room
   proved require @is_valid()
   claim same as Presence.plain_first_day
   claim if result is some(day) { from <= day < to and @is_anywhere(day) }
@@ -64,7 +64,7 @@ pub fn Presence.first_day(self, from: Size, to: Size) -> Int? {
 
 // Returns the day after the first `wait` quiet days in a row in `from..to`, if there are so many.
 pub fn Presence.lifting_day(self, from: Size, to: Size, wait: Size) -> Int? {
-  require from + wait <= to <= @days
+  require from + wait <= to <= @day_room
   proved require @is_valid()
   claim same as Presence.plain_lifting_day
   claim @is_lifting_day(result, from, to, wait)
@@ -99,40 +99,40 @@ pub fn Presence.lifting_day(self, from: Size, to: Size, wait: Size) -> Int? {
 }
 
 // Writes the traps that had the species on any day in `from..to` at the start of `found`, in order,
-// and returns how many there are. All of the sightings have to be among the first `traps`.
+// and returns how many there are. `traps` is the region's total, which is all that `found` needs.
 pub fn Presence.list_occupied(self, traps: Size, from: Size, to: Size, edit found: [Int]) -> Size {
-  require from <= to <= @days, traps <= @traps, found.size >= traps
-  proved require @is_valid(), @lies_within(traps, @days)
+  require from <= to <= @day_room, traps <= @trap_room, found.size >= traps
+  proved require @is_valid(), @lies_within(traps, @day_room)
   claim same as Presence.plain_list_occupied
   claim result <= traps and found[..result] == @traps_seen_below(traps, from, to)
   claim every i in result..found.size { found[i] == (old found)[i] }
 
-  proof @spare_traps_are_empty(traps, @traps, from, to)
+  proof @spare_traps_are_empty(traps, @trap_room, from, to)
   @write_occupied(from, to, edit found)
 }
 
 // Returns the same traps as a new list, for a caller that has no buffer for all of the region's.
 pub fn Presence.traps_seen(self, from: Size, to: Size) -> List<Int> {
-  require from <= to <= @days
+  require from <= to <= @day_room
   proved require @is_valid()
-  claim are_places(result, @traps)
+  claim are_places(result, @trap_room)
   claim every trap: Int { result.has(trap) == @is_occupied(trap, from, to) }
 
   var found = List.filled(@slot_traps.size, 0)
-  proof @slots_list_traps(@traps, from, to)
+  proof @slots_list_traps(@trap_room, from, to)
   count = @write_occupied(from, to, edit found)
   found.truncate(count)
   found
 }
 
 inline fn Presence.write_occupied(self, from: Size, to: Size, edit found: [Int]) -> Size {
-  proved require from <= to <= @days, @is_valid()
-  proved require found.size >= @traps_seen_below(@traps, from, to).size
-  claim result <= found.size and found[..result] == @traps_seen_below(@traps, from, to)
+  proved require from <= to <= @day_room, @is_valid()
+  proved require found.size >= @traps_seen_below(@trap_room, from, to).size
+  claim result <= found.size and found[..result] == @traps_seen_below(@trap_room, from, to)
   claim every i in result..found.size { found[i] == (old found)[i] }
 
   columns = (@column_days.rank(from), @column_days.rank(to))
-  proof @slots_list_traps(@traps, from, to)
+  proof @slots_list_traps(@trap_room, from, to)
   count = @grid.list_occupied(columns.0, columns.1, offset: @stretch_start else 0, edit found)
   if @stretch_start is none {
     spec slots = found

@@ -10,7 +10,7 @@ data CurrentDay { day: Int = no_day, first_trap: Size = 0, bit: u64 = 0 }
 const no_day = -1
 
 pub inline fn Presence.set(edit self, trap: Size, day: Size, is_present: Bool) {
-  proved require trap < @traps, day < @days, @is_valid()
+  proved require trap < @trap_room, day < @day_room, @is_valid()
   claim @is_after_set(old self, trap, day, is_present)
   claim @is_valid()
 
@@ -24,19 +24,19 @@ pub inline fn Presence.set(edit self, trap: Size, day: Size, is_present: Bool) {
 
 // This, `remove` and `count_in_grid` are `simd` to get the newer processors' bit instructions.
 simd fn Presence.add(edit self, trap: Size, day: Size) {
-  proved require trap < @traps, day < @days, @is_valid()
+  proved require trap < @trap_room, day < @day_room, @is_valid()
   claim @is_after_set(old self, trap, day, true)
   claim @is_valid()
 
   if @slot_traps.find(trap) is some(slot) and @column_days.find(day) is some(column) {
     @add_at(slot, column, proof_only(trap), day)
   } else {
-    @make_room_and_add(trap, day)
+    @extend_grid_and_add(trap, day)
   }
 }
 
-fn Presence.make_room_and_add(edit self, trap: Size, day: Size) {
-  require trap < @traps, day < @days
+fn Presence.extend_grid_and_add(edit self, trap: Size, day: Size) {
+  require trap < @trap_room, day < @day_room
   proved require @is_valid()
   claim @is_after_set(old self, trap, day, true)
   claim @is_valid()
@@ -47,7 +47,7 @@ fn Presence.make_room_and_add(edit self, trap: Size, day: Size) {
 }
 
 inline fn Presence.add_at(edit self, slot: Rank, column: Rank, trap: ProofOnly<Size>, day: Size) {
-  proved require trap < @traps, day < @days, @is_laid_out(), @is_anywhere_valid()
+  proved require trap < @trap_room, day < @day_room, @is_laid_out(), @is_anywhere_valid()
   proved require @slot_traps.holds(trap), slot == @slot_traps.below(trap)
   proved require @column_days.holds(day), column == @column_days.below(day)
   claim @is_after_set(old self, trap, day, true)
@@ -68,7 +68,7 @@ inline fn Presence.add_at(edit self, slot: Rank, column: Rank, trap: ProofOnly<S
 }
 
 simd fn Presence.remove(edit self, trap: Size, day: Size) {
-  proved require trap < @traps, day < @days, @is_valid()
+  proved require trap < @trap_room, day < @day_room, @is_valid()
   claim @is_after_set(old self, trap, day, false)
   claim @is_valid()
 

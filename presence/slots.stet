@@ -15,16 +15,16 @@ const traps_per_scattered = 32
 
 // This goes by the same steps as a growing region's room for traps, so that a region has the same
 // limit whether it was made, grown or opened.
-fn scatter_limit(traps: Size) -> Int {
-  min(1 + step_for(traps) / traps_per_scattered, most_scattered)
+fn scatter_limit(trap_room: Size) -> Int {
+  min(1 + step_for(trap_room) / traps_per_scattered, most_scattered)
 }
 
 fn Presence.make_slot(edit self, trap: Size) {
-  require trap < @traps
+  require trap < @trap_room
   proved require @is_laid_out(), not @slot_traps.holds(trap)
   claim @is_rearranged(old self) and @slot_traps.holds(trap)
 
-  if @stretch_start is none and @slot_traps.size < scatter_limit(@traps) {
+  if @stretch_start is none and @slot_traps.size < scatter_limit(@trap_room) {
     @grid.insert_slot(@slot_traps.rank(trap))
     @slot_traps.add(trap)
     proof @slot_traps.range_raises_ranks((old self).slot_traps, trap, trap + 1)
@@ -35,7 +35,7 @@ fn Presence.make_slot(edit self, trap: Size) {
 
 // Gives a slot to this trap, and to each that lies between it and those that have one.
 fn Presence.stretch_to(edit self, trap: Size) {
-  require trap < @traps
+  require trap < @trap_room
   proved require @is_laid_out(), @grid.slots() > 0
   claim @is_rearranged(old self) and @slot_traps.holds(trap)
 
@@ -44,7 +44,7 @@ fn Presence.stretch_to(edit self, trap: Size) {
   last = @slot_traps.member(@slot_traps.size - 1)
   proof @slot_traps.members_lie_between(first, last)
   start = if trap < first { max(trap - spare, 0) } else { first }
-  end = if trap > last { min(trap + 1 + spare, @traps) } else { last + 1 }
+  end = if trap > last { min(trap + 1 + spare, @trap_room) } else { last + 1 }
 
   if @stretch_start is none { @make_stretch(start, end) } else { @widen_stretch(first, start, end) }
 }
@@ -52,7 +52,7 @@ fn Presence.stretch_to(edit self, trap: Size) {
 // Widens the stretch that begins at `first`, so that it has each trap in `start..end`.
 fn Presence.widen_stretch(edit self, first: Size, start: Size, end: Size) {
   proved require @is_laid_out(), @stretch_start == first
-  proved require start <= first, first + @grid.slots() <= end <= @traps
+  proved require start <= first, first + @grid.slots() <= end <= @trap_room
   claim @is_rearranged(old self) and @slot_traps.is_range(start, end)
 
   @grid.pad_slots(before: first - start, after: end - first - @slot_traps.size)
@@ -62,7 +62,7 @@ fn Presence.widen_stretch(edit self, first: Size, start: Size, end: Size) {
 
 // Moves the scattered traps' slots into a stretch that has one for each trap in `start..end`.
 fn Presence.make_stretch(edit self, start: Size, end: Size) {
-  proved require start < end <= @traps, @is_laid_out()
+  proved require start < end <= @trap_room, @is_laid_out()
   proved require every t: Int {
     if @slot_traps.holds(t) { start <= t < end }
   }
@@ -87,13 +87,13 @@ fn Presence.make_stretch(edit self, start: Size, end: Size) {
 
 // Leaves a slot for just these traps, which have all of the sightings.
 fn Presence.scatter(edit self, homes: [Int]) {
-  proved require @is_valid(), are_places(homes, @traps)
+  proved require @is_valid(), are_places(homes, @trap_room)
   proved require every trap in homes { @slot_traps.holds(trap) }
   proved require every t: Int, d: Int {
     if @holds(t, d) { homes.has(t) }
   }
 
-  claim @is_grown_from(old self, old @traps, old @days)
+  claim @is_grown_from(old self, old @trap_room, old @day_room)
 
   var kept = RankedSet.new()
   for n, trap in homes {
@@ -102,7 +102,7 @@ fn Presence.scatter(edit self, homes: [Int]) {
     kept.add(trap)
   }
 
-  proof kept.all_are_below(@traps)
+  proof kept.all_are_below(@trap_room)
   old_slots = List.filled_by(kept.size, slot => @slot_traps.rank(kept.member(slot)))
   prove every t: Int {
     if kept.holds(t) { old_slots[kept.below(t)] == @slot_traps.below(t) }

@@ -14,7 +14,7 @@ pub spec fn Presence.is_valid(self) -> Bool {
 spec fn Presence.is_laid_out(self) -> Bool { @are_slots_valid() and @are_columns_valid() }
 
 spec fn Presence.are_slots_valid(self) -> Bool {
-  @grid.slots() == @slot_traps.size == @slot_traps.below(@traps)
+  @grid.slots() == @slot_traps.size == @slot_traps.below(@trap_room)
     and if @stretch_start is some(start) {
       @grid.slots() > 0 and @slot_traps.is_range(start, start + @grid.slots())
     }
@@ -53,7 +53,7 @@ spec fn Presence.is_current_day_valid(self) -> Bool {
 pub spec fn Presence.holds(self, trap: Int, day: Int) -> Bool {
   opaque
 
-  0 <= trap < @traps
+  0 <= trap < @trap_room
     and @slot_traps.holds(trap)
     and @column_days.holds(day)
     and @grid.holds(@slot_traps.below(trap), @column_days.below(day))
@@ -74,23 +74,23 @@ pub spec fn Presence.is_after_set(
   day: Int,
   is_present: Bool,
 ) -> Bool {
-  @traps == before.traps and @days == before.days and every t: Int, d: Int {
+  @trap_room == before.trap_room and @day_room == before.day_room and every t: Int, d: Int {
     @holds(t, d) == if t == trap and d == day { is_present } else { before.holds(t, d) }
   }
 }
 
-// Whether this is valid, has this many traps and days, and has the same records as `before`.
-pub spec fn Presence.is_grown_from(self, before: Presence, traps: Int, days: Int) -> Bool {
-  @traps == traps
-    and @days == days
+// Whether this is valid, has this room, and has the same records as `before`.
+pub spec fn Presence.is_grown_from(self, before: Presence, trap_room: Int, day_room: Int) -> Bool {
+  @trap_room == trap_room
+    and @day_room == day_room
     and @is_valid()
     and every t: Int, d: Int { @holds(t, d) == before.holds(t, d) }
 }
 
 // Whether this has the same records as `before`, though perhaps in other slots and columns.
 spec fn Presence.is_rearranged(self, before: Presence) -> Bool {
-  @traps == before.traps
-    and @days == before.days
+  @trap_room == before.trap_room
+    and @day_room == before.day_room
     and @anywhere == before.anywhere
     and @is_laid_out()
     and every t: Int, d: Int { @holds(t, d) == before.holds(t, d) }
@@ -103,7 +103,7 @@ pub spec fn Presence.days_held(self, trap: Int, from: Int, to: Int) -> Int {
 
 // Whether any trap had the species on this day.
 pub spec fn Presence.is_anywhere(self, day: Int) -> Bool {
-  any trap in 0..@traps { @holds(trap, day) }
+  any trap in 0..@trap_room { @holds(trap, day) }
 }
 
 // Whether no trap had the species on any day in `from..to`.

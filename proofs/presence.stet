@@ -4,7 +4,7 @@ part of presence
 
 // A day's column has a bit just if some trap had the species on that day.
 proof fn Presence.column_shows_day(self, day: Size) {
-  require @is_laid_out(), day < @days, @column_days.holds(day)
+  require @is_laid_out(), day < @day_room, @column_days.holds(day)
 
   spec column = @column_days.below(day)
   claim @is_anywhere(day) == any slot in 0..@grid.slots() { @grid.holds(slot, column) }
@@ -12,14 +12,14 @@ proof fn Presence.column_shows_day(self, day: Size) {
   prove every slot in 0..@grid.slots() {
     if @grid.holds(slot, column) { @is_anywhere(day) }
   } by {
-    @slot_traps.rank_has_member(slot, @traps)
-    prove @holds(@slot_traps.ranked(slot, @traps), day)
+    @slot_traps.rank_has_member(slot, @trap_room)
+    prove @holds(@slot_traps.ranked(slot, @trap_room), day)
   }
 }
 
 // A trap's days in a range are its slot's bits in those days' columns.
 proof fn Presence.columns_count_days(self, trap: Size, from: Size, to: Size) {
-  require @is_laid_out(), from <= to <= @days, @slot_traps.holds(trap)
+  require @is_laid_out(), from <= to <= @day_room, @slot_traps.holds(trap)
   decreases to
   claim @days_held(trap, from, to)
     == @grid.columns_held(@slot_traps.below(trap), @column_days.below(from), @column_days.below(to))
@@ -32,7 +32,7 @@ proof fn Presence.columns_count_days(self, trap: Size, from: Size, to: Size) {
 
 // A trap is occupied on some days just if its slot is occupied in their columns.
 proof fn Presence.slot_shows_trap(self, trap: Size, from: Size, to: Size) {
-  require @is_laid_out(), from <= to <= @days, @slot_traps.holds(trap)
+  require @is_laid_out(), from <= to <= @day_room, @slot_traps.holds(trap)
   decreases to
 
   spec slot = @slot_traps.below(trap)
@@ -44,7 +44,7 @@ proof fn Presence.slot_shows_trap(self, trap: Size, from: Size, to: Size) {
 
 // The nth occupied trap is the one in the nth occupied slot.
 proof fn Presence.slots_list_traps(self, end: Size, from: Size, to: Size) {
-  require @is_laid_out(), from <= to <= @days
+  require @is_laid_out(), from <= to <= @day_room
   decreases end
 
   spec traps = @traps_seen_below(end, from, to)
@@ -71,7 +71,7 @@ proof fn Presence.slots_list_traps(self, end: Size, from: Size, to: Size) {
 
 // The traps beyond those that have sightings add nothing to a list.
 proof fn Presence.spare_traps_are_empty(self, traps: Size, end: Size, from: Size, to: Size) {
-  require traps <= end, @lies_within(traps, @days)
+  require traps <= end, @lies_within(traps, @day_room)
   decreases end
   claim @traps_seen_below(end, from, to) == @traps_seen_below(traps, from, to)
 
@@ -80,7 +80,7 @@ proof fn Presence.spare_traps_are_empty(self, traps: Size, end: Size, from: Size
 
 // A scan of word n stops on its first marked day in `from..to`, or at its end.
 proof fn Presence.scan_finds_first_day(self, from: Size, to: Size, n: Int, mask: u64) {
-  require from <= to <= @days, 0 <= n < @anywhere.size
+  require from <= to <= @day_room, 0 <= n < @anywhere.size
   require every bit in 0..64 { has_bit(mask, bit) == (from <= 64 * n + bit < to) }
 
   spec seen = @anywhere[n] & mask

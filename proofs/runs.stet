@@ -65,11 +65,11 @@ pub spec fn are_tidy(runs: [Run], traps: Int, end: Int) -> Bool {
 }
 
 // Whether `after` is `before` with the sightings of the run's first bits, up to `end`.
-spec fn adds_bits(after: Presence, before: Presence, run: Run, end: Int) -> Bool {
+spec fn adds_bits(after: Presence, before: Presence, traps: Int, run: Run, end: Int) -> Bool {
   every t: Int, d: Int {
-    k = run.bit_for(before.traps, t, d)
+    k = run.bit_for(traps, t, d)
     after.holds(t, d)
-      == (before.holds(t, d) or 0 <= t < before.traps and k < end and has_bit_at(run.bits, k))
+      == (before.holds(t, d) or 0 <= t < traps and k < end and has_bit_at(run.bits, k))
   }
 }
 
