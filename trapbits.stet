@@ -7,17 +7,17 @@ pub module
 must not panic
 must terminate
 
-part proofs/trapbits
+part saving/region, saving/proofs/region
 
-import ./contents {
-  Contents, Header, SavedSpecies, are_left, are_valid, list_bytes, read_species, species_comes_next,
-  write_species,
-}
-import ./envelope
 import ./guesses { Guesses }
 import ./presence { Presence }
 import ./room { day_room_for, trap_room_for }
-import ./runs { runs_are_unique, runs_of, shows }
+import ./saving/contents {
+  Contents, Header, SavedSpecies, are_left, are_valid, list_bytes, read_species, species_comes_next,
+  write_species,
+}
+import ./saving/envelope
+import ./saving/runs { runs_are_unique, runs_of, shows }
 
 // A species is its caller's code for it, which `Int(species)` reads back. It means the same insect
 // in every region.
@@ -112,77 +112,6 @@ pub fn Region.save(self) -> List<u8> {
   claim @is_saved_as(result)
 
   envelope.seal(@write_contents())
-}
-
-fn Region.write_contents(self) -> List<u8> {
-  claim any it: Contents { @is_described_by(it) and result == it.bytes() }
-
-  all = @species()
-  header = Header { traps: @traps, days: @days, species_count: all.size }
-  var out = header.write()
-  spec var saved = List<SavedSpecies>()
-  for n, species in all {
-    invariant saved.size == n and out == header.bytes() + list_bytes(saved)
-    invariant every i in 0..n { saved[i].code == Int(all[i]) and @has_sightings_of(saved[i]) }
-
-    packed = runs_of(@by_code[Int(species)], @traps, @days)
-    write_species(edit out, Int(species), packed)
-    spec saved += [SavedSpecies { code: Int(species), runs: packed.runs }]
-  }
-
-  spec contents = Contents { traps: @traps, days: @days, species: saved }
-  prove @is_described_by(contents) and out == contents.bytes()
-  out
-}
-
-// This makes each species as it comes, so check the bytes with `are_valid` first.
-fn Region.read_contents(bytes: [u8]) -> Region? {
-  claim every it: Contents {
-    if bytes == it.bytes() and it.is_tidy() {
-      result is some(region) and region.is_described_by(it)
-    }
-  }
-
-  var at: Size = 0
-  header = try Header.read(bytes, edit at)
-  var region = Region.new(header.traps, header.days)
-  for n in 0..header.species_count {
-    invariant every it: Contents {
-      if bytes == it.bytes() and it.is_tidy() {
-        are_left(bytes, at, it.species[n..]) and region.has_just(it.species[..n])
-      }
-    }
-
-    proof species_comes_next(bytes, at, n)
-    (code, presence) = try read_species(bytes, edit at, header.traps, header.days)
-    prove every it: Contents {
-      if bytes == it.bytes() and it.is_tidy() {
-        code == it.species[n].code and every i in 0..n { it.species[i].code < code }
-      }
-    } by {
-      it.codes_ascend()
-    }
-
-    region.put_species(code, presence)
-  }
-
-  region
-}
-
-// Gives a new code these sightings.
-fn Region.put_species(edit self, code: Int, take presence: Presence) {
-  proved require presence.trap_room == @trap_room, presence.day_room == @day_room
-  proved require presence.is_valid(), presence.lies_within(@traps, @days)
-  claim @traps == old @traps and @days == old @days
-  claim @trap_room == old @trap_room and @day_room == old @day_room
-  claim every s: Species { @knows(s) == (Int(s) == code or (old self).knows(s)) }
-  claim every s: Species, t: Int, d: Int {
-    @holds(s, t, d)
-      == if Int(s) == code { (old presence).holds(t, d) } else { (old self).holds(s, t, d) }
-  }
-
-  @by_code[code] = presence
-  @guesses.learn_last(@by_code)
 }
 
 // Returns every day of the season.
@@ -398,6 +327,24 @@ pub fn Region.occupied_traps(self, species: Species, days: Days, edit buffer: [I
   @by_code.value_at(at).list_occupied(@traps, days.first, days.first + days.count, edit buffer)
 }
 
+// The public calls end here.
+
+// Gives a new code these sightings.
+fn Region.put_species(edit self, code: Int, take presence: Presence) {
+  proved require presence.trap_room == @trap_room, presence.day_room == @day_room
+  proved require presence.is_valid(), presence.lies_within(@traps, @days)
+  claim @traps == old @traps and @days == old @days
+  claim @trap_room == old @trap_room and @day_room == old @day_room
+  claim every s: Species { @knows(s) == (Int(s) == code or (old self).knows(s)) }
+  claim every s: Species, t: Int, d: Int {
+    @holds(s, t, d)
+      == if Int(s) == code { (old presence).holds(t, d) } else { (old self).holds(s, t, d) }
+  }
+
+  @by_code[code] = presence
+  @guesses.learn_last(@by_code)
+}
+
 inline fn Region.position(self, species: Species) -> Int fails Refusal {
   @guesses.position(@by_code, Int(species)) else fail :unknown_species
 }
@@ -469,25 +416,5 @@ pub spec fn Region.has_records_of(self, other: Region) -> Bool {
 pub spec fn Region.is_saved_as(self, bytes: [u8]) -> Bool {
   any contents: Contents {
     @is_described_by(contents) and envelope.is_sealed(bytes, contents.bytes())
-  }
-}
-
-spec fn Region.is_described_by(self, contents: Contents) -> Bool {
-  contents.is_tidy()
-    and @traps == contents.traps
-    and @days == contents.days
-    and @has_just(contents.species)
-}
-
-// Whether the region has these species and their sightings, and no others.
-spec fn Region.has_just(self, species: [SavedSpecies]) -> Bool {
-  every s: Species {
-    @knows(s) == any it in species { it.code == Int(s) }
-  } and every it in species { @has_sightings_of(it) }
-}
-
-spec fn Region.has_sightings_of(self, species: SavedSpecies) -> Bool {
-  every t: Int, d: Int {
-    @holds(Species(species.code), t, d) == shows(species.runs, @traps, t, d)
   }
 }

@@ -3,9 +3,10 @@
 part proofs/contents
 
 import leb128
-import ./presence { Presence }
-import ./runs { PackedRuns, Run, are_tidy, record_run, run_bytes, runs_bytes, shows }
-import ./steps { reserve_in_steps }
+import ../presence { Presence }
+import ../steps { reserve_in_steps }
+import ./numbers { code_number, is_at, read_code, read_size }
+import ./runs { PackedRuns, Run, are_tidy, read_run, record_run, run_bytes, runs_bytes, shows }
 
 // What comes before the species.
 pub data Header { traps: Size, days: Size, species_count: Size }
@@ -154,55 +155,4 @@ pub fn read_species(bytes: [u8], edit at: Size, traps: Size, days: Size) -> (Int
   }
 
   (code, presence)
-}
-
-fn read_run(bytes: [u8], edit at: Size) -> Run? {
-  claim every it: Run {
-    if is_at(bytes, old at, run_bytes(it)) { result == it and at == old at + run_bytes(it).size }
-  }
-
-  day = try read_size(bytes, edit at)
-  trap = try read_size(bytes, edit at)
-  size = try read_size(bytes, edit at)
-  bits = try bytes.slice(at, at + size)
-  at += size
-  Run { day, trap, bits }
-}
-
-fn read_code(bytes: [u8], edit at: Size) -> Int? {
-  claim every code: Int {
-    spec written = leb128.encoding(code_number(code))
-    if is_at(bytes, old at, written) { result == code and at == old at + written.size }
-  }
-
-  leb128.from_zigzag(try read_number(bytes, edit at))
-}
-
-fn read_size(bytes: [u8], edit at: Size) -> Size? {
-  claim every n: Size {
-    if is_at(bytes, old at, leb128.encoding(n)) {
-      result == n and at == old at + leb128.encoding(n).size
-    }
-  }
-
-  number = try read_number(bytes, edit at)
-  if number <= u64(Size.largest()) { Int(number) } else { none }
-}
-
-fn read_number(bytes: [u8], edit at: Size) -> u64? {
-  claim every n: u64 {
-    if is_at(bytes, old at, leb128.encoding(n)) {
-      result == n and at == old at + leb128.encoding(n).size
-    }
-  } by {
-    encoding_is_unpadded(n)
-  }
-
-  var end: Int = at
-  number = try leb128.read(bytes, edit end)
-
-  // Padding would let two copies of one region have different bytes.
-  if end > at + 1 and bytes[end - 1] == 0 { return none }
-  at = end
-  number
 }

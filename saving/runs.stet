@@ -6,9 +6,10 @@
 part proofs/runs
 
 import leb128
-import ./grid { are_places }
-import ./presence { Presence }
-import ./steps { reserve_in_steps }
+import ../grid { are_places }
+import ../presence { Presence }
+import ../steps { reserve_in_steps }
+import ./numbers { is_at, read_size }
 
 // This many empty bytes end a run. Saying where the next one starts seldom takes more.
 const gap_bytes = 8
@@ -48,6 +49,19 @@ fn write_run(edit out: List<u8>, run: Run) {
   leb128.put(edit out, u64(run.trap))
   leb128.put(edit out, u64(run.bits.size))
   out.extend(run.bits)
+}
+
+pub fn read_run(bytes: [u8], edit at: Size) -> Run? {
+  claim every it: Run {
+    if is_at(bytes, old at, run_bytes(it)) { result == it and at == old at + run_bytes(it).size }
+  }
+
+  day = try read_size(bytes, edit at)
+  trap = try read_size(bytes, edit at)
+  size = try read_size(bytes, edit at)
+  bits = try bytes.slice(at, at + size)
+  at += size
+  Run { day, trap, bits }
 }
 
 // The runs that have been found so far. Only the last can still gain sightings.

@@ -1,0 +1,78 @@
+// Writes a Region's contents and reads them back, for `Region.save` and `Region.open`.
+
+part of trapbits
+
+fn Region.write_contents(self) -> List<u8> {
+  claim any it: Contents { @is_described_by(it) and result == it.bytes() }
+
+  all = @species()
+  header = Header { traps: @traps, days: @days, species_count: all.size }
+  var out = header.write()
+  spec var saved = List<SavedSpecies>()
+  for n, species in all {
+    invariant saved.size == n and out == header.bytes() + list_bytes(saved)
+    invariant every i in 0..n { saved[i].code == Int(all[i]) and @has_sightings_of(saved[i]) }
+
+    packed = runs_of(@by_code[Int(species)], @traps, @days)
+    write_species(edit out, Int(species), packed)
+    spec saved += [SavedSpecies { code: Int(species), runs: packed.runs }]
+  }
+
+  spec contents = Contents { traps: @traps, days: @days, species: saved }
+  prove @is_described_by(contents) and out == contents.bytes()
+  out
+}
+
+// This makes each species as it comes, so check the bytes with `are_valid` first.
+fn Region.read_contents(bytes: [u8]) -> Region? {
+  claim every it: Contents {
+    if bytes == it.bytes() and it.is_tidy() {
+      result is some(region) and region.is_described_by(it)
+    }
+  }
+
+  var at: Size = 0
+  header = try Header.read(bytes, edit at)
+  var region = Region.new(header.traps, header.days)
+  for n in 0..header.species_count {
+    invariant every it: Contents {
+      if bytes == it.bytes() and it.is_tidy() {
+        are_left(bytes, at, it.species[n..]) and region.has_just(it.species[..n])
+      }
+    }
+
+    proof species_comes_next(bytes, at, n)
+    (code, presence) = try read_species(bytes, edit at, header.traps, header.days)
+    prove every it: Contents {
+      if bytes == it.bytes() and it.is_tidy() {
+        code == it.species[n].code and every i in 0..n { it.species[i].code < code }
+      }
+    } by {
+      it.codes_ascend()
+    }
+
+    region.put_species(code, presence)
+  }
+
+  region
+}
+
+spec fn Region.is_described_by(self, contents: Contents) -> Bool {
+  contents.is_tidy()
+    and @traps == contents.traps
+    and @days == contents.days
+    and @has_just(contents.species)
+}
+
+// Whether the region has these species and their sightings, and no others.
+spec fn Region.has_just(self, species: [SavedSpecies]) -> Bool {
+  every s: Species {
+    @knows(s) == any it in species { it.code == Int(s) }
+  } and every it in species { @has_sightings_of(it) }
+}
+
+spec fn Region.has_sightings_of(self, species: SavedSpecies) -> Bool {
+  every t: Int, d: Int {
+    @holds(Species(species.code), t, d) == shows(species.runs, @traps, t, d)
+  }
+}
