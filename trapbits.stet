@@ -13,7 +13,7 @@ import ./guesses { Guesses }
 import ./presence { Presence }
 import ./room { day_room_for, trap_room_for }
 import ./saving/contents {
-  Contents, Header, SavedSpecies, are_left, are_valid, list_bytes, read_species, species_comes_next,
+  Contents, Header, Pass, SavedSpecies, are_left, list_bytes, read_species, species_comes_next,
   write_species,
 }
 import ./saving/envelope
@@ -103,8 +103,8 @@ pub fn Region.open(bytes: [u8]) -> Region fails OpenRefusal {
   // Nothing is built until all of it has been checked, since damage can ask for any amount of
   // memory.
   contents = envelope.unseal(bytes)
-  if not are_valid(contents) { fail :damaged }
-  Region.read_contents(contents) else fail :damaged
+  if Region.read_contents(contents, :check) is none { fail :damaged }
+  Region.read_contents(contents, :record) else fail :damaged
 }
 
 // Returns the region as bytes, which depend only on its traps, days, species and sightings.

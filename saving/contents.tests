@@ -23,7 +23,7 @@ fn pass_check(runs: [Run], traps: Size, days: Size) -> Bool {
     bytes.extend(run.bits)
   }
 
-  check_species(bytes, edit at, traps, days) is not none
+  read_species(bytes, edit at, traps, days, :check) is not none
 }
 
 test "a run carries on from one day's last trap to the next day's first" {
@@ -67,9 +67,11 @@ test "a species' runs are valid, and record just its sightings" (traps: Traps, c
   sightings = cells.map(it => (Int(it) % traps, Int(it) / traps % days))
   bytes = species_with(traps, days, sightings)
   var checked: Size = 0, at: Size = 0
-  expect check_species(bytes, edit checked, traps, days) == 0 and checked == bytes.size
+  expect read_species(bytes, edit checked, traps, days, :check) is some((0, none))
+  expect checked == bytes.size
 
-  (_, presence) = read_species(bytes, edit at, traps, days) else panic("it passed its check")
+  read = read_species(bytes, edit at, traps, days, :record)
+  some((_, some(presence))) = read else panic("it passed its check")
   for day in 0..days {
     expect presence.traps_seen(day, day + 1)
       == Set.of(sightings.filter(it => it.1 == day).map(it => it.0)).keys().sorted()

@@ -23,38 +23,45 @@ fn Region.write_contents(self) -> List<u8> {
   out
 }
 
-// This makes each species as it comes, so check the bytes with `are_valid` first.
-fn Region.read_contents(bytes: [u8]) -> Region? {
+// Returns none if the contents break the format's rules. The `check` pass gives a region that has
+// no species, so it takes next to no memory whatever sizes the bytes ask for.
+fn Region.read_contents(bytes: [u8], pass: Pass) -> Region? {
   claim every it: Contents {
-    if bytes == it.bytes() and it.is_tidy() {
-      result is some(region) and region.is_described_by(it)
+    if bytes == it.bytes() {
+      (result is not none) == it.is_tidy()
+        and if pass is :record and result is some(region) { region.is_described_by(it) }
     }
   }
 
-  var at: Size = 0
+  var at: Size = 0, last_code: Int? = none
   header = try Header.read(bytes, edit at)
   var region = Region.new(header.traps, header.days)
   for n in 0..header.species_count {
     invariant every it: Contents {
-      if bytes == it.bytes() and it.is_tidy() {
-        are_left(bytes, at, it.species[n..]) and region.has_just(it.species[..n])
+      if bytes == it.bytes() {
+        are_left(bytes, at, it.species[n..])
+          and Contents { ..it, species: it.species[..n] }.is_tidy()
+          and last_code == if n > 0 { some(it.species[n - 1].code) } else { none }
+          and if pass is :record { region.has_just(it.species[..n]) }
       }
     }
 
     proof species_comes_next(bytes, at, n)
-    (code, presence) = try read_species(bytes, edit at, header.traps, header.days)
+    (code, sightings) = try read_species(bytes, edit at, header.traps, header.days, pass)
+    if last_code is some(last) and code <= last { return none }
+    last_code = code
     prove every it: Contents {
-      if bytes == it.bytes() and it.is_tidy() {
+      if bytes == it.bytes() {
         code == it.species[n].code and every i in 0..n { it.species[i].code < code }
       }
     } by {
-      it.codes_ascend()
+      Contents { ..it, species: it.species[..n] }.codes_ascend()
     }
 
-    region.put_species(code, presence)
+    if take sightings is some(presence) { region.put_species(code, presence) }
   }
 
-  region
+  if at == bytes.size { region } else { none }
 }
 
 spec fn Region.is_described_by(self, contents: Contents) -> Bool {

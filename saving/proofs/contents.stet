@@ -34,6 +34,23 @@ pub spec fn Contents.is_tidy(self) -> Bool {
     and every it in @species { are_tidy(it.runs, @traps, @days * @traps) }
 }
 
+// Whether this is none in the `check` pass, and in the other a sound species of just this size.
+spec fn suits_pass(sightings: Presence?, pass: Pass, traps: Int, days: Int) -> Bool {
+  presence = sightings else return pass is :check
+  pass is :record
+    and presence.trap_room == traps
+    and presence.day_room == days
+    and presence.is_valid()
+    and presence.lies_within(traps, days)
+}
+
+// Whether the sightings, if they're being recorded, are just those of these runs.
+spec fn has_runs(sightings: Presence?, runs: [Run], traps: Int) -> Bool {
+  if sightings is some(presence) {
+    every t: Int, d: Int { presence.holds(t, d) == shows(runs, traps, t, d) }
+  }
+}
+
 // Whether these species are all that's left from this offset on.
 pub spec fn are_left(bytes: [u8], at: Int, species: [SavedSpecies]) -> Bool {
   is_at(bytes, at, list_bytes(species)) and at + list_bytes(species).size == bytes.size
