@@ -50,7 +50,7 @@ These rules leave just one way to write a species' sightings:
 - It never has eight bytes in a row that are 0.
 - If it starts at cell s and has n bytes, the next run starts at cell s + 8n + 64 or later.
 
-Contents that break any rule on this page are damaged.
+Contents that keep every rule on this page are *well formed*. Any others are damaged.
 
 ## An example
 This region has 10 traps and 100 days. Code -1 has no sightings. Code 1001 is seen at trap 3 on days

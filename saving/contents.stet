@@ -1,4 +1,6 @@
 // What a saved region holds, and its bytes inside the envelope. FORMAT.md describes them.
+//
+// Contents, or a part of them, are *well formed* if they keep the rules that it gives.
 
 part proofs/contents
 
@@ -6,7 +8,9 @@ import leb128
 import ../presence { Presence }
 import ../steps { reserve_in_steps }
 import ./numbers { code_number, is_at, read_code, read_size }
-import ./runs { PackedRuns, Run, are_tidy, read_run, record_run, run_bytes, runs_bytes, shows }
+import ./runs {
+  PackedRuns, Run, are_well_formed, read_run, record_run, run_bytes, runs_bytes, shows,
+}
 
 // What comes before the species.
 pub data Header { traps: Size, days: Size, species_count: Size }
@@ -44,12 +48,12 @@ pub fn write_species(edit out: List<u8>, code: Int, packed: PackedRuns) {
   out.extend(packed.bytes)
 }
 
-// Opening goes over the contents twice, by the same code. Both passes refuse what breaks the
-// format's rules, but only `record` makes room for a species.
+// Opening goes over the contents twice, by the same code. Both passes refuse what isn't well
+// formed, but only `record` makes room for a species.
 pub type Pass = check | record
 
-// Returns a species' code, and in the `record` pass its sightings, or none if its runs break the
-// format's rules. They're recorded day by day, so they're laid out just as they would be then.
+// Returns a species' code, and in the `record` pass its sightings, or none if its runs aren't well
+// formed. The sightings are recorded day by day, so they're laid out just as they would be then.
 //
 // A count may be a lie, so nothing is allocated for a run until it has been read.
 pub fn read_species(
@@ -63,7 +67,7 @@ pub fn read_species(
   claim if result is some((_, sightings)) { suits_pass(sightings, pass, traps, days) }
   claim every it: SavedSpecies {
     if is_at(bytes, start, it.bytes()) {
-      (result is not none) == are_tidy(it.runs, traps, days * traps)
+      (result is not none) == are_well_formed(it.runs, traps, days * traps)
         and if result is some((code, sightings)) {
           code == it.code and at == start + it.bytes().size and has_runs(sightings, it.runs, traps)
         }
@@ -80,7 +84,7 @@ pub fn read_species(
       if is_at(bytes, start, it.bytes()) {
         count == it.runs.size
           and it.has_run_at(bytes, start, n, at)
-          and are_tidy(it.runs[..n], traps, days * traps)
+          and are_well_formed(it.runs[..n], traps, days * traps)
           and reach == if n > 0 { it.runs[n - 1].reach(traps) } else { 0 }
           and has_runs(sightings, it.runs[..n], traps)
       }
@@ -88,7 +92,7 @@ pub fn read_species(
 
     proof run_comes_next(bytes, start, n, at)
     run = try read_run(bytes, edit at)
-    if not run.is_valid(traps, days) or run.start(traps) < reach { return none }
+    if not run.is_well_formed_in(traps, days) or run.start(traps) < reach { return none }
     reach = run.reach(traps)
     if edit sightings is some(presence) { record_run(edit presence, traps, run) }
     prove every it: SavedSpecies {

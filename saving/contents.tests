@@ -38,7 +38,7 @@ test "eight empty bytes end a run, and seven don't" {
     == [Run { day: 0, trap: 5, bits: [1] }, Run { day: 0, trap: 77, bits: [1] }]
 }
 
-test "runs are invalid if they leave the region, or aren't as they would be made" {
+test "runs aren't well formed if they leave the region, or aren't as they would be made" {
   first = Run { day: 0, trap: 0, bits: [1] }
   expect pass_check([first, Run { day: 7, trap: 2, bits: [1, 0, 0, 8] }], traps: 10, days: 10)
   second = each(
@@ -62,7 +62,10 @@ test "runs are invalid if they leave the region, or aren't as they would be made
 
 type Traps = Int where 1 <= it <= 150
 
-test "a species' runs are valid, and record just its sightings" (traps: Traps, cells: List<u16>) {
+test "a species' runs are well formed, and hold just its sightings" (
+  traps: Traps,
+  cells: List<u16>,
+) {
   days = 1000 / traps
   sightings = cells.map(it => (Int(it) % traps, Int(it) / traps % days))
   bytes = species_with(traps, days, sightings)

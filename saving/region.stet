@@ -23,12 +23,12 @@ fn Region.write_contents(self) -> List<u8> {
   out
 }
 
-// Returns none if the contents break the format's rules. The `check` pass gives a region that has
+// Returns none if the contents aren't well formed. The `check` pass gives a region that has
 // no species, so it takes next to no memory whatever sizes the bytes ask for.
 fn Region.read_contents(bytes: [u8], pass: Pass) -> Region? {
   claim every it: Contents {
     if bytes == it.bytes() {
-      (result is not none) == it.is_tidy()
+      (result is not none) == it.is_well_formed()
         and if pass is :record and result is some(region) { region.is_described_by(it) }
     }
   }
@@ -40,7 +40,7 @@ fn Region.read_contents(bytes: [u8], pass: Pass) -> Region? {
     invariant every it: Contents {
       if bytes == it.bytes() {
         are_left(bytes, at, it.species[n..])
-          and Contents { ..it, species: it.species[..n] }.is_tidy()
+          and Contents { ..it, species: it.species[..n] }.is_well_formed()
           and last_code == if n > 0 { some(it.species[n - 1].code) } else { none }
           and if pass is :record { region.has_just(it.species[..n]) }
       }
@@ -65,7 +65,7 @@ fn Region.read_contents(bytes: [u8], pass: Pass) -> Region? {
 }
 
 spec fn Region.is_described_by(self, contents: Contents) -> Bool {
-  contents.is_tidy()
+  contents.is_well_formed()
     and @traps == contents.traps
     and @days == contents.days
     and @has_just(contents.species)

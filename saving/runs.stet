@@ -51,6 +51,7 @@ fn write_run(edit out: List<u8>, run: Run) {
   out.extend(run.bits)
 }
 
+// Returns none if there isn't a whole run at this offset. One that's read may not be well formed.
 pub fn read_run(bytes: [u8], edit at: Size) -> Run? {
   claim every it: Run {
     if is_at(bytes, old at, run_bytes(it)) { result == it and at == old at + run_bytes(it).size }
@@ -70,12 +71,12 @@ type Packer { earlier: PackedRuns = PackedRuns {}, last: Run? = none }
 
 pub fn runs_of(presence: Presence, traps: Size, days: Size) -> PackedRuns {
   proved require presence.is_valid(), days <= presence.day_room, presence.lies_within(traps, days)
-  claim are_tidy(result.runs, traps, days * traps)
+  claim are_well_formed(result.runs, traps, days * traps)
   claim every t: Int, d: Int { shows(result.runs, traps, t, d) == presence.holds(t, d) }
 
   var packer = Packer {}, from: Size = 0
   while presence.first_day(from, days) is some(day) {
-    invariant from <= days and are_tidy(packer.runs(), traps, from * traps)
+    invariant from <= days and are_well_formed(packer.runs(), traps, from * traps)
     invariant every t: Int, d: Int {
       shows(packer.runs(), traps, t, d) == (d < from and presence.holds(t, d))
     }
@@ -90,8 +91,8 @@ pub fn runs_of(presence: Presence, traps: Size, days: Size) -> PackedRuns {
 
 // Adds a day that's after all of those in the runs.
 fn Packer.add_day(edit self, traps: Size, day: Size, seen: [Int]) {
-  proved require are_places(seen, traps), are_tidy(@runs(), traps, day * traps)
-  claim are_tidy(@runs(), traps, (day + 1) * traps)
+  proved require are_places(seen, traps), are_well_formed(@runs(), traps, day * traps)
+  claim are_well_formed(@runs(), traps, (day + 1) * traps)
   claim every t: Int, d: Int {
     shows(@runs(), traps, t, d)
       == (shows((old self).runs(), traps, t, d) or d == day and seen.has(t))
@@ -102,7 +103,7 @@ fn Packer.add_day(edit self, traps: Size, day: Size, seen: [Int]) {
   var done: Size = 0
   while done < seen.size {
     invariant done <= seen.size
-    invariant are_tidy(
+    invariant are_well_formed(
       @runs(),
       traps,
       day * traps + if done < seen.size { seen[done] } else { traps },
@@ -119,9 +120,9 @@ fn Packer.add_day(edit self, traps: Size, day: Size, seen: [Int]) {
 // Adds at least the first of these traps, and returns how many.
 inline fn Packer.add_some(edit self, traps: Size, day: Size, seen: [Int]) -> Size {
   proved require seen.size > 0, are_places(seen, traps)
-  proved require are_tidy(@runs(), traps, day * traps + seen[0])
+  proved require are_well_formed(@runs(), traps, day * traps + seen[0])
   claim 0 < result <= seen.size
-  claim are_tidy(@runs(), traps, day * traps + seen[result - 1] + 1)
+  claim are_well_formed(@runs(), traps, day * traps + seen[result - 1] + 1)
   claim every cell: i128 {
     has_cell(@runs(), traps, cell)
       == (has_cell((old self).runs(), traps, cell) or seen[..result].has(cell - day * traps))
@@ -140,9 +141,9 @@ inline fn Packer.add_some(edit self, traps: Size, day: Size, seen: [Int]) -> Siz
 // Sets bit `offset + trap` for as many of these traps as a run can reach, and returns how many.
 // Lengthening the bitmap once for them all is much quicker than doing it for each.
 fn add_within_reach(edit bits: List<u8>, offset: Int, seen: [Int]) -> Size {
-  proved require seen.size > 0, are_places(seen, 1 << 56), is_tidy(bits)
+  proved require seen.size > 0, are_places(seen, 1 << 56), is_well_formed_bitmap(bits)
   proved require width(bits) <= offset + seen[0] < 8 * (bits.size + gap_bytes)
-  claim 0 < result <= seen.size and is_tidy(bits)
+  claim 0 < result <= seen.size and is_well_formed_bitmap(bits)
   claim width(bits) == offset + seen[result - 1] + 1
   claim every k: i128 {
     has_bit_at(bits, k) == (has_bit_at(old bits, k) or seen[..result].has(k - offset))
@@ -170,9 +171,9 @@ fn add_within_reach(edit bits: List<u8>, offset: Int, seen: [Int]) -> Size {
   count
 }
 
-// Returns whether `runs_of` could have made this run, in a region of this size.
-pub fn Run.is_valid(self, traps: Size, days: Size) -> Bool {
-  claim result == @fits(traps, days * traps)
+// Returns whether this run is well formed in a region of this size, as those from `runs_of` are.
+pub fn Run.is_well_formed_in(self, traps: Size, days: Size) -> Bool {
+  claim result == @is_well_formed(traps, days * traps)
 
   last = @bits.last() else return false
   cells = 8 * @bits.size - last.leading_zeros()
@@ -186,7 +187,7 @@ pub fn Run.is_valid(self, traps: Size, days: Size) -> Bool {
 // Records a run's sightings. Its cells go by `traps`, which is the saved region's total.
 pub fn record_run(edit presence: Presence, traps: Size, run: Run) {
   proved require presence.is_valid(), traps <= presence.trap_room
-  proved require run.fits(traps, presence.day_room * traps)
+  proved require run.is_well_formed(traps, presence.day_room * traps)
   claim presence.trap_room == old presence.trap_room and presence.day_room == old presence.day_room
   claim presence.is_valid()
   claim adds_bits(presence, old presence, traps, run, 8 * run.bits.size)
@@ -209,7 +210,7 @@ pub fn record_run(edit presence: Presence, traps: Size, run: Run) {
 
 inline fn record_bit(edit presence: Presence, traps: Size, run: Run, k: Size) {
   proved require presence.is_valid(), traps <= presence.trap_room
-  proved require run.fits(traps, presence.day_room * traps)
+  proved require run.is_well_formed(traps, presence.day_room * traps)
   proved require has_bit_at(run.bits, k)
   claim presence.trap_room == old presence.trap_room and presence.day_room == old presence.day_room
   claim presence.is_valid()

@@ -28,10 +28,10 @@ pub spec fn SavedSpecies.bytes(self) -> [u8] {
   leb128.encoding(code_number(@code)) + leb128.encoding(@runs.size) + runs_bytes(@runs)
 }
 
-// Whether the codes are in ascending order, and each species' runs keep the format's rules.
-pub spec fn Contents.is_tidy(self) -> Bool {
+// Whether the codes are in ascending order, and each species' runs are well formed.
+pub spec fn Contents.is_well_formed(self) -> Bool {
   every n in 1..@species.size { @species[n - 1].code < @species[n].code }
-    and every it in @species { are_tidy(it.runs, @traps, @days * @traps) }
+    and every it in @species { are_well_formed(it.runs, @traps, @days * @traps) }
 }
 
 // Whether this is none in the `check` pass, and in the other a sound species of just this size.
@@ -86,7 +86,7 @@ proof fn run_comes_next(bytes: [u8], start: Int, n: Size, at: Int) {
 }
 
 pub proof fn Contents.codes_ascend(self) {
-  require @is_tidy()
+  require @is_well_formed()
   claim every j in 0..@species.size {
     every i in 0..j { @species[i].code < @species[j].code }
   }

@@ -37,7 +37,7 @@ pub spec fn shows(runs: [Run], traps: Int, trap: Int, day: Int) -> Bool {
 }
 
 // Whether a bitmap starts with a sighting, has one in its last byte, and has no long gap.
-spec fn is_tidy(bits: [u8]) -> Bool {
+spec fn is_well_formed_bitmap(bits: [u8]) -> Bool {
   bits.size > 0 and has_bit(bits[0], 0) and bits[bits.size - 1] != 0 and not has_gap(bits)
 }
 
@@ -47,9 +47,9 @@ spec fn has_gap(bits: [u8]) -> Bool {
   }
 }
 
-// Whether this run is tidy, and its sightings are all before the cell `end`.
-pub spec fn Run.fits(self, traps: Int, end: Int) -> Bool {
-  @trap < traps and is_tidy(@bits) and @first_cell(traps) + width(@bits) <= end
+// Whether this run is well formed, and its sightings are all before the cell `end`.
+pub spec fn Run.is_well_formed(self, traps: Int, end: Int) -> Bool {
+  @trap < traps and is_well_formed_bitmap(@bits) and @first_cell(traps) + width(@bits) <= end
 }
 
 // How many bits there are, up to the last that's set in the last byte.
@@ -57,9 +57,9 @@ spec fn width(bits: [u8]) -> Int {
   if bits.size == 0 { 0 } else { 8 * bits.size - bits[bits.size - 1].leading_zeros() }
 }
 
-// Whether these runs keep the format's rules, and their sightings are all before the cell `end`.
-pub spec fn are_tidy(runs: [Run], traps: Int, end: Int) -> Bool {
-  every run in runs { run.fits(traps, end) } and every n in 1..runs.size {
+// Whether these runs are well formed, and their sightings are all before the cell `end`.
+pub spec fn are_well_formed(runs: [Run], traps: Int, end: Int) -> Bool {
+  every run in runs { run.is_well_formed(traps, end) } and every n in 1..runs.size {
     runs[n].first_cell(traps) >= runs[n - 1].first_cell(traps) + 8 * runs[n - 1].bits.size + 64
   }
 }
@@ -88,7 +88,7 @@ proof fn width_ends_bits(bits: [u8], k: Int) {
 
 // The format's rules leave just one way to write a species' sightings.
 pub proof fn runs_are_unique(a: [Run], b: [Run], traps: Size, days: Size) {
-  require are_tidy(a, traps, days * traps), are_tidy(b, traps, days * traps)
+  require are_well_formed(a, traps, days * traps), are_well_formed(b, traps, days * traps)
   require every t: Int, d: Int { shows(a, traps, t, d) == shows(b, traps, t, d) }
   claim a == b
 
@@ -100,7 +100,7 @@ pub proof fn runs_are_unique(a: [Run], b: [Run], traps: Size, days: Size) {
 }
 
 proof fn same_cells_same_runs(a: [Run], b: [Run], traps: Size, end: Int) {
-  require are_tidy(a, traps, end), are_tidy(b, traps, end)
+  require are_well_formed(a, traps, end), are_well_formed(b, traps, end)
   require every cell in 0..end { has_cell(a, traps, cell) == has_cell(b, traps, cell) }
   decreases a.size
   claim a == b
@@ -118,13 +118,13 @@ proof fn same_cells_same_runs(a: [Run], b: [Run], traps: Size, end: Int) {
 
 // The first run has the first sighting, and no other has any that's within its reach.
 proof fn first_run_stands_alone(runs: [Run], traps: Size, end: Int) {
-  require are_tidy(runs, traps, end)
+  require are_well_formed(runs, traps, end)
   claim if runs.size > 0 {
     spec start = runs[0].first_cell(traps)
     spec reach = start + 8 * runs[0].bits.size + 64
     0 <= start < end
       and has_cell(runs, traps, start)
-      and are_tidy(runs[1..], traps, end)
+      and are_well_formed(runs[1..], traps, end)
       and every cell in 0..end {
         has_cell(runs[1..], traps, cell) == (cell >= reach and has_cell(runs, traps, cell))
           and if cell < reach {
@@ -140,7 +140,7 @@ proof fn first_run_stands_alone(runs: [Run], traps: Size, end: Int) {
 
 // If one bitmap were longer, it would have a gap, or end with an empty byte, where the other ends.
 proof fn same_bits_same_bytes(a: [u8], b: [u8]) {
-  require is_tidy(a), is_tidy(b)
+  require is_well_formed_bitmap(a), is_well_formed_bitmap(b)
   require every k in 0..8 * min(a.size, b.size) + 64 { has_bit_at(a, k) == has_bit_at(b, k) }
   claim a == b
 
