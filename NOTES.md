@@ -16,9 +16,9 @@
 4. A question about days past the season's end is refused, and one about days inside it is answered.
 5. A query goes through its days 64 at a time, and never allocates or frees memory.
 6. The order in which I enter sightings never changes an answer, and at most about doubles a rare
-   species' memory. A species is rare if it has never had more than 1,000 sightings at once.
-7. A species takes at most about one and a half times the room that it needs for the traps from its
-   lowest to its highest.
+   species' memory.
+7. A species takes at most about one and a half times the memory that it needs for the traps from
+   its lowest to its highest.
 8. A region that I save opens again, on any machine and in every later version, and gives every
    answer that it gave before.
 9. Two regions save to the same bytes just when they have the same traps, days, species and
@@ -32,12 +32,10 @@
 
 ## Other rules
 - A trap that lies in two regions is recorded in both.
-- Bytes that say the right thing in another way than saving would are refused as damaged, so that
-  copies that open can always be compared by their bytes.
-- A last week that the season cuts short is refused. The caller can ask about the days that are left.
+- A last week that the season cuts short is refused. The caller can ask about the days that are
+  left.
 - A range of no days, or a wait of 0, is answered if it starts in the season or right at its end.
   Nothing is found in such a range.
 - A wait that ends on the season's last day is answered, so a lifting day can be the day after that.
-- Recording a sighting twice, or taking back one that isn't there, changes nothing and isn't refused.
-- If a call has several faults, its refusal names the first of these: an unknown species, an unknown
-  trap, a start before the season, a negative count, an end past the season's, a small buffer.
+- Recording a sighting twice, or taking back one that isn't there, changes nothing and isn't
+  refused.

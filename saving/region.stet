@@ -23,8 +23,8 @@ fn Region.write_contents(self) -> List<u8> {
   out
 }
 
-// Returns none if the contents aren't well formed. The `check` pass gives a region that has
-// no species, so it takes next to no memory whatever sizes the bytes ask for.
+// Returns none if the contents aren't well formed. The `check` pass gives a region that has no
+// species, so it takes next to no memory whatever sizes the bytes ask for.
 fn Region.read_contents(bytes: [u8], pass: Pass) -> Region? {
   claim every it: Contents {
     if bytes == it.bytes() {
