@@ -161,7 +161,6 @@ pub fn Grid.insert_column(edit self, column: Rank) {
   // The later bands go from last to first, so that each reads the one before it as it was.
   first = column / 64
   if first < @earlier.size { shift_up(edit @last, @earlier[@earlier.size - 1]) }
-  prove @is_shifted_from(old self, 64 * max(@earlier.size, first + 1))
   for n in reverse first + 1..@earlier.size {
     invariant @is_shifted_from(old self, 64 * max(n, first + 1))
 

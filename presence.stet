@@ -64,10 +64,14 @@ pub fn Presence.grow(edit self, trap_room: Size, day_room: Size) {
   @trap_room = trap_room
   @day_room = day_room
 
-  // The new traps have no slots, and the new days have no sightings and aren't marked.
+  // The new traps have no slots, and the new days have no sightings.
   proof @slot_traps.ranks_are_in_order(old @trap_room, trap_room)
   prove every t: Int, d: Int { @holds(t, d) == (old self).holds(t, d) }
+
+  // So the same days have a sighting somewhere,
   prove every d: Int { @is_anywhere(d) == (old self).is_anywhere(d) }
+
+  // and the same days are marked.
   prove every d: Int { @is_marked(d) == (old self).is_marked(d) }
 
   // A stretch that was cheap in a narrow region could spread across a wide one for a few sightings.

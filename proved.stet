@@ -188,7 +188,6 @@ pub fn refuses_a_changed_byte(region: Region, at: Size, byte: u8) -> Bool {
   spec checked = bytes[..end]
   proof if at < end { crc.crc32_shows_change(0, checked, at, byte) }
   bytes[at] = byte
-  prove bytes[..end] == if at < end { checked.with_item_at(at, byte) } else { checked }
   not opens(bytes)
 }
 

@@ -70,8 +70,8 @@ pub proof fn RankedSet.members_lie_between(self, first: Int, last: Int) {
   claim every number: Int {
     if @holds(number) { first <= number <= last }
   } by {
-    @ranks_are_in_order(number, first)
-    @ranks_are_in_order(last, number)
+    @ranks_are_in_order(number, first)  // An earlier member would have a rank below 0.
+    @ranks_are_in_order(last, number)   // A later one would have a rank of `size` or more.
   }
 }
 

@@ -95,9 +95,6 @@ pub fn read_species(
     if not run.is_well_formed_in(traps, days) or run.start(traps) < reach { return none }
     reach = run.reach(traps)
     if edit sightings is some(presence) { record_run(edit presence, traps, run) }
-    prove every it: SavedSpecies {
-      if is_at(bytes, start, it.bytes()) { has_runs(sightings, it.runs[..n + 1], traps) }
-    }
   }
 
   (code, sightings)

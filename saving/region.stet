@@ -54,8 +54,6 @@ fn Region.read_contents(bytes: [u8], pass: Pass) -> Region? {
       if bytes == it.bytes() {
         code == it.species[n].code and every i in 0..n { it.species[i].code < code }
       }
-    } by {
-      Contents { ..it, species: it.species[..n] }.codes_ascend()
     }
 
     if take sightings is some(presence) { region.put_species(code, presence) }
