@@ -49,14 +49,15 @@ pub fn write_species(edit out: List<u8>, code: Int, packed: PackedRuns) {
 }
 
 // Opening goes over the contents twice, by the same code. Both passes refuse what isn't well
-// formed, but only `record` makes room for a species.
+// formed, but only `record` makes room for a species. The functions that take a pass are inline, so
+// that each pass is compiled without the other's work.
 pub type Pass = check | record
 
 // Returns a species' code, and in the `record` pass its sightings, or none if its runs aren't well
 // formed. The sightings are recorded day by day, so they're laid out just as they would be then.
 //
 // A count may be a lie, so nothing is allocated for a run until it has been read.
-pub fn read_species(
+pub inline fn read_species(
   bytes: [u8],
   edit at: Size,
   traps: Size,

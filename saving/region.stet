@@ -25,7 +25,7 @@ fn Region.write_contents(self) -> List<u8> {
 
 // Returns none if the contents aren't well formed. The `check` pass gives a region that has no
 // species, so it takes next to no memory whatever sizes the bytes ask for.
-fn Region.read_contents(bytes: [u8], pass: Pass) -> Region? {
+inline fn Region.read_contents(bytes: [u8], pass: Pass) -> Region? {
   claim every it: Contents {
     if bytes == it.bytes() {
       (result is not none) == it.is_well_formed()
